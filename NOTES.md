@@ -1,0 +1,44 @@
+# Notes
+
+## Open questions
+The brief is silent on these. Each says what the app does until the owner decides otherwise.
+
+- **Who belongs to the club?** Anyone with an email address can join. To go by invitation only, change share/joining.stet.
+- **Does an accepted plant still count if its bed's light or soil is changed, so that it no longer suits?** Yes. It stays on the strip with a warning, until its owner says that it's gone.
+- **May a giver accept for fewer plants than were asked for?** Yes, so that a request for three can still be met when two remain.
+- **May a member ask for a plant that fills no bare month?** Yes, if it suits the bed. It earns no credit, and is listed apart from the ranking.
+
+## Rules that must always hold
+
+### Who may see and do what
+- A visitor sees only the screens for signing in and joining.
+- A member sees every offer and its giver's name. They describe their own beds, offer their own plants, and ask for other people's.
+- Nobody else sees or changes my beds, not even staff. All that a giver learns of one is how many bare months their plant would have filled when I asked.
+- Only the giver and the asker see a request, and what they write to each other about it.
+- Only its giver changes an offer. Staff may withdraw one, and do nothing else to it.
+- Only staff see email addresses. They invite and disable members, and admins give out roles.
+
+### The strip and the ranking
+- A month is bare when neither the bed nor any of its accepted plants flowers in it. A request that's still waiting fills nothing.
+- A plant earns credit only for bare months, and for each of them once.
+- A plant is ranked for a bed, or asked for, only if it suits both the light and the soil.
+- A plant that fills more bare months is never ranked below one that fills fewer.
+
+### Requests
+- Only the giver can accept or decline a request.
+- A request is never accepted for more plants than remain, or for more than were asked for.
+- The plants that remain are those offered, less those that were accepted and not canceled.
+- Nobody asks in my name, for someone else's bed, or for their own plant.
+- Once anyone has asked for a plant, its description can't change. So I get what I asked for, and no edit of a giver's redraws my strip.
+- A request that has ended is never reopened, and none is erased.
+
+## Other rules that a user would notice
+- Of two plants that fill as many months, the one that was offered first is ranked first.
+- A bed's ranking leaves out its owner's offers, and those that are withdrawn or have none left.
+- A bed has at most one waiting request for each offer.
+- Waiting requests reserve nothing. They go on waiting when the last plant goes, since it may come back.
+- Either person can cancel an accepted request until the asker marks it collected. The plants go back on offer, and their months leave the strip.
+- If a collected plant dies, its owner can mark it lost. Its months are bare again, and the giver's count stays as it was.
+- Withdrawing an offer is final. It closes the waiting requests, and the accepted ones stand.
+- Changing a bed's light or soil cancels its waiting requests for plants that no longer suit it.
+- A bed can't be deleted while one of its requests is waiting, or is accepted and not yet collected.
