@@ -1,0 +1,21 @@
+// How members describe their beds. A form shows the message that follows each `where`.
+import ./months { Month, Months }
+
+pub table Light | title: Str   | hint: Str {
+  sun           | "Full sun"   | "Six hours or more"
+  part_shade    | "Part shade" | "Three to six hours"
+  shade         | "Shade"      | "Under three hours"
+}
+
+pub table Soil | title: Str | hint: Str {
+  clay         | "Clay"     | "Heavy, sticky"
+  loam         | "Loam"     | "Dark, crumbly"
+  sand         | "Sand"     | "Light, dry"
+  chalk        | "Chalk"    | "Pale, stony"
+}
+
+pub type Name = Text
+  where not it.is_blank() and it.char_count() <= 60, "Enter a name of up to 60 characters."
+
+// `blooming` is what flowers there without any plant from the exchange.
+pub data Bed { name: Name, light: Light = :sun, soil: Soil = :loam, blooming: Months = [] }

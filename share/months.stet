@@ -1,0 +1,51 @@
+// The months of a gardener's year, which has no number, and runs on from December into January.
+
+pub table Month | title: Str  | short: Str | initial: Str {
+  january       | "January"   | "Jan"      | "J"
+  february      | "February"  | "Feb"      | "F"
+  march         | "March"     | "Mar"      | "M"
+  april         | "April"     | "Apr"      | "A"
+  may           | "May"       | "May"      | "M"
+  june          | "June"      | "Jun"      | "J"
+  july          | "July"      | "Jul"      | "J"
+  august        | "August"    | "Aug"      | "A"
+  september     | "September" | "Sep"      | "S"
+  october       | "October"   | "Oct"      | "O"
+  november      | "November"  | "Nov"      | "N"
+  december      | "December"  | "Dec"      | "D"
+}
+
+// A caller may send these in any order, or send one twice. So ask whether a month is among them,
+// and don't count them.
+pub type Months = List<Month> where it.size <= 12, "A year has only twelve months."
+
+// Writes months as runs, such as "Apr, Nov–Feb".
+pub fn describe(months: [Month]) -> Text {
+  last_gap = Month.all.find_last_where(month => not months.has(month)) else return "all year"
+
+  // Starting from a gap keeps a winter's run in one piece.
+  var runs = List<(Month, Month)>(), is_in_run = false
+  for step in 1..12 {
+    month = Month.all[(last_gap + step) % 12]
+    if months.has(month) {
+      first = if is_in_run and runs.pop() is some(run) { run.0 } else { month }
+      runs.push((first, month))
+    }
+
+    is_in_run = months.has(month)
+  }
+
+  runs.sorted_by(run => Int(run.0)).map(((first, last)) => describe_run(first, last)).join(", ")
+}
+
+fn describe_run(first: Month, last: Month) -> Text {
+  if first == last { "{first.short}" } else { "{first.short}–{last.short}" }
+}
+
+expect describe([]) == ""
+expect describe(Month.all) == "all year"
+expect describe([:january]) == "Jan"
+expect describe([:december]) == "Dec"
+expect describe([:july, :may, :june, :may, :october]) == "May–Jul, Oct"
+expect describe([:january, :february, :april, :november, :december]) == "Apr, Nov–Feb"
+expect describe(Month.all.filter(month => month != :june)) == "Jul–May"

@@ -1,0 +1,7 @@
+.bed-cards {
+  display: grid;
+  grid-template-columns: repeat(auto-fill, minmax(min(100%, 27rem), 1fr));
+  gap: 1.25rem;
+  padding: 0;
+  list-style: none;
+}
