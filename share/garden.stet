@@ -1,4 +1,4 @@
-// How members describe their beds. A form shows the message that follows each `where`.
+// How members describe their beds and plants. A form shows the message that follows each `where`.
 import ./months { Month, Months }
 
 pub table Light | title: Str   | hint: Str {
@@ -19,3 +19,20 @@ pub type Name = Text
 
 // `blooming` is what flowers there without any plant from the exchange.
 pub data Bed { name: Name, light: Light = :sun, soil: Soil = :loam, blooming: Months = [] }
+
+// These two only decide how a plant is drawn.
+pub type Color = white | yellow | orange | red | pink | purple | blue | green
+pub type Shape = daisy | cup | bell | spike | cluster
+
+pub type Lights = List<Light> where 1 <= it.size <= 3, "Choose each kind of light that it tolerates."
+pub type Soils = List<Soil> where 1 <= it.size <= 4, "Choose each soil that it tolerates."
+pub type Season = List<Month> where 1 <= it.size <= 12, "Choose the months when it flowers."
+
+pub data Plant {
+  name: Name,
+  lights: Lights,
+  soils: Soils,
+  months: Season,
+  color: Color = :pink,
+  shape: Shape = :daisy,
+}
