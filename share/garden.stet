@@ -24,7 +24,9 @@ pub data Bed { name: Name, light: Light = :sun, soil: Soil = :loam, blooming: Mo
 pub type Color = white | yellow | orange | red | pink | purple | blue | green
 pub type Shape = daisy | cup | bell | spike | cluster
 
-pub type Lights = List<Light> where 1 <= it.size <= 3, "Choose each kind of light that it tolerates."
+pub type Lights = List<Light>
+  where 1 <= it.size <= 3, "Choose each kind of light that it tolerates."
+
 pub type Soils = List<Soil> where 1 <= it.size <= 4, "Choose each soil that it tolerates."
 pub type Season = List<Month> where 1 <= it.size <= 12, "Choose the months when it flowers."
 

@@ -8,7 +8,18 @@
   --font-heading: "Iowan Old Style", "Palatino Linotype", Palatino, Georgia, "Liberation Serif", serif;
   --radius: 10px;
   --background: light-dark(#fbf9f3, #171915);
+  --leaf: light-dark(#5b8a4a, #6c9c5a);
+  --bare-earth: light-dark(#e2cfa8, #7a6647);
 }
+
+.petal-white { --petal: #fffdf4 }
+.petal-yellow { --petal: #f6cf3f }
+.petal-orange { --petal: #f0913a }
+.petal-red { --petal: #db4a44 }
+.petal-pink { --petal: #ee8fb4 }
+.petal-purple { --petal: #9d74d0 }
+.petal-blue { --petal: #6391e3 }
+.petal-green { --petal: #b3cf55 }
 
 h1 { font-size: 2.25rem; line-height: 1.15 }
 h2 { font-size: 1.45rem }
@@ -18,6 +29,14 @@ h1, h2, h3, p { overflow-wrap: anywhere }
 .brand { font-family: var(--font-heading); font-size: 1.2rem }
 .account-link { display: flex; align-items: center; gap: 0.5rem; color: inherit; text-decoration: none }
 .account-link .wide-only { max-width: 10rem; overflow: hidden; text-overflow: ellipsis; white-space: nowrap }
+
+/* A bed's strip and the rows below it share these columns, so that their months line up. */
+.year-columns { display: grid; grid-template-columns: 16rem minmax(0, 1fr) 11rem; align-items: center; gap: 0.5rem 1.25rem }
+
+@media (max-width: 56rem) {
+  .year-columns { grid-template-columns: minmax(0, 1fr) auto }
+  .year-columns > :nth-child(2) { grid-area: 2 / 1 / 3 / 3 }
+}
 
 /* Forms */
 .short-form { max-width: 30rem }

@@ -1,5 +1,6 @@
 // Who may see and do what. Queries and mutations get their rows from these functions, and don't
 // test the user themselves.
+import calls
 import server/backend { User }
 import server/private_rows { Private }
 import ../share/garden { Bed }
@@ -20,4 +21,13 @@ pub fn own<T>(user: User, stored: Private<T>) -> read T? {
 pub fn beds(db: State, user: User) -> List<(Text, Bed)> {
   stored_beds = db.beds.all_with_key(it => it.owner, user.id).to_list()
   stored_beds.filter_map(((id, stored)) => (id, try own(user, stored)?.description))
+}
+
+// Someone else's bed gets the same answer as one that has been deleted.
+pub fn bed(db: State, user: User, id: Str) -> Bed {
+  if db.beds.get(id) is some(stored) and own(user, stored) is some(saved) {
+    return saved.description
+  }
+
+  fail calls.not_found("That isn't one of your beds. It may have been deleted.")
 }

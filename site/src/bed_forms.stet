@@ -1,8 +1,9 @@
 // The forms that describe a bed.
 import editing { Draft }
+import router
 import widgets/dialog
 import ../../share/garden { Bed, Light, Soil }
-import ../../src/beds
+import ../../src/beds { OwnBed }
 import ./layout { Field }
 import ./month_picker { MonthPicker }
 
@@ -14,9 +15,9 @@ pub view NewBedDialog(on.close) {
       edits={edit @draft}
       key={1}
       on.submit={
-        _ = await Server.beds.add(form)
+        id = await Server.beds.add(form)
         form.reset()
-        on.close()
+        router.push("/beds/{id}")
       }
     >
       <h2>"Describe a bed"</h2>
@@ -24,6 +25,28 @@ pub view NewBedDialog(on.close) {
       <footer>
         <button type="button" on.click={on.close()}>"Cancel"</button>
         <button class="primary">"Add this bed"</button>
+      </footer>
+    </form>
+  </dialog.Dialog>
+}
+
+pub view EditBedDialog(own: OwnBed, on.close) {
+  var draft = Draft.of(own.bed)
+
+  <dialog.Dialog class="roomy" aria-label="Edit this bed" on.close={on.close()}>
+    <form
+      edits={edit @draft}
+      key={own.id}
+      on.submit={
+        await Server.beds.update(own.id, form)
+        on.close()
+      }
+    >
+      <h2>"Edit this bed"</h2>
+      <BedFields bed={edit @draft}/>
+      <footer>
+        <button type="button" on.click={on.close()}>"Cancel"</button>
+        <button class="primary">"Save"</button>
       </footer>
     </form>
   </dialog.Dialog>

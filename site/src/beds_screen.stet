@@ -1,9 +1,9 @@
 // The first screen has each of the member's beds.
 import icons { Icon }
-import ../../share/months
 import ../../src/beds { OwnBed }
 import ./bed_forms { NewBedDialog }
 import ./layout { Shell }
+import ./year_strip { YearStrip, YearSummary }
 
 view BedsScreen() at "/" in Shell {
   live my_beds = await Server.beds.mine()
@@ -35,9 +35,10 @@ view BedsScreen() at "/" in Shell {
 view BedCard(own: OwnBed) {
   <li class="card stack">
     <hgroup>
-      <h2>{own.bed.name}</h2>
+      <h2><a href="/beds/{own.id}">{own.bed.name}</a></h2>
       <p>"{own.bed.light.title} · {own.bed.soil.title}"</p>
     </hgroup>
-    <p>{months.describe(own.bed.blooming)}</p>
+    <YearStrip bed={own.bed} accepted={[]}/>
+    <YearSummary bed={own.bed} accepted={[]}/>
   </li>
 }
