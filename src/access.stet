@@ -4,7 +4,7 @@ import calls
 import server/backend { User }
 import server/private_rows { Private }
 import ../share/garden { Bed }
-import ./state { State }
+import ./state { Offer, State }
 
 // ## Beds
 
@@ -30,4 +30,21 @@ pub fn bed(db: State, user: User, id: Str) -> Bed {
   }
 
   fail calls.not_found("That isn't one of your beds. It may have been deleted.")
+}
+
+// ## Offers
+
+// Every member may see every offer.
+pub fn offer(db: State, _user: User, id: Str) -> Offer {
+  db.offers.get(id) else fail calls.not_found("There's no such offer.")
+}
+
+pub fn own_offer(db: State, user: User, id: Str) -> Offer {
+  found = offer(db, user, id)
+  if found.giver_id != user.id { fail calls.forbidden("Only its giver can change an offer.") }
+  found
+}
+
+pub fn own_offers(db: State, user: User) -> List<(Text, Offer)> {
+  db.offers.all_with_key(it => it.giver, user.id).to_list()
 }

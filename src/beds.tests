@@ -2,16 +2,9 @@ import test_tabs { BrowserTab, css, open_tab }
 import server/scenarios
 import ./account { join_by_form, joined, signed_in }
 import ./main { play }
+import ./samples { border }
 
 with scenarios
-
-// It's bare from September to April.
-pub const border = Bed {
-  name: "Border",
-  light: :sun,
-  soil: :clay,
-  blooming: [:may, :june, :july, :august],
-}
 
 // The months that the strip draws as bare, such as "Jan Feb".
 pub fn drawn_bare(tab: BrowserTab) -> Text { tab.texts(css(".year-strip .bare")).join(" ") }

@@ -4,8 +4,9 @@ import server/members
 import server/private_rows { Private }
 import server/saved_state
 import server/store
-import ../share/garden { Bed }
+import ../share/garden { Bed, Note, Plant, Quantity }
 import ./roles { Role }
+import ./rules
 
 // A form shows the message that follows each `where`.
 pub type UserName = Text
@@ -19,10 +20,29 @@ pub BedIndexes is store.Indexes<Text, Private<SavedBed>> {
   fn add_keys(edit self, _id: Text, bed: Private<SavedBed>) { @owner.add(bed.owner) }
 }
 
+// `promised` counts the plants that have been accepted, whether or not they've been collected.
+pub data Offer {
+  giver_id: Text,
+  plant: Plant,
+  note: Note,
+  quantity: Quantity,
+  promised: Size = 0,
+  is_withdrawn: Bool = false,
+} where promised <= quantity
+
+pub fn Offer.remaining(self) -> Int { @quantity - @promised }
+
+pub data OfferIndexes { giver: store.Index<Text> }
+
+pub OfferIndexes is store.Indexes<Text, Offer> {
+  fn add_keys(edit self, _id: Text, offer: Offer) { @giver.add(offer.giver_id) }
+}
+
 pub type State {
   // By user id. Show these to others, and not email addresses.
   pub names: store.Table<Text, UserName> = store.Table(),
   pub beds: store.Table<Text, Private<SavedBed>, store.InMemory, BedIndexes> = store.Table(),
+  pub offers: store.Table<Text, Offer, store.InMemory, OfferIndexes> = store.Table(),
 }
 
 pub State is store.Tables
@@ -48,18 +68,21 @@ pub State is saved_state.Stored {
   // This runs after every change, whichever mutation, job or sign-up made it. If a rule is broken,
   // nothing is saved.
   fn rules(before: State, after: State, edit tx: saved_state.Tx) {
-    // A new table won't compile until it's listed here. Give it a rule, or write `name: _`.
-    State { names, beds } = after
+    user_id = copy tx.user_id
 
-    only_own_name = names.all_changes(before.names, (member_id, _, _) => member_id == tx.user_id)
     tx.guard_rule(
       "only staff can set someone else's name",
-      only_own_name or tx.role >= Role.staff.rank(),
+      rules.only_own_name(before, after, user_id, tx.role),
     )
 
-    only_own_beds = beds.all_old_rows(before.beds, bed => bed.owner == tx.user_id)
-      and beds.all_new_values(before.beds, bed => bed.owner, id => id == tx.user_id)
-    kept_own_beds = tx.keeps_rule("only its owner changes a bed", only_own_beds)
-    proved require kept_own_beds
+    own_beds =
+      tx.keeps_rule("only its owner changes a bed", rules.only_own_beds(before, after, user_id))
+    proved require own_beds
+
+    own_offers = tx.keeps_rule(
+      "only its giver changes an offer",
+      rules.only_own_offers(before, after, user_id),
+    )
+    proved require own_offers
   }
 }

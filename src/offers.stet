@@ -1,0 +1,82 @@
+// The spare plants that members offer.
+import calls { Edit, Seen }
+import server/backend { Tx, User }
+import ../share/garden { Note, Plant, Quantity }
+import ./access
+import ./account
+import ./state { Offer, State }
+
+// What a giver fills in. `quantity` includes the plants that they've already promised.
+pub data Details { plant: Plant, quantity: Quantity = 1, note: Note = "" }
+
+// An offer as every member sees it.
+pub data Listing {
+  key id: Text,
+  plant: Plant,
+  note: Text,
+  giver: Text,
+  remaining: Int,
+  is_withdrawn: Bool,
+}
+
+pub data OwnOffer { key id: Text, details: Details, remaining: Int, is_withdrawn: Bool }
+
+fn Details.new(offer: Offer) -> Details {
+  Details { plant: offer.plant, quantity: offer.quantity, note: offer.note }
+}
+
+pub fn listing(db: State, id: Str, offer: Offer) -> Listing {
+  Listing {
+    id,
+    plant: offer.plant,
+    note: offer.note,
+    giver: account.name_of(db, offer.giver_id),
+    remaining: offer.remaining(),
+    is_withdrawn: offer.is_withdrawn,
+  }
+}
+
+fn own_offer(id: Str, offer: Offer) -> OwnOffer {
+  OwnOffer {
+    id,
+    details: Details(offer),
+    remaining: offer.remaining(),
+    is_withdrawn: offer.is_withdrawn,
+  }
+}
+
+// Gives the newest first.
+export query mine(user: User, db: State) -> List<OwnOffer> {
+  access.own_offers(db, user).reversed().map(((id, offer)) => own_offer(id, offer))
+}
+
+export query one_of_mine(user: User, db: State, id: Text) -> OwnOffer {
+  own_offer(id, access.own_offer(db, user, id))
+}
+
+export mutation add(user: User, edit db: State, edit tx: Tx, details: Details) -> Text {
+  Details { plant, quantity, note } = details
+  id = tx.new_id()
+  db.offers.insert(id, Offer { giver_id: user.id, plant, quantity, note })
+  id
+}
+
+export mutation update(user: User, edit db: State, id: Text, change: Edit<Details>) -> Details {
+  saved = access.own_offer(db, user, id)
+  if saved.is_withdrawn { fail calls.invalid("This offer has been withdrawn.") }
+
+  details = change.over(Details(saved))
+  Details { plant, quantity, note } = details
+  if quantity < saved.promised {
+    fail calls.invalid("You've already promised {saved.promised}.", field: "quantity")
+  }
+
+  db.offers.put(id, Offer { ..saved, plant, quantity, note })
+  details
+}
+
+export mutation withdraw(user: User, edit db: State, id: Text, seen: Seen<Plant>) {
+  offer = access.own_offer(db, user, id)
+  seen.check_unchanged(offer.plant)
+  db.offers.put(id, Offer { ..offer, is_withdrawn: true })
+}

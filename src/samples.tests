@@ -1,0 +1,31 @@
+// The bed and the plants that the tests use. Each plant's comment says what it does for the border.
+import server/scenarios { TestClient }
+import ../share/garden { Bed, Plant, Quantity }
+import ../share/months { Month }
+import ./offers { Details }
+
+// It's bare from September to April.
+pub const border = Bed {
+  name: "Border",
+  light: :sun,
+  soil: :clay,
+  blooming: [:may, :june, :july, :august],
+}
+
+fn suited(name: Str, months: [Month]) -> Plant {
+  Plant { name, lights: [:sun, :part_shade], soils: [:clay, :loam], months }
+}
+
+pub const hellebore = suited("Hellebore", [:january, :february, :march, :april])  // fills 4
+pub const primrose = suited("Primrose", [:february, :march, :april, :may])        // fills 3
+pub const aster = suited("Aster", [:june, :july, :august, :september, :october])  // fills 2
+pub const daylily = suited("Daylily", [:june, :july])                             // fills none
+
+// Each of these would fill every month, but one needs other light, and the other needs other soil.
+pub const cyclamen = Plant { ..suited("Cyclamen", Month.all), lights: [:shade] }
+pub const heather = Plant { ..suited("Heather", Month.all), soils: [:sand] }
+
+// Returns the offer's id.
+pub fn offer(giver: TestClient, plant: Plant, quantity: Quantity = 1) -> Text {
+  giver.send(Server.offers.add(Details { plant, quantity }))
+}
