@@ -22,13 +22,16 @@
 .petal-green { --petal: #b3cf55 }
 
 h1 { font-size: 2.25rem; line-height: 1.15 }
-h2 { font-size: 1.45rem }
+h2 { font-family: var(--font-heading); font-size: 1.45rem }
 h3 { font-size: 1.2rem }
 h1, h2, h3, p { overflow-wrap: anywhere }
 
 .brand { font-family: var(--font-heading); font-size: 1.2rem }
 .account-link { display: flex; align-items: center; gap: 0.5rem; color: inherit; text-decoration: none }
 .account-link .wide-only { max-width: 10rem; overflow: hidden; text-overflow: ellipsis; white-space: nowrap }
+
+.cards { display: grid; grid-template-columns: repeat(auto-fill, minmax(min(100%, 27rem), 1fr)); align-items: start; gap: 1.25rem; padding: 0; list-style: none }
+.cards > li { margin: 0 }
 
 /* A bed's strip and the rows below it share these columns, so that their months line up. */
 .year-columns { display: grid; grid-template-columns: 16rem minmax(0, 1fr) 11rem; align-items: center; gap: 0.5rem 1.25rem }
@@ -40,6 +43,8 @@ h1, h2, h3, p { overflow-wrap: anywhere }
 
 /* Forms */
 .short-form { max-width: 30rem }
+.long-form { width: 100%; max-width: 40rem; margin-inline: auto }
+input.count { width: 6rem }
 dialog.roomy { width: 38rem }
 
 /* Each of these labels is a tile, and its radio button or checkbox lies unseen on top of it. */
@@ -57,6 +62,7 @@ dialog.roomy { width: 38rem }
   border-radius: var(--radius);
   text-align: center;
 }
+.choices .field-error { grid-column: 1 / -1; order: 1 }
 .choices input { position: absolute; inset: 0; width: 100%; height: 100%; margin: 0; opacity: 0; cursor: pointer }
 .choices label:has(:checked) { border-color: var(--primary); background: var(--primary); color: var(--primary-foreground) }
 .choices label:has(:checked) small { color: inherit }

@@ -5,6 +5,8 @@ import ./layout { Layout }
 import ./account_screen
 import ./bed_screen
 import ./beds_screen
+import ./offer_forms
+import ./offers_screen
 import ./people_screen
 import ./reset_screens
 import ./sign_in { SignInForm }

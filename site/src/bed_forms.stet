@@ -3,9 +3,10 @@ import editing { Draft }
 import router
 import widgets/dialog
 import ../../share/garden { Bed, Light, Soil }
+import ../../share/months { Month }
 import ../../src/beds { OwnBed }
+import ./choices { Choice, Choices }
 import ./layout { Field }
-import ./month_picker { MonthPicker }
 
 pub view NewBedDialog(on.close) {
   var draft = Draft<Bed>.blank()
@@ -54,29 +55,27 @@ pub view EditBedDialog(own: OwnBed, on.close) {
 
 view BedFields(edit bed: Draft<Bed>) {
   <Field label="Name" placeholder="Front border" value={edit @bed.name} required autofocus/>
-  <fieldset>
-    <legend>"How much sun does it get in summer?"</legend>
-    <div class="choices">
-      for light in Light.all {
-        <label>
-          <input type="radio" aria-label={light.title} value={light} checked={edit @bed.light}/>
-          {light.title}
-          <small>{light.hint}</small>
-        </label>
-      }
-    </div>
-  </fieldset>
-  <fieldset>
-    <legend>"What is its soil like?"</legend>
-    <div class="choices">
-      for soil in Soil.all {
-        <label>
-          <input type="radio" aria-label={soil.title} value={soil} checked={edit @bed.soil}/>
-          {soil.title}
-          <small>{soil.hint}</small>
-        </label>
-      }
-    </div>
-  </fieldset>
-  <MonthPicker legend="When does something already bloom there?" chosen={edit @bed.blooming}/>
+  <Choices legend="How much sun does it get in summer?">
+    for light in Light.all {
+      <Choice type="radio" aria-label={light.title} value={light} checked={edit @bed.light}>
+        {light.title}
+        <small>{light.hint}</small>
+      </Choice>
+    }
+  </Choices>
+  <Choices legend="What is its soil like?">
+    for soil in Soil.all {
+      <Choice type="radio" aria-label={soil.title} value={soil} checked={edit @bed.soil}>
+        {soil.title}
+        <small>{soil.hint}</small>
+      </Choice>
+    }
+  </Choices>
+  <Choices legend="When does something already bloom there?" class="months">
+    for month in Month.all {
+      <Choice type="checkbox" aria-label={month.title} value={month} checked={edit @bed.blooming}>
+        {month.short}
+      </Choice>
+    }
+  </Choices>
 }

@@ -26,7 +26,7 @@ view BedsScreen() at "/" in Shell {
       <p>"Say what its light and soil are like, and when something already blooms there."</p>
     </div>
   }
-  <ul class="bed-cards">
+  <ul class="cards">
     for own in @my_beds { <BedCard own={own}/> }
   </ul>
   if @is_adding { <NewBedDialog on.close={@is_adding = false}/> }

@@ -35,6 +35,7 @@ pub view Shell(children: view()) in Layout {
       <a class="brand" href="/"><Icon name={icons.flower_2}/>"Fill the Bare Months"</a>
       <nav>
         <NavLink href="/" section="beds"><Icon name={icons.fence}/>"My beds"</NavLink>
+        <NavLink href="/offers" section="offers"><Icon name={icons.sprout}/>"My offers"</NavLink>
       </nav>
       <div class="row">
         <a class="account-link" href="/account" aria-label="Your account">

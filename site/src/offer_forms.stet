@@ -1,0 +1,67 @@
+// The screens where a giver describes a spare plant.
+import editing { Draft }
+import router
+import ../../src/offers { Details }
+import ./layout { Field, Shell }
+import ./plant_fields { PlantFields }
+
+view NewOfferScreen() at "/offers/new" in Shell {
+  var draft = Draft<Details>.blank()
+
+  <title>"Offer a plant"</title>
+  <form
+    class="card long-form"
+    edits={edit @draft}
+    key={1}
+    on.submit={
+      _ = await Server.offers.add(form)
+      form.reset()
+      router.push("/offers")
+    }
+  >
+    <h1>"Offer a plant"</h1>
+    <PlantFields plant={edit @draft.plant}/>
+    <StockFields label="How many can you spare?" details={edit @draft}/>
+    <Buttons>"Offer it"</Buttons>
+  </form>
+}
+
+view EditOfferScreen(id: Text) at "/offers/{id}/edit" in Shell {
+  live offer = await Server.offers.one_of_mine(id)
+  var draft = Draft.of(@offer.details)
+
+  <title>"Edit your offer"</title>
+  <form
+    class="card long-form"
+    edits={edit @draft}
+    key={id}
+    on.submit={
+      await Server.offers.update(id, form)
+      router.push("/offers")
+    }
+  >
+    <h1>"Edit your offer"</h1>
+    <PlantFields plant={edit @draft.plant}/>
+    <StockFields label="How many in all, with those you've promised?" details={edit @draft}/>
+    <Buttons>"Save"</Buttons>
+  </form>
+}
+
+view StockFields(label: Str, edit details: Draft<Details>) {
+  <Field label={label} class="count" type="number" value={edit @details.quantity} required/>
+  <label>
+    "Anything else that members should know?"
+    <textarea
+      rows="2"
+      placeholder="Its height, its habits, whether it's potted up…"
+      value={edit @details.note}
+    ></textarea>
+  </label>
+}
+
+view Buttons(children: view()) {
+  <footer>
+    <button type="button" on.click={router.push("/offers")}>"Cancel"</button>
+    <button class="primary">children()</button>
+  </footer>
+}
