@@ -35,10 +35,15 @@ h1, h2, h3, p { overflow-wrap: anywhere }
 
 /* A bed's strip and the rows below it share these columns, so that their months line up. */
 .year-columns { display: grid; grid-template-columns: 16rem minmax(0, 1fr) 11rem; align-items: center; gap: 0.5rem 1.25rem }
+.year-rows { margin: 0; padding: 0; list-style: none }
+.year-rows > li { min-height: 4rem; margin: 0; border-top: 1px solid var(--border) }
+.year-rows > li:hover { background: var(--card) }
+.row-end { display: flex; align-items: center; justify-content: space-between; gap: 0.75rem }
 
 @media (max-width: 56rem) {
   .year-columns { grid-template-columns: minmax(0, 1fr) auto }
   .year-columns > :nth-child(2) { grid-area: 2 / 1 / 3 / 3 }
+  .year-rows > li { padding-block: 0.75rem }
 }
 
 /* Forms */

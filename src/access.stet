@@ -48,3 +48,10 @@ pub fn own_offer(db: State, user: User, id: Str) -> Offer {
 pub fn own_offers(db: State, user: User) -> List<(Text, Offer)> {
   db.offers.all_with_key(it => it.giver, user.id).to_list()
 }
+
+// The offers that the user could ask for, oldest first.
+pub fn offers_open_to(db: State, user: User) -> List<(Text, Offer)> {
+  db.offers.all()
+    .to_list()
+    .filter(((_, found)) => found.is_available() and found.giver_id != user.id)
+}

@@ -1,9 +1,12 @@
 import server/access_test { Customer }
 import server/scenarios { anonymous }
 import server/two_worlds
+import ../share/garden { Bed }
 import ./account { joined, signed_in }
 import ./main { play }
 import ./people { invited }
+import ./samples { aster, border, offered }
+import ./beds
 
 // This fails if a user can see or change what's another's, or use what's only for staff. It finds
 // each export by itself. The list has what members are meant to share.
@@ -12,12 +15,12 @@ test "each route keeps users apart" with scenarios {
   access_test.run(play, set_up_users, [
     :shared("/_calls/account/join"),
     :shared("/_calls/reset/*"),
+    :shared_reply("/_calls/beds/one"),  // It has the offers that are ranked for the bed.
   ])
 }
 
 // The test above lets a `:shared` route send anything. This one plays a scene twice, changing only
-// a secret, and fails if any route then sends an outsider something different. Copy it for each
-// thing that your app hides, such as a private title or a bid.
+// a secret, and fails if any route then sends an outsider something different.
 test "only staff can tell what a member's email address is" with scenarios {
   set_time_limit(5m)
   two_worlds.run(play, worlds => {
@@ -27,6 +30,20 @@ test "only staff can tell what a member's email address is" with scenarios {
       outsiders: [bo, anonymous()],
       () => admin.post_call(Server.people.invite("Ann", "ann@example.com", :member)),
       () => admin.post_call(Server.people.invite("Ann", "amy@example.com", :member)),
+    )
+  })
+}
+
+test "nobody else can tell what a member's bed is like" with scenarios {
+  set_time_limit(5m)
+  two_worlds.run(play, worlds => {
+    (ann, gil) = (joined("ann"), joined("gil"))
+    _ = offered(gil, aster)
+    _ = worlds.secretly_either(
+      owner: ann,
+      outsiders: [gil, signed_in("admin"), anonymous()],
+      () => ann.post_call(Server.beds.add(border)),
+      () => ann.post_call(Server.beds.add(Bed { name: "Rockery", light: :shade, soil: :chalk })),
     )
   })
 }

@@ -2,18 +2,31 @@
 import calls { Edit, Seen }
 import server/backend { Tx, User }
 import server/private_rows { Private }
+import ../share/credit
 import ../share/garden { Bed }
 import ./access
+import ./offers { Listing }
+import ./ranking { Ranked }
 import ./state { SavedBed, State }
 
 pub data OwnBed { key id: Text, bed: Bed }
+
+// These come in one reply, so that the strip and the ranking always agree.
+pub data BedWithOffers { own: OwnBed, ranked: List<Ranked>, unsuited: List<Listing> }
 
 export query mine(user: User, db: State) -> List<OwnBed> {
   access.beds(db, user).map(((id, bed)) => OwnBed { id, bed })
 }
 
-export query one(user: User, db: State, id: Text) -> OwnBed {
-  OwnBed { id, bed: access.bed(db, user, id) }
+export query one(user: User, db: State, id: Text) -> BedWithOffers {
+  bed = access.bed(db, user, id)
+  listings =
+    access.offers_open_to(db, user).map(((offer_id, offer)) => offers.listing(db, offer_id, offer))
+  BedWithOffers {
+    own: OwnBed { id, bed },
+    ranked: ranking.rank(bed, [], listings),
+    unsuited: listings.filter(offer => not credit.suits(offer.plant, bed)),
+  }
 }
 
 export mutation add(user: User, edit db: State, edit tx: Tx, bed: Bed) -> Text {

@@ -2,14 +2,14 @@ import test_tabs { css }
 import server/scenarios
 import ./account { joined }
 import ./main { play }
-import ./samples { aster, offer }
+import ./samples { aster, offered }
 
 with scenarios
 
 test "only its giver can edit or withdraw an offer, and a withdrawal is final" {
   play(() => {
     (ann, bo) = (joined("ann"), joined("bo"))
-    id = offer(ann, aster)
+    id = offered(ann, aster)
     editing = Server.offers.update(
       id,
       Edit.of(Details { plant: aster }, Details { plant: aster, quantity: 2 }),

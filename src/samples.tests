@@ -26,6 +26,6 @@ pub const cyclamen = Plant { ..suited("Cyclamen", Month.all), lights: [:shade] }
 pub const heather = Plant { ..suited("Heather", Month.all), soils: [:sand] }
 
 // Returns the offer's id.
-pub fn offer(giver: TestClient, plant: Plant, quantity: Quantity = 1) -> Text {
+pub fn offered(giver: TestClient, plant: Plant, quantity: Quantity = 1) -> Text {
   giver.send(Server.offers.add(Details { plant, quantity }))
 }

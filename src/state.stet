@@ -31,6 +31,7 @@ pub data Offer {
 } where promised <= quantity
 
 pub fn Offer.remaining(self) -> Int { @quantity - @promised }
+pub fn Offer.is_available(self) -> Bool { not @is_withdrawn and @remaining() > 0 }
 
 pub data OfferIndexes { giver: store.Index<Text> }
 

@@ -1,22 +1,33 @@
-// One bed, with its year.
+// One bed, with its year and the offers that would fill it.
 import calls
 import icons { Icon }
 import router
 import widgets/dialog
+import ../../share/credit
+import ../../share/garden { Plant }
 import ../../src/beds { OwnBed }
 import ./bed_forms { EditBedDialog }
 import ./layout { Shell }
+import ./suggestions { Suggestions, Unsuited }
 import ./year_strip { YearStrip, YearSummary }
 
 view BedScreen(id: Text) at "/beds/{id}" in Shell {
-  live own = await Server.beds.one(id)
+  live found = await Server.beds.one(id)
+  live bed = @found.own.bed
+  live bare = credit.bare_months(@bed, [])
+  var preview: List<Plant> = []
 
-  <title>{@own.bed.name}</title>
-  <BedHeader own={@own}/>
+  <title>{@bed.name}</title>
+  <BedHeader own={@found.own}/>
   <div class="year-head year-columns">
-    <YearSummary bed={@own.bed} accepted={[]}/>
-    <YearStrip bed={@own.bed} accepted={[]}/>
+    <YearSummary bed={@bed} accepted={[]}/>
+    <YearStrip bed={@bed} accepted={[]} preview={@preview}/>
+    if @found.ranked.any(row => not row.fills.is_empty()) {
+      <p class="hint">"Point at a plant below to try it in the bare months."</p>
+    }
   </div>
+  <Suggestions ranked={@found.ranked} bare={@bare} on.preview={@preview = value}/>
+  <Unsuited offers={@found.unsuited} bed={@bed}/>
 }
 
 view BedHeader(own: OwnBed) {

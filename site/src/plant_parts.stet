@@ -3,12 +3,12 @@ import icons { Icon }
 import ../../share/garden { Light, Plant, Soil }
 import ./flowers { FlowerIcon }
 
-// A plant's picture and its name, which is a link. The children go below the name.
-pub view PlantTitle(plant: Plant, children: view(), ...a) {
+// A plant's picture and its name. The children go below the name.
+pub view PlantTitle(plant: Plant, children: view()) {
   <div class="plant-title">
     <FlowerIcon color={plant.color} shape={plant.shape}/>
     <div>
-      <h3><a ...>{plant.name}</a></h3>
+      <h3>{plant.name}</h3>
       <p>children()</p>
     </div>
   </div>

@@ -27,5 +27,13 @@ li > span {
 .clods { fill: var(--bare-earth) }
 .plant-label { fill: #f6e7c4; stroke: #9c7b48; stroke-width: 0.8 }
 
+.preview svg { opacity: 0.6; transform-origin: bottom }
+
+@media (prefers-reduced-motion: no-preference) {
+  .preview svg { animation: sprout 250ms ease-out }
+}
+
+@keyframes sprout { from { transform: scale(0.5, 0) } }
+
 .year-summary p { margin: 0 }
 .year-summary strong { color: var(--primary-text); font: 700 2.25rem/1 var(--font-heading) }

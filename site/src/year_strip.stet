@@ -5,16 +5,19 @@ import ../../share/garden { Bed, Color, Plant, Shape }
 import ../../share/months { Month }
 import ./flowers { Flower }
 
-pub view YearStrip(bed: Bed, accepted: [Plant]) {
+// The plants in `preview` are drawn faintly in the bare months that they would fill.
+pub view YearStrip(bed: Bed, accepted: [Plant], preview: [Plant] = []) {
   var today = locale.local_date(Clock.now())
   live bare = credit.bare_months(bed, accepted)
 
   <ol class="year-strip" aria-label="The year in {bed.name}">
     for month in Month.all {
       plants = accepted.filter(plant => plant.months.has(month))
+      tried = preview.filter(plant => @bare.has(month) and plant.months.has(month))
       caption = "{month.title}: {what_flowers(bed.blooming.has(month), plants)}"
       <li
         class={if @bare.has(month) { "bare" } else { "in-flower" }}
+        class.preview={not tried.is_empty()}
         aria-label={caption}
         aria-current={if @today?.month == Int(month) + 1 { "date" }}
         data-tip={caption}
@@ -25,6 +28,8 @@ pub view YearStrip(bed: Bed, accepted: [Plant]) {
             <path class="plant-label" d="M44 112V100H39V91H55V100H50V112Z"/>
           } else if bed.blooming.has(month) {
             <Clump looks={[seasonal_look(month)]}/>
+          } else if not tried.is_empty() {
+            <Clump looks={tried.map(plant => (plant.color, plant.shape))}/>
           } else {
             <path
               class="clods"

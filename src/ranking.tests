@@ -1,0 +1,61 @@
+import calls { Seen }
+import test_tabs { BrowserTab, css }
+import server/scenarios
+import ./account { joined }
+import ./beds { drawn_bare }
+import ./main { play }
+import ./samples { aster, border, cyclamen, daylily, heather, hellebore, offered, primrose }
+
+// The ranking on a bed's screen, with rows such as "Aster +2".
+pub fn shown_ranking(tab: BrowserTab) -> List<Text> {
+  (names, scores) = (tab.texts(css(".ranking h3")), tab.texts(css(".ranking .score strong")))
+  List.filled_by(names.size, i => "{names[i]} {scores[i]}")
+}
+
+test "a bed's screen ranks the offers that suit it by the bare months that they fill"
+    with scenarios, test_tabs {
+  play(() => {
+    (ann, gil) = (joined("ann"), joined("gil"))
+    for plant in [daylily, aster, cyclamen, hellebore, heather, primrose] {
+      _ = offered(gil, plant)
+    }
+
+    _ = offered(gil, Plant { ..aster, name: "Anemone" })  // This ties with the aster.
+
+    tab = ann.open_tab("/beds/{ann.send(Server.beds.add(border))}")
+    expect shown_ranking(tab) == ["Hellebore +4", "Primrose +3", "Aster +2", "Anemone +2"]
+    expect tab.texts(css(".ranking li:nth-child(3) .bright")) == ["Sep", "Oct"]
+    expect tab.texts(css(".ranking li:nth-child(3) .faded")) == ["Jun", "Jul", "Aug"]
+    expect tab.count(css(".ranking li:nth-child(3) .gap")) == 8
+
+    tab.click("Suited to this bed, but filling no bare month (1)")
+    expect tab.texts(css(".no-credit h3")) == ["Daylily"]
+    tab.click("Not suited to this bed (2)")
+    expect tab.texts(css(".unsuited h3")) == ["Cyclamen", "Heather"]
+    expect tab.texts(css(".unsuited p")) == ["Doesn't tolerate full sun", "Doesn't tolerate clay"]
+  })
+}
+
+test "pointing at an offer tries it out in the months that it would fill"
+    with scenarios, test_tabs {
+  play(() => {
+    (ann, _) = (joined("ann"), offered(joined("gil"), aster))
+    tab = ann.open_tab("/beds/{ann.send(Server.beds.add(border))}")
+    tab.hover(css(".ranking li"))
+    expect tab.texts(css(".year-strip .preview")) == ["Sep", "Oct"]
+    expect drawn_bare(tab) == "Jan Feb Mar Apr Sep Oct Nov Dec"
+    tab.hover("Edit bed")
+    expect tab.count(css(".year-strip .preview")) == 0
+  })
+}
+
+test "a member's own offers aren't ranked, and nor are withdrawn ones" with scenarios, test_tabs {
+  play(() => {
+    (ann, gil) = (joined("ann"), joined("gil"))
+    _ = offered(ann, aster)
+    gil.send(Server.offers.withdraw(offered(gil, primrose), Seen.of(primrose)))
+    tab = ann.open_tab("/beds/{ann.send(Server.beds.add(border))}")
+    expect shown_ranking(tab).is_empty()
+    expect tab.has_text(css(".empty"), "Nothing on offer fills this bed's bare months yet.")
+  })
+}
