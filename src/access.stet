@@ -4,7 +4,7 @@ import calls
 import server/backend { User }
 import server/private_rows { Private }
 import ../share/garden { Bed }
-import ./state { Offer, State }
+import ./state { Offer, Request, State }
 
 // ## Beds
 
@@ -17,10 +17,9 @@ pub fn own<T>(user: User, stored: Private<T>) -> read T? {
   stored.read(private_rows.read_as(user.id))
 }
 
-// The user's beds with their ids, oldest first.
-pub fn beds(db: State, user: User) -> List<(Text, Bed)> {
-  stored_beds = db.beds.all_with_key(it => it.owner, user.id).to_list()
-  stored_beds.filter_map(((id, stored)) => (id, try own(user, stored)?.description))
+// Gives the oldest first.
+pub fn bed_ids(db: State, user: User) -> List<Text> {
+  db.beds.all_with_key(it => it.owner, user.id).keys()
 }
 
 // Someone else's bed gets the same answer as one that has been deleted.
@@ -54,4 +53,37 @@ pub fn offers_open_to(db: State, user: User) -> List<(Text, Offer)> {
   db.offers.all()
     .to_list()
     .filter(((_, found)) => found.is_available() and found.giver_id != user.id)
+}
+
+pub fn offer_to_ask_for(db: State, user: User, id: Str) -> Offer {
+  found = offer(db, user, id)
+  if found.giver_id == user.id { fail calls.forbidden("You can't ask for your own plant.") }
+  found
+}
+
+// ## Requests
+
+// Only its giver and its asker can tell that a request exists.
+pub fn request(db: State, user: User, id: Str) -> Request {
+  claim if succeeds { result.giver_id == user.id or result.asker_id == user.id }
+
+  if db.requests.get(id) is some(found)
+      and (found.giver_id == user.id or found.asker_id == user.id) {
+    return found
+  }
+
+  fail calls.not_found("That isn't one of your requests.")
+}
+
+pub fn request_to_accept(db: State, user: User, id: Str) -> Request {
+  found = request(db, user, id)
+  if found.giver_id != user.id { fail calls.forbidden("Only the giver can accept a request.") }
+  found
+}
+
+pub fn requests_for_bed(db: State, user: User, bed_id: Str) -> List<(Text, Request)> {
+  db.requests
+    .all_with_key(it => it.bed, bed_id)
+    .to_list()
+    .filter(((_, found)) => found.asker_id == user.id)
 }

@@ -1,12 +1,13 @@
 import server/access_test { Customer }
 import server/scenarios { anonymous }
 import server/two_worlds
-import ../share/garden { Bed }
+import ../share/garden { Bed, Plant }
 import ./account { joined, signed_in }
 import ./main { play }
 import ./people { invited }
-import ./samples { aster, border, offered }
+import ./samples { asking, aster, border, offered, requested }
 import ./beds
+import ./requests
 
 // This fails if a user can see or change what's another's, or use what's only for staff. It finds
 // each export by itself. The list has what members are meant to share.
@@ -16,6 +17,7 @@ test "each route keeps users apart" with scenarios {
     :shared("/_calls/account/join"),
     :shared("/_calls/reset/*"),
     :shared_reply("/_calls/beds/one"),  // It has the offers that are ranked for the bed.
+    :shared_input("/_calls/requests/ask", "offer_id"),
   ])
 }
 
@@ -38,13 +40,16 @@ test "nobody else can tell what a member's bed is like" with scenarios {
   set_time_limit(5m)
   two_worlds.run(play, worlds => {
     (ann, gil) = (joined("ann"), joined("gil"))
-    _ = offered(gil, aster)
-    _ = worlds.secretly_either(
+    asters = offered(ann, aster)
+    added = worlds.secretly_either(
       owner: ann,
       outsiders: [gil, signed_in("admin"), anonymous()],
       () => ann.post_call(Server.beds.add(border)),
       () => ann.post_call(Server.beds.add(Bed { name: "Rockery", light: :shade, soil: :chalk })),
     )
+
+    // The aster suits only the first of these beds.
+    _ = gil.post_call(asking(added.text_at(""), asters, aster))
   })
 }
 
@@ -61,8 +66,13 @@ fn set_up_users(name: Str) -> Customer {
   expect signed_out.post("/_calls/sign_out", "").status() == 204
   ((clerk, _), (leaver, leaver_id)) =
     (invited("clerk-{name}", :staff), invited("left-{name}", :staff))
+  giver = joined("giver-{name}")
+  plant = Plant { ..aster, name: "{name}'s aster" }
+  offer_id = offered(giver, plant, 9)
+  giver.send(Server.requests.accept(requested(user, offer_id, plant), 1))
+  for asker in [copy user, copy leaver] { _ = requested(asker, offer_id, plant) }
   Customer {
-    people: [user],
+    people: [user, giver],
     staff: [copy admin, copy clerk],  // They may see every user's data.
     staff_only: ["/_calls/people/*"],
     refused: [(signed_out, "/_calls/account/my_name"), (clerk, only_for_admins)],

@@ -3,30 +3,57 @@ import calls { Edit, Seen }
 import server/backend { Tx, User }
 import server/private_rows { Private }
 import ../share/credit
-import ../share/garden { Bed }
+import ../share/garden { Bed, Plant }
+import ../share/status { Status }
 import ./access
+import ./account
+import ./exchange
 import ./offers { Listing }
 import ./ranking { Ranked }
 import ./state { SavedBed, State }
 
-pub data OwnBed { key id: Text, bed: Bed }
+// A plant that's in a bed, or has been asked for.
+pub data Planting {
+  key request_id: Text,
+  offer_id: Text,
+  plant: Plant,
+  giver: Text,
+  status: Status,
+}
+
+// `accepted` is the plants whose months are on the strip.
+pub data OwnBed { key id: Text, bed: Bed, plantings: List<Planting>, accepted: List<Plant> }
 
 // These come in one reply, so that the strip and the ranking always agree.
 pub data BedWithOffers { own: OwnBed, ranked: List<Ranked>, unsuited: List<Listing> }
 
+pub fn own_bed(db: State, user: User, id: Str) -> OwnBed {
+  bed = access.bed(db, user, id)
+  plantings = access.requests_for_bed(db, user, id)
+    .filter(((_, request)) => request.status == :waiting or request.status.is_on_strip())
+    .map(((request_id, request)) => Planting {
+      request_id,
+      offer_id: request.offer_id,
+      plant: exchange.offer_of(db, request).plant,
+      giver: account.name_of(db, request.giver_id),
+      status: request.status,
+    })
+
+  accepted = plantings.filter(it => it.status.is_on_strip()).map(it => it.plant)
+  OwnBed { id, bed, plantings, accepted }
+}
+
 export query mine(user: User, db: State) -> List<OwnBed> {
-  access.beds(db, user).map(((id, bed)) => OwnBed { id, bed })
+  access.bed_ids(db, user).map(id => own_bed(db, user, id))
 }
 
 export query one(user: User, db: State, id: Text) -> BedWithOffers {
-  bed = access.bed(db, user, id)
+  own = own_bed(db, user, id)
   listings =
     access.offers_open_to(db, user).map(((offer_id, offer)) => offers.listing(db, offer_id, offer))
-  BedWithOffers {
-    own: OwnBed { id, bed },
-    ranked: ranking.rank(bed, [], listings),
-    unsuited: listings.filter(offer => not credit.suits(offer.plant, bed)),
-  }
+  ranked = ranking.rank(own.bed, own.accepted, listings)
+  unsuited = listings.filter(offer => not credit.suits(offer.plant, own.bed))
+  BedWithOffers { own, ranked, unsuited }
 }
 
 export mutation add(user: User, edit db: State, edit tx: Tx, bed: Bed) -> Text {

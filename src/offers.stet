@@ -45,6 +45,8 @@ fn own_offer(id: Str, offer: Offer) -> OwnOffer {
   }
 }
 
+fn was_asked_for(db: State, id: Str) -> Bool { db.requests.count_by(it => it.offer, id) > 0 }
+
 // Gives the newest first.
 export query mine(user: User, db: State) -> List<OwnOffer> {
   access.own_offers(db, user).reversed().map(((id, offer)) => own_offer(id, offer))
@@ -69,6 +71,10 @@ export mutation update(user: User, edit db: State, id: Text, change: Edit<Detail
   Details { plant, quantity, note } = details
   if quantity < saved.promised {
     fail calls.invalid("You've already promised {saved.promised}.", field: "quantity")
+  }
+
+  if plant != saved.plant and was_asked_for(db, id) {
+    fail calls.invalid("Someone has asked for this plant, so its description can't change.")
   }
 
   db.offers.put(id, Offer { ..saved, plant, quantity, note })

@@ -1,6 +1,10 @@
 // What every change has to obey. state.stet gives each rule its name, and has it checked.
+import server/private_rows
+import ../share/credit
+import ../share/garden { Plant }
+import ../share/status { Status }
 import ./roles { Role }
-import ./state { Offer, State }
+import ./state { Offer, Request, State }
 
 pub fn only_own_name(before: State, after: State, user_id: Str, role: Int) -> Bool {
   role >= Role.staff.rank() or after.names.all_changes(before.names, (id, _, _) => id == user_id)
@@ -11,10 +15,96 @@ pub fn only_own_beds(before: State, after: State, user_id: Str) -> Bool {
     and after.beds.all_new_values(before.beds, bed => bed.owner, owner => owner == user_id)
 }
 
+// An offer is never removed. Its count follows its requests, so `counts_add_up` guards that.
 pub fn only_own_offers(before: State, after: State, user_id: Str) -> Bool {
   after.offers.all_changes(before.offers, (_, old_offer, new_offer) => {
     offer = new_offer else return false
     previous = old_offer else return offer.giver_id == user_id
-    previous.giver_id == user_id and offer.giver_id == user_id
+    if previous.giver_id == user_id { return offer.giver_id == user_id }
+    wording(offer) == wording(previous) and offer.is_withdrawn == previous.is_withdrawn
   })
+}
+
+fn wording(offer: Offer) -> (Text, Plant, Text, Int) {
+  (offer.giver_id, offer.plant, offer.note, offer.quantity)
+}
+
+pub fn asked_plants_are_fixed(before: State, after: State) -> Bool {
+  after.offers.all_changes(before.offers, (id, old_offer, new_offer) => {
+    previous = old_offer else return true
+    new_offer?.plant == previous.plant or before.requests.count_by(it => it.offer, id) == 0
+  })
+}
+
+pub fn asks_for_own_bed(before: State, after: State, user_id: Str) -> Bool {
+  after.requests.all_new_values(
+    before.requests,
+    request => (request.asker_id, request.giver_id, request.bed_id),
+    ((asker_id, giver_id, bed_id)) => {
+      asker_id == user_id and giver_id != user_id and after.beds.get(bed_id)?.owner == user_id
+    },
+  )
+}
+
+// Each request that has just got this status is for a plant that suits its bed.
+pub fn suits_when(reached: Status, before: State, after: State) -> Bool {
+  after.requests.all_changes(before.requests, (_, old_request, new_request) => {
+    request = new_request else return true
+    if request.status != reached or old_request?.status == reached { return true }
+    offer = after.offers.get(request.offer_id) else return false
+    stored = after.beds.get(request.bed_id) else return false
+    bed = stored.read(private_rows.read_as(request.asker_id)) else return false
+    credit.suits(offer.plant, bed.description)
+  })
+}
+
+pub fn only_giver_answers(before: State, after: State, user_id: Str) -> Bool {
+  after.requests.all_changes(before.requests, (_, old_request, new_request) => {
+    request = new_request else return true
+    is_answer = request.status is :accepted | :declined and old_request?.status != request.status
+    takes_more = request.granted > (old_request?.granted else 0)
+    request.giver_id == user_id or not (is_answer or takes_more)
+  })
+}
+
+table follows(from: Status, to: Status) -> Bool {
+  :waiting   | :accepted or :declined or :canceled or :closed => true
+  :accepted  | :collected or :canceled => true
+  :collected | :lost                   => true
+  _          | _                       => false
+}
+
+// A request begins by waiting and is never removed. Only its status changes, and with that, how
+// many plants it takes.
+pub fn requests_move_forward(before: State, after: State) -> Bool {
+  after.requests.all_changes(before.requests, (_, old_request, new_request) => {
+    request = new_request else return false
+    previous = old_request else return request.status == :waiting
+    request == previous
+      or (follows(previous.status, request.status) and terms(request) == terms(previous))
+  })
+}
+
+fn terms(request: Request) -> (Text, Text, Text, Text, Int) {
+  (request.offer_id, request.bed_id, request.giver_id, request.asker_id, request.wanted)
+}
+
+// With the limit on an Offer's `promised`, this means that no plant is given twice.
+pub fn counts_add_up(before: State, after: State) -> Bool {
+  after.requests.totals_match(
+    before.requests,
+    key: request => request.offer_id,
+    amount: request => request.granted,
+    totals: after.offers,
+    totals_before: before.offers,
+    total: offer => offer.promised,
+  )
+}
+
+pub fn requests_name_giver(before: State, after: State) -> Bool {
+  after.requests.all_new_values(
+    before.requests,
+    request => (request.offer_id, request.giver_id),
+    ((offer_id, giver_id)) => after.offers.get(offer_id)?.giver_id == giver_id,
+  )
 }

@@ -1,8 +1,11 @@
 // The bed and the plants that the tests use. Each plant's comment says what it does for the border.
+import calls { ExportCall, Seen }
 import server/scenarios { TestClient }
 import ../share/garden { Bed, Plant, Quantity }
 import ../share/months { Month }
 import ./offers { Details }
+import ./requests
+import ./beds
 
 // It's bare from September to April.
 pub const border = Bed {
@@ -28,4 +31,18 @@ pub const heather = Plant { ..suited("Heather", Month.all), soils: [:sand] }
 // Returns the offer's id.
 pub fn offered(giver: TestClient, plant: Plant, quantity: Quantity = 1) -> Text {
   giver.send(Server.offers.add(Details { plant, quantity }))
+}
+
+pub fn asking(
+  bed_id: Str,
+  offer_id: Str,
+  plant: Plant,
+  quantity: Quantity = 1,
+) -> ExportCall<Text> {
+  Server.requests.ask(bed_id, offer_id, Seen.of(plant), quantity)
+}
+
+// Asks for a plant for a new border, and returns the request's id.
+pub fn requested(asker: TestClient, offer_id: Str, plant: Plant, quantity: Quantity = 1) -> Text {
+  asker.send(asking(asker.send(Server.beds.add(border)), offer_id, plant, quantity))
 }

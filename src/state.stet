@@ -5,6 +5,7 @@ import server/private_rows { Private }
 import server/saved_state
 import server/store
 import ../share/garden { Bed, Note, Plant, Quantity }
+import ../share/status { Status }
 import ./roles { Role }
 import ./rules
 
@@ -39,11 +40,40 @@ pub OfferIndexes is store.Indexes<Text, Offer> {
   fn add_keys(edit self, _id: Text, offer: Offer) { @giver.add(offer.giver_id) }
 }
 
+pub data Request {
+  offer_id: Text,
+  bed_id: Text,
+  giver_id: Text,
+  asker_id: Text,
+  wanted: Quantity,
+  would_fill: Size,  // the plant's credit in that bed, when it was asked for
+  asked_at: Moment,
+  status: Status = :waiting,
+  granted: Size = 0,  // how many plants it takes from the offer
+} where granted <= wanted and (granted > 0) == status.takes_plants()
+
+pub data RequestIndexes {
+  offer: store.Index<Text>,
+  bed: store.Index<Text>,
+  giver: store.Index<Text>,
+  asker: store.Index<Text>,
+}
+
+pub RequestIndexes is store.Indexes<Text, Request> {
+  fn add_keys(edit self, _id: Text, request: Request) {
+    @offer.add(request.offer_id)
+    @bed.add(request.bed_id)
+    @giver.add(request.giver_id)
+    @asker.add(request.asker_id)
+  }
+}
+
 pub type State {
   // By user id. Show these to others, and not email addresses.
   pub names: store.Table<Text, UserName> = store.Table(),
   pub beds: store.Table<Text, Private<SavedBed>, store.InMemory, BedIndexes> = store.Table(),
   pub offers: store.Table<Text, Offer, store.InMemory, OfferIndexes> = store.Table(),
+  pub requests: store.Table<Text, Request, store.InMemory, RequestIndexes> = store.Table(),
 }
 
 pub State is store.Tables
@@ -85,5 +115,51 @@ pub State is saved_state.Stored {
       rules.only_own_offers(before, after, user_id),
     )
     proved require own_offers
+
+    fixed_plants = tx.keeps_rule(
+      "a plant that's been asked for keeps its description",
+      rules.asked_plants_are_fixed(before, after),
+    )
+    proved require fixed_plants
+
+    own_requests = tx.keeps_rule(
+      "a member asks in their own name, for their own bed",
+      rules.asks_for_own_bed(before, after, user_id),
+    )
+    proved require own_requests
+
+    suited = tx.keeps_rule(
+      "a plant is only asked for if it suits the bed",
+      rules.suits_when(:waiting, before, after),
+    )
+    proved require suited
+
+    tx.guard_rule(
+      "a plant is only accepted if it suits the bed",
+      rules.suits_when(:accepted, before, after),
+    )
+
+    giver_answers = tx.keeps_rule(
+      "only the giver accepts or declines a request",
+      rules.only_giver_answers(before, after, user_id),
+    )
+    proved require giver_answers
+
+    forward =
+      tx.keeps_rule("a request only moves forward", rules.requests_move_forward(before, after))
+    proved require forward
+  }
+
+  // A release also tests these on the rows that it starts with.
+  fn invariants(before: State, after: State, edit checks: saved_state.Checks) {
+    counts =
+      checks.keeps_rule("an offer's count matches its requests", rules.counts_add_up(before, after))
+    proved require counts
+
+    givers = checks.keeps_rule(
+      "a request goes to its offer's giver",
+      rules.requests_name_giver(before, after),
+    )
+    proved require givers
   }
 }

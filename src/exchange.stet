@@ -1,0 +1,42 @@
+// The changes that a request goes through. Each keeps the offer's count in step with it. The
+// callers have asked access.stet whether the user may make them.
+import calls
+import ../share/garden { Quantity }
+import ./state { Offer, Request, State }
+
+pub fn offer_of(db: State, request: Request) -> Offer {
+  db.offers.get(request.offer_id) else panic("a request's offer is never removed")
+}
+
+pub fn check_enough_left(offer: Offer, quantity: Quantity) {
+  claim succeeds == (not offer.is_withdrawn and offer.promised + quantity <= offer.quantity)
+
+  if offer.is_withdrawn { fail calls.invalid("This offer has been withdrawn.") }
+  if offer.remaining() == 0 { fail calls.invalid("The last of these has been promised.") }
+  if quantity > offer.remaining() { fail calls.invalid("Only {offer.remaining()} left.") }
+}
+
+pub fn accept(edit db: State, id: Str, request: Request, quantity: Quantity) {
+  // The rules would all hold if nothing were ever accepted, so this says just when a request is.
+  spec was = offer_of(old db, request)
+  claim succeeds
+    == (request.status == :waiting
+      and quantity <= request.wanted
+      and not was.is_withdrawn
+      and was.promised + quantity <= was.quantity)
+  claim if succeeds {
+    db.offers.row(request.offer_id) is some(now)
+      and now.promised == was.promised + quantity
+      and now.promised <= now.quantity
+  }
+
+  if request.status != :waiting {
+    fail calls.invalid("That request has already been {request.status.name}.")
+  }
+
+  if quantity > request.wanted { fail calls.invalid("They only asked for {request.wanted}.") }
+  offer = offer_of(db, request)
+  check_enough_left(offer, quantity)
+  db.offers.put(request.offer_id, Offer { ..offer, promised: offer.promised + quantity })
+  db.requests.put(id, Request { ..request, status: :accepted, granted: quantity })
+}

@@ -1,0 +1,50 @@
+// Asking for a plant, and answering.
+import calls { Seen }
+import server/backend { Tx, User }
+import ../share/credit
+import ../share/garden { Plant, Quantity }
+import ./access
+import ./beds
+import ./exchange
+import ./state { Request, State }
+
+// `seen` is the plant as it was described to the asker. This returns the request's id.
+export mutation ask(
+  user: User,
+  edit db: State,
+  edit tx: Tx,
+  bed_id: Text,
+  offer_id: Text,
+  seen: Seen<Plant>,
+  quantity: Quantity = 1,
+) -> Text {
+  own = beds.own_bed(db, user, bed_id)
+  offer = access.offer_to_ask_for(db, user, offer_id)
+  seen.check_unchanged(offer.plant)
+  if not credit.suits(offer.plant, own.bed) {
+    fail calls.invalid("That plant doesn't suit this bed's light and soil.")
+  }
+
+  if own.plantings.any(it => it.offer_id == offer_id and it.status == :waiting) {
+    fail calls.invalid("You've already asked for that plant for this bed.")
+  }
+
+  exchange.check_enough_left(offer, quantity)
+  id = tx.new_id()
+  db.requests.insert(id, Request {
+    offer_id,
+    bed_id,
+    giver_id: offer.giver_id,
+    asker_id: user.id,
+    wanted: quantity,
+    would_fill: credit.months_filled(offer.plant, credit.bare_months(own.bed, own.accepted)).size,
+    asked_at: tx.now,
+  })
+
+  id
+}
+
+// This needs no `Seen`, since nothing about a request changes while it's waiting.
+export mutation accept(user: User, edit db: State, id: Text, quantity: Quantity = 1) {
+  exchange.accept(edit db, id, access.request_to_accept(db, user, id), quantity)
+}

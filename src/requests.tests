@@ -1,0 +1,127 @@
+// These call the server directly, as anyone could.
+import calls { Edit }
+import tasks
+import server/scenarios { TestClient, anonymous, kill, start }
+import ./account { joined, signed_in }
+import ./main { play }
+import ./offers { Details }
+import ./samples {
+  asking, aster, border, cyclamen, heather, hellebore, offered, primrose, requested,
+}
+
+with scenarios
+
+fn remaining(giver: TestClient, offer_id: Str) -> Int {
+  giver.send(Server.offers.one_of_mine(offer_id)).remaining
+}
+
+fn scores(owner: TestClient, bed_id: Str) -> List<Text> {
+  owner.send(Server.beds.one(bed_id)).ranked.map(row => "{row.offer.plant.name} {row.fills.size}")
+}
+
+test "a plant changes its own bed's ranking once it's accepted, and that outlasts a restart" {
+  play(() => {
+    (ann, gil) = (joined("ann"), joined("gil"))
+    (bed, other_bed) = (ann.send(Server.beds.add(border)), ann.send(Server.beds.add(border)))
+    for plant in [primrose, aster] { _ = offered(gil, plant) }
+    id = ann.send(asking(bed, offered(gil, hellebore, 2), hellebore))
+    expect scores(ann, bed) == ["Hellebore 4", "Primrose 3", "Aster 2"]
+
+    gil.send(Server.requests.accept(id, 1))
+    kill()
+    start([])
+    expect scores(ann, bed) == ["Aster 2", "Primrose 0", "Hellebore 0"]
+    expect scores(ann, other_bed) == ["Hellebore 4", "Primrose 3", "Aster 2"]
+  })
+}
+
+test "a request that can't be met is refused, with the reason" {
+  play(() => {
+    (ann, gil) = (joined("ann"), joined("gil"))
+    (bed, asters) = (ann.send(Server.beds.add(border)), offered(gil, aster, 2))
+    for plant in [cyclamen, heather] {
+      expect ann.send(asking(bed, offered(gil, plant), plant)) fails e
+        and e.message.contains("doesn't suit")
+    }
+
+    expect ann.send(asking(bed, offered(ann, aster), aster)) fails e
+      and e.message.contains("your own plant")
+    expect joined("bo").send(asking(bed, asters, aster)) fails e and e.kind is :not_found
+    expect ann.send(asking(bed, asters, primrose)) fails e and e.code == "changed_elsewhere"
+    expect ann.send(asking(bed, asters, aster, 3)) fails e and e.message == "Only 2 left."
+    _ = ann.send(asking(bed, asters, aster, 2))
+    expect ann.send(asking(bed, asters, aster)) fails e and e.message.contains("already asked")
+  })
+}
+
+test "only the giver can accept a request, and only once" {
+  play(() => {
+    (ann, gil) = (joined("ann"), joined("gil"))
+    accepting = Server.requests.accept(requested(ann, offered(gil, aster, 5), aster), 1)
+    expect ann.send(accepting) fails e and e.message == "Only the giver can accept a request."
+    expect signed_in("admin").send(accepting) fails e and e.kind is :not_found
+    expect anonymous().send(accepting) fails e and e.kind is :signed_out
+    gil.send(accepting)
+    expect gil.send(accepting) fails e and e.message == "That request has already been accepted."
+  })
+}
+
+test "a giver can accept for fewer than were asked for, but never for more than remain" {
+  play(() => {
+    (ann, gil) = (joined("ann"), joined("gil"))
+    asters = offered(gil, aster, 3)
+    ids = List.filled_by(3, _ => requested(ann, asters, aster, 2))
+    expect gil.send(Server.requests.accept(ids[0], 3)) fails e
+      and e.message == "They only asked for 2."
+    gil.send(Server.requests.accept(ids[0], 2))
+    expect gil.send(Server.requests.accept(ids[1], 2)) fails e and e.message == "Only 1 left."
+    gil.send(Server.requests.accept(ids[1], 1))
+    expect gil.send(Server.requests.accept(ids[2], 1)) fails e
+      and e.message.contains("The last of these")
+    expect remaining(gil, asters) == 0 and scores(ann, ann.send(Server.beds.add(border))).is_empty()
+  })
+}
+
+test "of five requests that are accepted at once, only as many succeed as there are plants" {
+  play(() => {
+    (ann, gil) = (joined("ann"), joined("gil"))
+    asters = offered(gil, aster, 3)
+    ids = List.filled_by(5, _ => requested(ann, asters, aster))
+    simulate(only: [], () => {
+      replies = tasks.map_index(5, i => gil.post_call(Server.requests.accept(ids[i], 1)))
+      expect replies.count(reply => reply.status() == 200) == 3 and remaining(gil, asters) == 0
+    })
+  })
+}
+
+test "an acceptance is counted once, even if the server crashes or its disk fails" {
+  play(() => {
+    gil = joined("gil")
+    asters = offered(gil, aster, 5)
+    accepting = Server.requests.accept(requested(joined("ann"), asters, aster, 2), 2)
+    same_call = gil.with_header("idempotency-key", "first-try")
+    _ = simulate(() => same_call.post_call(accepting))
+    same_call.send(accepting)
+    expect remaining(gil, asters) == 3
+  })
+}
+
+test "a giver can't redescribe a plant that's been asked for, or offer fewer than they've promised" {
+  play(() => {
+    gil = joined("gil")
+    (id, saved) = (offered(gil, aster, 3), Details { plant: aster, quantity: 3 })
+    gil.send(Server.requests.accept(requested(joined("ann"), id, aster, 2), 2))
+    expect gil.send(Server.offers.update(id, Edit.of(saved, Details {
+      ..saved,
+      plant: primrose,
+    }))) fails e and e.message.contains("Someone has asked")
+
+    expect gil.send(Server.offers.update(id, Edit.of(saved, Details {
+      ..saved,
+      quantity: 1,
+    }))) fails e and e.message == "You've already promised 2."
+
+    _ = gil.send(Server.offers.update(id, Edit.of(saved, Details { ..saved, quantity: 2 })))
+    expect remaining(gil, id) == 0
+  })
+}
