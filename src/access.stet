@@ -4,6 +4,7 @@ import calls
 import server/backend { User }
 import server/private_rows { Private }
 import ../share/garden { Bed }
+import ../share/status { Side, Status }
 import ./state { Offer, Request, State }
 
 // ## Beds
@@ -79,6 +80,31 @@ pub fn request_to_accept(db: State, user: User, id: Str) -> Request {
   found = request(db, user, id)
   if found.giver_id != user.id { fail calls.forbidden("Only the giver can accept a request.") }
   found
+}
+
+pub fn side(user: User, found: Request) -> Side {
+  if found.giver_id == user.id { :giver } else { :asker }
+}
+
+// Accepting isn't here, since it takes a quantity, and has a mutation of its own.
+table may_move(who: Side, from: Status, to: Status) -> Bool {
+  :giver | :waiting   | :declined  => true
+  :asker | :waiting   | :canceled  => true
+  _      | :accepted  | :canceled  => true
+  :asker | :accepted  | :collected => true
+  :asker | :collected | :lost      => true
+  _      | _          | _          => false
+}
+
+// The page offers just these, so it has no button that the server would refuse.
+pub fn moves(user: User, found: Request) -> List<Status> {
+  Status.all.filter(to => may_move(side(user, found), found.status, to))
+}
+
+pub fn permit_move(user: User, found: Request, to: Status) {
+  if not may_move(side(user, found), found.status, to) {
+    fail calls.forbidden("You can't mark this request as {to.name}.")
+  }
 }
 
 pub fn requests_for_bed(db: State, user: User, bed_id: Str) -> List<(Text, Request)> {

@@ -65,10 +65,24 @@ export mutation add(user: User, edit db: State, edit tx: Tx, bed: Bed) -> Text {
 export mutation update(user: User, edit db: State, id: Text, change: Edit<Bed>) -> Bed {
   bed = change.over(access.bed(db, user, id))
   db.beds.put(id, Private(user.id, SavedBed { description: bed }))
+  cancel_unsuited_requests(edit db, user, id, bed)
   bed
+}
+
+fn cancel_unsuited_requests(edit db: State, user: User, bed_id: Str, bed: Bed) {
+  for (id, _) in access.requests_for_bed(db, user, bed_id) {
+    request = access.request(db, user, id)
+    if request.status == :waiting and not credit.suits(exchange.offer_of(db, request).plant, bed) {
+      exchange.move(edit db, id, request, :canceled)
+    }
+  }
 }
 
 export mutation delete(user: User, edit db: State, id: Text, seen: Seen<Bed>) {
   seen.check_unchanged(access.bed(db, user, id))
+  if access.requests_for_bed(db, user, id).any(((_, request)) => request.status.is_open()) {
+    fail calls.invalid("This bed has open requests. Cancel them, or collect their plants, first.")
+  }
+
   db.beds.remove(id)
 }

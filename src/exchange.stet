@@ -2,6 +2,7 @@
 // callers have asked access.stet whether the user may make them.
 import calls
 import ../share/garden { Quantity }
+import ../share/status { Status }
 import ./state { Offer, Request, State }
 
 pub fn offer_of(db: State, request: Request) -> Offer {
@@ -39,4 +40,23 @@ pub fn accept(edit db: State, id: Str, request: Request, quantity: Quantity) {
   check_enough_left(offer, quantity)
   db.offers.put(request.offer_id, Offer { ..offer, promised: offer.promised + quantity })
   db.requests.put(id, Request { ..request, status: :accepted, granted: quantity })
+}
+
+// Makes any move but accepting. The plants of a canceled request go back on offer.
+pub fn move(edit db: State, id: Str, request: Request, to: Status) {
+  granted = if to.takes_plants() { request.granted } else { 0 }
+  if granted != request.granted {
+    offer = offer_of(db, request)
+    db.offers.put(request.offer_id, Offer { ..offer, promised: offer.promised - request.granted })
+  }
+
+  db.requests.put(id, Request { ..request, status: to, granted })
+}
+
+pub fn withdraw(edit db: State, offer_id: Str, offer: Offer) {
+  db.offers.put(offer_id, Offer { ..offer, is_withdrawn: true })
+  for id in db.requests.all_with_key(it => it.offer, offer_id).keys() {
+    request = db.requests.get(id) else continue
+    if request.status == :waiting { move(edit db, id, request, :closed) }
+  }
 }

@@ -4,6 +4,7 @@ import server/backend { Tx, User }
 import ../share/garden { Note, Plant, Quantity }
 import ./access
 import ./account
+import ./exchange
 import ./state { Offer, State }
 
 // What a giver fills in. `quantity` includes the plants that they've already promised.
@@ -84,5 +85,5 @@ export mutation update(user: User, edit db: State, id: Text, change: Edit<Detail
 export mutation withdraw(user: User, edit db: State, id: Text, seen: Seen<Plant>) {
   offer = access.own_offer(db, user, id)
   seen.check_unchanged(offer.plant)
-  db.offers.put(id, Offer { ..offer, is_withdrawn: true })
+  exchange.withdraw(edit db, id, offer)
 }

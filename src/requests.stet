@@ -3,6 +3,7 @@ import calls { Seen }
 import server/backend { Tx, User }
 import ../share/credit
 import ../share/garden { Plant, Quantity }
+import ../share/status { Status }
 import ./access
 import ./beds
 import ./exchange
@@ -47,4 +48,11 @@ export mutation ask(
 // This needs no `Seen`, since nothing about a request changes while it's waiting.
 export mutation accept(user: User, edit db: State, id: Text, quantity: Quantity = 1) {
   exchange.accept(edit db, id, access.request_to_accept(db, user, id), quantity)
+}
+
+export mutation move(user: User, edit db: State, id: Text, seen: Seen<Status>, to: Status) {
+  request = access.request(db, user, id)
+  seen.check_unchanged(request.status, "That request is now {request.status.name}.")
+  access.permit_move(user, request, to)
+  exchange.move(edit db, id, request, to)
 }

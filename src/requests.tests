@@ -1,7 +1,8 @@
 // These call the server directly, as anyone could.
-import calls { Edit }
+import calls { Edit, ExportCall }
 import tasks
 import server/scenarios { TestClient, anonymous, kill, start }
+import ../share/garden { Bed }
 import ./account { joined, signed_in }
 import ./main { play }
 import ./offers { Details }
@@ -123,5 +124,108 @@ test "a giver can't redescribe a plant that's been asked for, or offer fewer tha
 
     _ = gil.send(Server.offers.update(id, Edit.of(saved, Details { ..saved, quantity: 2 })))
     expect remaining(gil, id) == 0
+  })
+}
+
+fn moving(id: Str, from: Status, to: Status) -> ExportCall<()> {
+  Server.requests.move(id, Seen.of(from), to)
+}
+
+fn accepted_plants(owner: TestClient) -> List<Plant> {
+  owner.send(Server.beds.mine()).flat_map(own => own.accepted)
+}
+
+test "when either person cancels an accepted request, the plants go back and leave the strip" {
+  play(() => {
+    (ann, gil) = (joined("ann"), joined("gil"))
+    asters = offered(gil, aster, 3)
+    for person in [copy ann, copy gil] {
+      id = requested(ann, asters, aster, 3)
+      gil.send(Server.requests.accept(id, 2))
+      expect remaining(gil, asters) == 1 and accepted_plants(ann) == [aster]
+      person.send(moving(id, :accepted, :canceled))
+      expect remaining(gil, asters) == 3 and accepted_plants(ann).is_empty()
+      expect gil.send(Server.requests.accept(id, 1)) fails e and e.message.contains("been canceled")
+    }
+  })
+}
+
+test "a collected plant stays on the strip until it's lost, and never goes back on offer" {
+  play(() => {
+    (ann, gil) = (joined("ann"), joined("gil"))
+    asters = offered(gil, aster, 3)
+    id = requested(ann, asters, aster)
+    gil.send(Server.requests.accept(id, 1))
+    ann.send(moving(id, :accepted, :collected))
+    expect remaining(gil, asters) == 2 and accepted_plants(ann) == [aster]
+    expect gil.send(moving(id, :collected, :canceled)) fails e and e.kind is :forbidden
+    expect gil.send(moving(id, :collected, :lost)) fails e and e.kind is :forbidden
+    ann.send(moving(id, :collected, :lost))
+    expect remaining(gil, asters) == 2 and accepted_plants(ann).is_empty()
+  })
+}
+
+test "nobody makes the other person's move, or moves from a screen that's out of date" {
+  play(() => {
+    (ann, gil) = (joined("ann"), joined("gil"))
+    id = requested(ann, offered(gil, aster), aster)
+    expect joined("bo").send(moving(id, :waiting, :canceled)) fails e and e.kind is :not_found
+    for to in Status.all {
+      if to != :canceled {
+        expect ann.send(moving(id, :waiting, to)) fails e and e.kind is :forbidden
+      }
+
+      if to != :declined {
+        expect gil.send(moving(id, :waiting, to)) fails e and e.kind is :forbidden
+      }
+    }
+
+    gil.send(Server.requests.accept(id, 1))
+    expect ann.send(moving(id, :waiting, :canceled)) fails e
+      and e.message == "That request is now accepted."
+    expect gil.send(moving(id, :accepted, :collected)) fails e and e.kind is :forbidden
+  })
+}
+
+test "withdrawing an offer closes its waiting requests, and the accepted ones stand" {
+  play(() => {
+    (ann, gil) = (joined("ann"), joined("gil"))
+    asters = offered(gil, aster, 3)
+    (first, second) = (requested(ann, asters, aster), requested(ann, asters, aster))
+    gil.send(Server.requests.accept(first, 1))
+    gil.send(Server.offers.withdraw(asters, Seen.of(aster)))
+    expect accepted_plants(ann) == [aster]
+    expect gil.send(Server.requests.accept(second, 1)) fails e and e.message.contains("been closed")
+    expect requested(ann, asters, aster) fails e and e.message == "This offer has been withdrawn."
+  })
+}
+
+test "changing a bed cancels just the waiting requests that no longer suit it" {
+  play(() => {
+    (ann, gil) = (joined("ann"), joined("gil"))
+    bed = ann.send(Server.beds.add(border))
+    easygoing = Plant { ..primrose, soils: [:clay, :sand] }
+    ids = [aster, hellebore, easygoing].map(
+      plant => ann.send(asking(bed, offered(gil, plant), plant))
+    )
+    gil.send(Server.requests.accept(ids[0], 1))
+    _ = ann.send(Server.beds.update(bed, Edit.of(border, Bed { ..border, soil: :sand })))
+    plantings = ann.send(Server.beds.one(bed)).own.plantings
+    expect plantings.map(it => "{it.plant.name} {it.status.name}")
+      == ["Aster accepted", "Primrose waiting"]
+  })
+}
+
+test "a bed can't be deleted until its requests are settled" {
+  play(() => {
+    (ann, gil) = (joined("ann"), joined("gil"))
+    bed = ann.send(Server.beds.add(border))
+    id = ann.send(asking(bed, offered(gil, aster), aster))
+    deleting = Server.beds.delete(bed, Seen.of(border))
+    expect ann.send(deleting) fails e and e.message.contains("has open requests")
+    gil.send(Server.requests.accept(id, 1))
+    expect ann.send(deleting) fails e and e.message.contains("has open requests")
+    ann.send(moving(id, :accepted, :collected))
+    ann.send(deleting)
   })
 }

@@ -67,6 +67,18 @@ pub fn only_giver_answers(before: State, after: State, user_id: Str) -> Bool {
   })
 }
 
+// Anyone who may withdraw an offer closes its requests by doing so.
+pub fn only_own_requests(before: State, after: State, user_id: Str) -> Bool {
+  after.requests.all_changes(before.requests, (_, old_request, new_request) => {
+    request = new_request else return true
+    old_request?.status == request.status or match request.status {
+      :collected | :lost => request.asker_id == user_id
+      :closed => after.offers.get(request.offer_id)?.is_withdrawn == true
+      else => request.asker_id == user_id or request.giver_id == user_id
+    }
+  })
+}
+
 table follows(from: Status, to: Status) -> Bool {
   :waiting   | :accepted or :declined or :canceled or :closed => true
   :accepted  | :collected or :canceled => true

@@ -148,6 +148,12 @@ pub State is saved_state.Stored {
     forward =
       tx.keeps_rule("a request only moves forward", rules.requests_move_forward(before, after))
     proved require forward
+
+    own_moves = tx.keeps_rule(
+      "only its own two people move a request",
+      rules.only_own_requests(before, after, user_id),
+    )
+    proved require own_moves
   }
 
   // A release also tests these on the rows that it starts with.

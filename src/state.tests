@@ -130,3 +130,9 @@ test "a request only moves forward" {
     == rule
   expect broken_rule("ann", db => db.requests.remove("first")) == rule
 }
+
+test "only its own two people move a request" {
+  rule = "only its own two people move a request"
+  expect is_allowed("ann", db => force_status(edit db, :canceled))
+  expect broken_rule("bo", db => force_status(edit db, each(:canceled, :closed))) == rule
+}
