@@ -38,7 +38,7 @@ The brief is silent on these. Each says what the app does until the owner decide
 - A bed has at most one waiting request for each offer.
 - Waiting requests reserve nothing. They go on waiting when the last plant goes, since it may come back.
 - Either person can cancel an accepted request until the asker marks it collected. The plants go back on offer, and their months leave the strip.
-- If a collected plant dies, its owner can mark it lost. Its months are bare again, and the giver's count stays as it was.
+- If a collected plant dies, its owner can mark it lost. Its months are bare again. The giver isn't told, and their count stays as it was.
 - Withdrawing an offer is final. It closes the waiting requests, and the accepted ones stand.
 - Changing a bed's light or soil cancels its waiting requests for plants that no longer suit it.
 - A bed can't be deleted while one of its requests is waiting, or is accepted and not yet collected.

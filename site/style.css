@@ -25,6 +25,7 @@ h1 { font-size: 2.25rem; line-height: 1.15 }
 h2 { font-family: var(--font-heading); font-size: 1.45rem }
 h3 { font-size: 1.2rem }
 h1, h2, h3, p { overflow-wrap: anywhere }
+.as-typed { white-space: pre-line; overflow-wrap: anywhere }
 
 .brand { font-family: var(--font-heading); font-size: 1.2rem }
 .account-link { display: flex; align-items: center; gap: 0.5rem; color: inherit; text-decoration: none }

@@ -23,13 +23,15 @@ pub fn bed_ids(db: State, user: User) -> List<Text> {
   db.beds.all_with_key(it => it.owner, user.id).keys()
 }
 
+pub fn find_bed(db: State, user: User, id: Str) -> Bed? {
+  stored = try db.beds.get(id)
+  own(user, stored)?.description
+}
+
 // Someone else's bed gets the same answer as one that has been deleted.
 pub fn bed(db: State, user: User, id: Str) -> Bed {
-  if db.beds.get(id) is some(stored) and own(user, stored) is some(saved) {
-    return saved.description
-  }
-
-  fail calls.not_found("That isn't one of your beds. It may have been deleted.")
+  find_bed(db, user, id)
+    else fail calls.not_found("That isn't one of your beds. It may have been deleted.")
 }
 
 // ## Offers
@@ -86,6 +88,11 @@ pub fn side(user: User, found: Request) -> Side {
   if found.giver_id == user.id { :giver } else { :asker }
 }
 
+// What becomes of a plant in its new bed is private, so its giver goes on seeing it as collected.
+pub fn visible_status(user: User, found: Request) -> Status {
+  if found.status == :lost and side(user, found) == :giver { :collected } else { found.status }
+}
+
 // Accepting isn't here, since it takes a quantity, and has a mutation of its own.
 table may_move(who: Side, from: Status, to: Status) -> Bool {
   :giver | :waiting   | :declined  => true
@@ -104,6 +111,13 @@ pub fn moves(user: User, found: Request) -> List<Status> {
 pub fn permit_move(user: User, found: Request, to: Status) {
   if not may_move(side(user, found), found.status, to) {
     fail calls.forbidden("You can't mark this request as {to.name}.")
+  }
+}
+
+pub fn requests(db: State, user: User, who: Side) -> List<(Text, Request)> {
+  match who {
+    :giver => db.requests.all_with_key(it => it.giver, user.id).to_list()
+    :asker => db.requests.all_with_key(it => it.asker, user.id).to_list()
   }
 }
 

@@ -71,6 +71,7 @@ fn set_up_users(name: Str) -> Customer {
   offer_id = offered(giver, plant, 9)
   giver.send(Server.requests.accept(requested(user, offer_id, plant), 1))
   for asker in [copy user, copy leaver] { _ = requested(asker, offer_id, plant) }
+  user.send(Server.beds.delete(user.send(Server.beds.add(border)), calls.Seen.of(border)))
   Customer {
     people: [user, giver],
     staff: [copy admin, copy clerk],  // They may see every user's data.

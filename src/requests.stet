@@ -52,7 +52,8 @@ export mutation accept(user: User, edit db: State, id: Text, quantity: Quantity 
 
 export mutation move(user: User, edit db: State, id: Text, seen: Seen<Status>, to: Status) {
   request = access.request(db, user, id)
-  seen.check_unchanged(request.status, "That request is now {request.status.name}.")
+  current = access.visible_status(user, request)
+  seen.check_unchanged(current, "That request is now {current.name}.")
   access.permit_move(user, request, to)
   exchange.move(edit db, id, request, to)
 }

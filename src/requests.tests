@@ -9,6 +9,7 @@ import ./offers { Details }
 import ./samples {
   asking, aster, border, cyclamen, heather, hellebore, offered, primrose, requested,
 }
+import ./request_lists
 
 with scenarios
 
@@ -161,6 +162,7 @@ test "a collected plant stays on the strip until it's lost, and never goes back 
     expect gil.send(moving(id, :collected, :canceled)) fails e and e.kind is :forbidden
     expect gil.send(moving(id, :collected, :lost)) fails e and e.kind is :forbidden
     ann.send(moving(id, :collected, :lost))
+    expect gil.send(Server.request_lists.mine(:giver))[0].status == :collected
     expect remaining(gil, asters) == 2 and accepted_plants(ann).is_empty()
   })
 }

@@ -6,6 +6,7 @@ import ./account_mail
 import ./beds
 import ./offers
 import ./people
+import ./request_lists
 import ./requests
 import ./reset
 import ./state { database }
@@ -23,6 +24,7 @@ pub fn add(edit router: backend.Router) {
   beds.add_routes(edit router)
   offers.add_routes(edit router)
   people.add_routes(edit router)
+  request_lists.add_routes(edit router)
   requests.add_routes(edit router)
   reset.add_routes(edit router)
   backend.add_sign_out(edit router, database)

@@ -2,6 +2,7 @@
 import editing { Draft }
 import router
 import widgets/dialog
+import ../../share/credit
 import ../../share/garden { Bed, Light, Soil }
 import ../../share/months { Month }
 import ../../src/beds { OwnBed }
@@ -45,6 +46,14 @@ pub view EditBedDialog(own: OwnBed, on.close) {
     >
       <h2>"Edit this bed"</h2>
       <BedFields bed={edit @draft}/>
+      if @draft.value() is some(bed) {
+        for planting in own.plantings
+            if planting.status == :waiting and not credit.suits(planting.plant, bed) {
+          <p class="alert warning">
+            "{planting.plant.name} wouldn't suit it, so saving cancels that request."
+          </p>
+        }
+      }
       <footer>
         <button type="button" on.click={on.close()}>"Cancel"</button>
         <button class="primary">"Save"</button>

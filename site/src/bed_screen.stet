@@ -8,26 +8,50 @@ import ../../share/garden { Plant }
 import ../../src/beds { OwnBed }
 import ./bed_forms { EditBedDialog }
 import ./layout { Shell }
-import ./suggestions { Suggestions, Unsuited }
+import ./month_bar { MonthBar }
+import ./plant_parts { PlantTitle }
+import ./request_parts { StatusBadge }
+import ./suggestions { Suggestions }
 import ./year_strip { YearStrip, YearSummary }
 
 view BedScreen(id: Text) at "/beds/{id}" in Shell {
   live found = await Server.beds.one(id)
-  live bed = @found.own.bed
-  live bare = credit.bare_months(@bed, [])
+  live own = @found.own
   var preview: List<Plant> = []
 
-  <title>{@bed.name}</title>
-  <BedHeader own={@found.own}/>
+  <title>{@own.bed.name}</title>
+  <BedHeader own={@own}/>
   <div class="year-head year-columns">
-    <YearSummary bed={@bed} accepted={[]}/>
-    <YearStrip bed={@bed} accepted={[]} preview={@preview}/>
+    <YearSummary bed={@own.bed} accepted={@own.accepted}/>
+    <YearStrip bed={@own.bed} accepted={@own.accepted} preview={@preview}/>
     if @found.ranked.any(row => not row.fills.is_empty()) {
       <p class="hint">"Point at a plant below to try it in the bare months."</p>
     }
   </div>
-  <Suggestions ranked={@found.ranked} bare={@bare} on.preview={@preview = value}/>
-  <Unsuited offers={@found.unsuited} bed={@bed}/>
+  if not @own.plantings.is_empty() { <Plantings own={@own}/> }
+  <Suggestions
+    own={@own}
+    ranked={@found.ranked}
+    unsuited={@found.unsuited}
+    on.preview={@preview = value}
+  />
+}
+
+view Plantings(own: OwnBed) {
+  <ul class="year-rows plantings" aria-label="Plants from the exchange">
+    for planting in own.plantings.sorted_by(it => it.status == :waiting) {
+      <li class="year-columns" class.not-yet={planting.status == :waiting}>
+        <PlantTitle plant={planting.plant}>"From {planting.giver}"</PlantTitle>
+        <MonthBar plant={planting.plant}/>
+        <div class="row">
+          <StatusBadge status={planting.status}/>
+          if not credit.suits(planting.plant, own.bed) {
+            <span class="badge danger">"No longer suits"</span>
+          }
+        </div>
+      </li>
+    }
+  </ul>
 }
 
 view BedHeader(own: OwnBed) {

@@ -38,7 +38,7 @@ view BedCard(own: OwnBed) {
       <h2><a href="/beds/{own.id}">{own.bed.name}</a></h2>
       <p>"{own.bed.light.title} · {own.bed.soil.title}"</p>
     </hgroup>
-    <YearStrip bed={own.bed} accepted={[]}/>
-    <YearSummary bed={own.bed} accepted={[]}/>
+    <YearStrip bed={own.bed} accepted={own.accepted}/>
+    <YearSummary bed={own.bed} accepted={own.accepted}/>
   </li>
 }

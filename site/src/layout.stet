@@ -36,6 +36,9 @@ pub view Shell(children: view()) in Layout {
       <nav>
         <NavLink href="/" section="beds"><Icon name={icons.fence}/>"My beds"</NavLink>
         <NavLink href="/offers" section="offers"><Icon name={icons.sprout}/>"My offers"</NavLink>
+        <NavLink href="/requests" section="requests">
+          <Icon name={icons.hand_heart}/>"My requests"
+        </NavLink>
       </nav>
       <div class="row">
         <a class="account-link" href="/account" aria-label="Your account">

@@ -1,15 +1,17 @@
 // The club's offers, ranked for one bed.
+import ../../share/credit
 import ../../share/garden { Bed, Plant }
-import ../../share/months { Month }
+import ../../src/beds { OwnBed }
 import ../../src/offers { Listing }
 import ../../src/ranking { Ranked }
+import ./ask_dialog { AskButton }
 import ./month_bar { MonthBar }
 import ./plant_parts { PlantTitle }
 
 const rows_at_a_time = 12
 
 // `on.preview` is sent the plants to try out on the strip.
-pub view Suggestions(ranked: [Ranked], bare: List<Month>, on.preview: List<Plant>) {
+pub view Suggestions(own: OwnBed, ranked: [Ranked], unsuited: [Listing], on.preview: List<Plant>) {
   live filling = ranked.filter(row => not row.fills.is_empty())
   live others = ranked.filter(row => row.fills.is_empty())
 
@@ -18,22 +20,24 @@ pub view Suggestions(ranked: [Ranked], bare: List<Month>, on.preview: List<Plant
       <h2>"Best for this bed"</h2>
       <p>"Spare plants that suit its light and its soil, by the bare months that they'd fill."</p>
     </hgroup>
-    if bare.is_empty() {
+    if credit.bare_months(own.bed, own.accepted).is_empty() {
       <p class="empty">"Something flowers here in every month of the year."</p>
     } else if @filling.is_empty() {
       <p class="empty">
         "Nothing on offer fills this bed's bare months yet. New offers will show up here."
       </p>
     } else {
-      <RankedList class="ranking" rows={@filling} bare={bare} on.preview={on.preview(value)}/>
+      <RankedList class="ranking" rows={@filling} own={own} on.preview={on.preview(value)}/>
     }
     <Fold title="Suited to this bed, but filling no bare month" count={@others.size}>
-      <RankedList class="no-credit" rows={@others} bare={bare} on.preview={}/>
+      <RankedList class="no-credit" rows={@others} own={own} on.preview={}/>
     </Fold>
+    <Unsuited offers={unsuited} bed={own.bed}/>
   </section>
 }
 
-view RankedList(rows: [Ranked], bare: List<Month>, on.preview: List<Plant>, ...ol) {
+view RankedList(own: OwnBed, rows: [Ranked], on.preview: List<Plant>, ...ol) {
+  live bare = credit.bare_months(own.bed, own.accepted)
   var limit = rows_at_a_time
 
   <ol class="year-rows" ...>
@@ -47,12 +51,13 @@ view RankedList(rows: [Ranked], bare: List<Month>, on.preview: List<Plant>, ...o
         on.focusout={on.preview([])}
       >
         <PlantTitle plant={offer.plant}>"{offer.giver} · {offer.remaining} left"</PlantTitle>
-        <MonthBar plant={offer.plant} bare={copy bare}/>
+        <MonthBar plant={offer.plant} bare={copy @bare}/>
         <div class="row-end">
           <p class="score">
             <strong>"+{row.fills.size}"</strong>
             if row.fills.size == 1 { " month" } else { " months" }
           </p>
+          <AskButton own={own} offer={offer}/>
         </div>
       </li>
     }
@@ -62,7 +67,7 @@ view RankedList(rows: [Ranked], bare: List<Month>, on.preview: List<Plant>, ...o
   }
 }
 
-pub view Unsuited(offers: [Listing], bed: Bed) {
+view Unsuited(offers: [Listing], bed: Bed) {
   <Fold title="Not suited to this bed" count={offers.size}>
     <ul class="unsuited">
       for offer in offers {

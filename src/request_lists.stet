@@ -1,0 +1,46 @@
+// Requests as their two people see them.
+import server/backend { User }
+import ../share/status { Side, Status }
+import ./access
+import ./account
+import ./exchange
+import ./offers { Listing }
+import ./state { Request, State }
+
+pub data BedLink { id: Text, name: Text }
+
+pub data ShownRequest {
+  key id: Text,
+  offer: Listing,
+  asker: Text,
+  wanted: Int,
+  granted: Int,
+  would_fill: Int,
+  asked_at: Moment,
+  status: Status,
+  side: Side,           // the user's
+  moves: List<Status>,  // what the user may mark it as
+  bed: BedLink?,        // none for the giver, or if the bed has been deleted
+}
+
+pub fn shown(db: State, user: User, id: Str, request: Request) -> ShownRequest {
+  ShownRequest {
+    id,
+    offer: offers.listing(db, request.offer_id, exchange.offer_of(db, request)),
+    asker: account.name_of(db, request.asker_id),
+    wanted: request.wanted,
+    granted: request.granted,
+    would_fill: request.would_fill,
+    asked_at: request.asked_at,
+    status: access.visible_status(user, request),
+    side: access.side(user, request),
+    moves: access.moves(user, request),
+    bed: access.find_bed(db, user, request.bed_id)
+      .map(bed => BedLink { id: request.bed_id, name: bed.name }),
+  }
+}
+
+// The requests in which the user is on this side, oldest first.
+export query mine(user: User, db: State, side: Side) -> List<ShownRequest> {
+  access.requests(db, user, side).map(((id, request)) => shown(db, user, id, request))
+}

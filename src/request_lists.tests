@@ -1,0 +1,83 @@
+// Asking and answering, through the page.
+import test_tabs { css }
+import server/scenarios { becomes_true }
+import ./account { joined }
+import ./beds { drawn_bare }
+import ./main { play }
+import ./ranking { shown_ranking }
+import ./samples { asking, aster, border, hellebore, offered, primrose, requested }
+import ./requests
+
+with scenarios
+
+test "when the giver accepts, the plant's months join the strip and the ranking changes"
+    with test_tabs {
+  play(() => {
+    (ann, gil) = (joined("ann"), joined("gil"))
+    for plant in [aster, hellebore, primrose] { _ = offered(gil, plant, 2) }
+    tab = ann.open_tab("/beds/{ann.send(Server.beds.add(border))}")
+    tab.click("Ask for Primrose for Border")
+    expect tab.is_visible("If gil accepts, it fills Feb–Apr in Border.")
+    tab.type("How many? (2 left)", "3")
+    tab.click("Send request")
+    expect tab.is_visible("Only 2 left.")
+    tab.type("How many? (2 left)", "2")
+    tab.click("Send request")
+
+    // A request that's waiting fills nothing.
+    expect tab.texts(css(".plantings .badge")) == ["Waiting"] and tab.is_visible("Asked")
+    expect drawn_bare(tab) == "Jan Feb Mar Apr Sep Oct Nov Dec"
+    expect shown_ranking(tab) == ["Hellebore +4", "Primrose +3", "Aster +2"]
+
+    gil.send(Server.requests.accept(gil.send(Server.request_lists.mine(:giver))[0].id, 2))
+    expect becomes_true(15s, () => drawn_bare(tab) == "Jan Sep Oct Nov Dec")
+    expect shown_ranking(tab) == ["Aster +2", "Hellebore +1"]
+    expect tab.name_of(css(".year-strip li:nth-child(5)")) == "May: already in bloom, Primrose"
+    expect tab.count(css(".year-strip .plant-label")) == 4
+    summary: List<Text> = ["7 of 12 months in flower", "Bare in Sep–Jan"]
+    expect tab.texts(css(".year-summary p")) == summary
+
+    tab.click("My beds")
+    expect tab.texts(css(".year-summary p")) == summary and drawn_bare(tab) == "Jan Sep Oct Nov Dec"
+  })
+}
+
+test "an asker follows their requests, collects one and cancels another" with test_tabs {
+  play(() => {
+    (ann, gil) = (joined("ann"), joined("gil"))
+    _ = requested(ann, offered(gil, primrose), primrose)
+    gil.send(Server.requests.accept(requested(ann, offered(gil, aster, 3), aster, 3), 2))
+    tab = ann.open_tab("/requests")
+    expect tab.texts(css("main h2, main h3"))
+      == ["Ready to collect", "Aster", "Waiting for an answer", "Primrose"]
+    expect tab.has_text(css("main"), "2 of 3 plants from gil for Border")
+
+    for label in [
+      "Mark collected: Aster for Border",
+      "Yes",
+      "Cancel request: Primrose for Border",
+      "Yes",
+    ] {
+      tab.click(label)
+    }
+
+    expect tab.texts(css("main h2, main .badge")) == ["Settled", "Collected", "Canceled"]
+    expect gil.open_tab("/requests").is_visible("You haven't asked for anything yet")
+  })
+}
+
+test "an accepted plant that no longer suits its bed still counts, with a warning" with test_tabs {
+  play(() => {
+    (ann, gil) = (joined("ann"), joined("gil"))
+    bed = ann.send(Server.beds.add(border))
+    gil.send(Server.requests.accept(ann.send(asking(bed, offered(gil, aster), aster)), 1))
+    _ = ann.send(asking(bed, offered(gil, primrose), primrose))
+    tab = ann.open_tab("/beds/{bed}")
+    expect not tab.is_visible("No longer suits")
+    for label in ["Edit bed", "Sand"] { tab.click(label) }
+    expect tab.texts(css(".alert"))
+      == ["Primrose wouldn't suit it, so saving cancels that request."]
+    tab.click("Save")
+    expect tab.is_visible("No longer suits") and drawn_bare(tab) == "Jan Feb Mar Apr Nov Dec"
+  })
+}
