@@ -84,6 +84,10 @@ pub fn request_to_accept(db: State, user: User, id: Str) -> Request {
   found
 }
 
+pub fn may_accept(user: User, found: Request) -> Bool {
+  found.giver_id == user.id and found.status == :waiting
+}
+
 pub fn side(user: User, found: Request) -> Side {
   if found.giver_id == user.id { :giver } else { :asker }
 }

@@ -20,7 +20,13 @@ pub data Listing {
   is_withdrawn: Bool,
 }
 
-pub data OwnOffer { key id: Text, details: Details, remaining: Int, is_withdrawn: Bool }
+pub data OwnOffer {
+  key id: Text,
+  details: Details,
+  remaining: Int,
+  is_withdrawn: Bool,
+  was_asked_for: Bool,
+}
 
 fn Details.new(offer: Offer) -> Details {
   Details { plant: offer.plant, quantity: offer.quantity, note: offer.note }
@@ -37,12 +43,13 @@ pub fn listing(db: State, id: Str, offer: Offer) -> Listing {
   }
 }
 
-fn own_offer(id: Str, offer: Offer) -> OwnOffer {
+fn own_offer(db: State, id: Str, offer: Offer) -> OwnOffer {
   OwnOffer {
     id,
     details: Details(offer),
     remaining: offer.remaining(),
     is_withdrawn: offer.is_withdrawn,
+    was_asked_for: was_asked_for(db, id),
   }
 }
 
@@ -50,11 +57,11 @@ fn was_asked_for(db: State, id: Str) -> Bool { db.requests.count_by(it => it.off
 
 // Gives the newest first.
 export query mine(user: User, db: State) -> List<OwnOffer> {
-  access.own_offers(db, user).reversed().map(((id, offer)) => own_offer(id, offer))
+  access.own_offers(db, user).reversed().map(((id, offer)) => own_offer(db, id, offer))
 }
 
 export query one_of_mine(user: User, db: State, id: Text) -> OwnOffer {
-  own_offer(id, access.own_offer(db, user, id))
+  own_offer(db, id, access.own_offer(db, user, id))
 }
 
 export mutation add(user: User, edit db: State, edit tx: Tx, details: Details) -> Text {

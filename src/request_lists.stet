@@ -18,8 +18,9 @@ pub data ShownRequest {
   would_fill: Int,
   asked_at: Moment,
   status: Status,
-  side: Side,           // the user's
-  moves: List<Status>,  // what the user may mark it as
+  side: Side,  // the user's
+  may_accept: Bool,
+  moves: List<Status>,  // what else the user may mark it as
   bed: BedLink?,        // none for the giver, or if the bed has been deleted
 }
 
@@ -34,6 +35,7 @@ pub fn shown(db: State, user: User, id: Str, request: Request) -> ShownRequest {
     asked_at: request.asked_at,
     status: access.visible_status(user, request),
     side: access.side(user, request),
+    may_accept: access.may_accept(user, request),
     moves: access.moves(user, request),
     bed: access.find_bed(db, user, request.bed_id)
       .map(bed => BedLink { id: request.bed_id, name: bed.name }),

@@ -1,11 +1,11 @@
 // Asking and answering, through the page.
 import test_tabs { css }
-import server/scenarios { becomes_true }
+import server/scenarios { becomes_true, wait }
 import ./account { joined }
 import ./beds { drawn_bare }
 import ./main { play }
 import ./ranking { shown_ranking }
-import ./samples { asking, aster, border, hellebore, offered, primrose, requested }
+import ./samples { asking, aster, border, hellebore, moving, offered, primrose, requested }
 import ./requests
 
 with scenarios
@@ -79,5 +79,70 @@ test "an accepted plant that no longer suits its bed still counts, with a warnin
       == ["Primrose wouldn't suit it, so saving cancels that request."]
     tab.click("Save")
     expect tab.is_visible("No longer suits") and drawn_bare(tab) == "Jan Feb Mar Apr Nov Dec"
+  })
+}
+
+test "a giver shares out three plants among members who want more" with test_tabs {
+  play(() => {
+    gil = joined("gil")
+    (asters, _) = (offered(gil, aster, 3), offered(gil, primrose))
+    for name in ["ann", "bo", "cy"] { _ = requested(joined(name), asters, aster, 2) }
+    tab = gil.open_tab("/offers")
+    expect tab.has_text(css(".waiting"), "ann would like 2 plants, to fill 2 bare months")
+
+    for label in ["Accept: Aster for ann", "Accept request", "Accept: Aster for bo"] {
+      tab.click(label)
+    }
+
+    expect tab.is_visible("They asked for 2, and you have 1 left.")
+    tab.click("Accept request")
+    expect tab.texts(css(".cards .plant-title p")) == ["1 of 1 left", "0 of 3 left"]
+    expect tab.is_disabled("Accept: Aster for cy")
+
+    for label in ["Decline: Aster for cy", "Yes"] { tab.click(label) }
+    expect tab.texts(css(".answered div"))
+      == ["ann · 2 plants", "bo · 1 of 2 plants", "cy · 2 plants"]
+    expect tab.texts(css(".answered .badge")) == ["To collect", "To collect", "Declined"]
+    expect not tab.is_visible("Waiting for your answer")
+  })
+}
+
+test "Accept gives one plant, whatever the network does" with test_tabs {
+  play(() => {
+    gil = joined("gil")
+    _ = requested(joined("ann"), offered(gil, aster, 3), aster)
+    tab = gil.open_tab("/offers")
+    tab.set_network(each(:lost_request(1), :lost_reply(1), :repeat(5s)))
+    tab.click("Accept: Aster for ann")
+    wait(45s)
+    expect tab.is_visible("2 of 3 left") and not tab.has_text(css("body"), "already")
+  })
+}
+
+test "a giver is told if the asker's cancellation overtakes their Accept" with test_tabs {
+  play(() => {
+    (ann, gil) = (joined("ann"), joined("gil"))
+    id = requested(ann, offered(gil, aster, 3), aster)
+    tab = gil.open_tab("/offers")
+    tab.set_network(:late_request(2s))
+    tab.click("Accept: Aster for ann")
+    ann.send(moving(id, :waiting, :canceled))
+    expect becomes_true(10s, () => tab.is_visible("That request has already been canceled."))
+    expect tab.is_visible("3 of 3 left")
+  })
+}
+
+test "a request that arrives during an edit fixes the description, and the rest can be saved"
+    with test_tabs {
+  play(() => {
+    gil = joined("gil")
+    asters = offered(gil, aster, 3)
+    tab = gil.open_tab("/offers/{asters}/edit")
+    tab.type("Plant", "Bindweed")
+    tab.type("How many in all, with those you've promised?", "5")
+    _ = requested(joined("ann"), asters, aster)
+    expect becomes_true(15s, () => tab.has_text(css("main"), "Someone has asked for Aster"))
+    tab.click("Save")
+    expect tab.texts(css(".cards h3")) == ["Aster"] and tab.is_visible("5 of 5 left")
   })
 }

@@ -1,5 +1,5 @@
 // These call the server directly, as anyone could.
-import calls { Edit, ExportCall }
+import calls { Edit }
 import tasks
 import server/scenarios { TestClient, anonymous, kill, start }
 import ../share/garden { Bed }
@@ -7,7 +7,7 @@ import ./account { joined, signed_in }
 import ./main { play }
 import ./offers { Details }
 import ./samples {
-  asking, aster, border, cyclamen, heather, hellebore, offered, primrose, requested,
+  asking, aster, border, cyclamen, heather, hellebore, moving, offered, primrose, requested,
 }
 import ./request_lists
 
@@ -126,10 +126,6 @@ test "a giver can't redescribe a plant that's been asked for, or offer fewer tha
     _ = gil.send(Server.offers.update(id, Edit.of(saved, Details { ..saved, quantity: 2 })))
     expect remaining(gil, id) == 0
   })
-}
-
-fn moving(id: Str, from: Status, to: Status) -> ExportCall<()> {
-  Server.requests.move(id, Seen.of(from), to)
 }
 
 fn accepted_plants(owner: TestClient) -> List<Plant> {

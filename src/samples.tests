@@ -3,6 +3,7 @@ import calls { ExportCall, Seen }
 import server/scenarios { TestClient }
 import ../share/garden { Bed, Plant, Quantity }
 import ../share/months { Month }
+import ../share/status { Status }
 import ./offers { Details }
 import ./requests
 import ./beds
@@ -45,4 +46,8 @@ pub fn asking(
 // Asks for a plant for a new border, and returns the request's id.
 pub fn requested(asker: TestClient, offer_id: Str, plant: Plant, quantity: Quantity = 1) -> Text {
   asker.send(asking(asker.send(Server.beds.add(border)), offer_id, plant, quantity))
+}
+
+pub fn moving(id: Str, from: Status, to: Status) -> ExportCall<()> {
+  Server.requests.move(id, Seen.of(from), to)
 }

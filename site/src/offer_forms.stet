@@ -30,6 +30,13 @@ view EditOfferScreen(id: Text) at "/offers/{id}/edit" in Shell {
   live offer = await Server.offers.one_of_mine(id)
   var draft = Draft.of(@offer.details)
 
+  // A request may arrive while the description is being edited, which hides its fields.
+  task restore_plant {
+    restart on @offer.was_asked_for
+
+    if @offer.was_asked_for { @draft.plant.set(@offer.details.plant) }
+  }
+
   <title>"Edit your offer"</title>
   <form
     class="card long-form"
@@ -41,7 +48,14 @@ view EditOfferScreen(id: Text) at "/offers/{id}/edit" in Shell {
     }
   >
     <h1>"Edit your offer"</h1>
-    <PlantFields plant={edit @draft.plant}/>
+    if @offer.was_asked_for {
+      <p class="alert">
+        "Someone has asked for {@offer.details.plant.name}, so its description can't change. "
+        "If it's wrong, withdraw the offer and make a new one."
+      </p>
+    } else {
+      <PlantFields plant={edit @draft.plant}/>
+    }
     <StockFields label="How many in all, with those you've promised?" details={edit @draft}/>
     <Buttons>"Save"</Buttons>
   </form>

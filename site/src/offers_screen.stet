@@ -2,14 +2,18 @@
 import calls
 import icons { Icon }
 import widgets/dialog
+import widgets/relative_time { RelativeTime }
 import ../../share/garden { Plant }
 import ../../src/offers { OwnOffer }
+import ../../src/request_lists { ShownRequest }
 import ./layout { Shell }
 import ./month_bar { MonthBar }
 import ./plant_parts { PlantTitle, Tolerances }
+import ./request_parts { RequestButtons, StatusBadge, amount, benefit }
 
 view OffersScreen() at "/offers" in Shell {
   live my_offers = await Server.offers.mine()
+  live received = await Server.request_lists.mine(:giver)
 
   <title>"My offers"</title>
   <header>
@@ -26,13 +30,35 @@ view OffersScreen() at "/offers" in Shell {
       <p>"What you have spare may flower just when someone else's bed is bare."</p>
     </div>
   }
+  <Waiting requests={@received.filter(it => it.status == :waiting)}/>
   <ul class="cards">
-    for offer in @my_offers { <OfferCard offer={offer}/> }
+    for offer in @my_offers.sorted_by(it => it.is_withdrawn) {
+      <OfferCard offer={offer} requests={@received.filter(it => it.offer.id == offer.id)}/>
+    }
   </ul>
 }
 
-view OfferCard(offer: OwnOffer) {
+view Waiting(requests: [ShownRequest]) {
+  if requests.is_empty() { return }
+  <div class="card waiting">
+    <h2>"Waiting for your answer"</h2>
+    <ul class="list requests">
+      for request in requests {
+        <li>
+          <PlantTitle plant={request.offer.plant}>
+            "{request.asker} would like {amount(request)}, {benefit(request)} · "
+            <RelativeTime at={request.asked_at} is_past={true}/>
+          </PlantTitle>
+          <span class="row"><RequestButtons request={request}/></span>
+        </li>
+      }
+    </ul>
+  </div>
+}
+
+view OfferCard(offer: OwnOffer, requests: [ShownRequest]) {
   live plant = offer.details.plant
+  live answered = requests.filter(it => it.status != :waiting)
 
   <li class="card stack">
     <div class="row">
@@ -58,6 +84,16 @@ view OfferCard(offer: OwnOffer) {
     </div>
     <MonthBar plant={@plant}/>
     <Tolerances plant={@plant}/>
+    if not @answered.is_empty() {
+      <ul class="list answered">
+        for request in @answered {
+          <li>
+            <div>"{request.asker} · {amount(request)}"</div>
+            <StatusBadge status={request.status}/>
+          </li>
+        }
+      </ul>
+    }
   </li>
 }
 

@@ -4,6 +4,7 @@ import widgets/dialog
 import ../../share/status { Status }
 import ../../src/request_lists { ShownRequest }
 import ../../src/requests
+import ./layout { Field }
 
 table badge(status: Status) -> (Str, Literal) {
   :waiting   => ("Waiting", "warning")
@@ -34,6 +35,7 @@ pub view RequestButtons(request: ShownRequest) {
   live decision = calls.deciding_on(request.status)
   live subject = "{request.offer.plant.name} for {request.bed?.name else request.asker}"
 
+  if request.may_accept { <AcceptButton request={request} subject={@subject}/> }
   for to in request.moves key to {
     (label, warning) = wording(to)
     <button
@@ -49,6 +51,57 @@ pub view RequestButtons(request: ShownRequest) {
       {label}
     </button>
   }
+}
+
+// If more than one plant is wanted, this asks how many to give.
+view AcceptButton(request: ShownRequest, subject: Str) {
+  var is_choosing = false
+
+  <button
+    class="small primary"
+    aria-label="Accept: {subject}"
+    disabled={request.offer.remaining == 0}
+    on.click={
+      if request.wanted > 1 {
+        @is_choosing = true
+      } else {
+        await Server.requests.accept(request.id, 1)
+      }
+    }
+  >
+    if request.offer.remaining == 0 { "None left" } else { "Accept" }
+  </button>
+  if @is_choosing {
+    <AcceptDialog request={request} on.close={@is_choosing = false}/>
+  }
+}
+
+view AcceptDialog(request: ShownRequest, on.close) {
+  <dialog.Dialog aria-label="Accept this request" on.close={on.close()}>
+    <form on.submit={await Server.requests.accept(request.id, form)}>
+      <h2>"Give {request.offer.plant.name} to {request.asker}"</h2>
+      <p>"They asked for {request.wanted}, and you have {request.offer.remaining} left."</p>
+      <Field
+        label="How many will you give?"
+        class="count"
+        name="quantity"
+        type="number"
+        value={min(request.wanted, request.offer.remaining)}
+        min="1"
+        required
+      />
+      <footer>
+        <button type="button" on.click={on.close()}>"Cancel"</button>
+        <button class="primary">"Accept request"</button>
+      </footer>
+    </form>
+  </dialog.Dialog>
+}
+
+// Tells a giver what their plant would mean to the asker.
+pub fn benefit(request: ShownRequest) -> Text {
+  if request.would_fill == 0 { return "for months that are already in flower" }
+  "to fill {request.would_fill.with_noun("bare month", "bare months")}"
 }
 
 // Such as "3 plants", or "2 of 3 plants" if the giver accepted for fewer.
