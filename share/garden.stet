@@ -17,6 +17,9 @@ pub table Soil | title: Str | hint: Str {
 pub type Name = Text
   where not it.is_blank() and it.char_count() <= 60, "Enter a name of up to 60 characters."
 
+pub type Message = Text
+  where not it.is_blank() and it.char_count() <= 1_000, "Write a message of up to 1,000 characters."
+
 pub type Note = Text where it.char_count() <= 1_000, "Keep it to 1,000 characters."
 pub type Quantity = Int where 1 <= it <= 999, "Choose a number from 1 to 999."
 

@@ -5,7 +5,7 @@ import server/backend { User }
 import server/private_rows { Private }
 import ../share/garden { Bed }
 import ../share/status { Side, Status }
-import ./state { Offer, Request, State }
+import ./state { Entry, Offer, Request, State }
 
 // ## Beds
 
@@ -130,4 +130,15 @@ pub fn requests_for_bed(db: State, user: User, bed_id: Str) -> List<(Text, Reque
     .all_with_key(it => it.bed, bed_id)
     .to_list()
     .filter(((_, found)) => found.asker_id == user.id)
+}
+
+// What has been said and done in a request, oldest first.
+pub fn history(db: State, user: User, id: Str) -> List<Entry> {
+  claim if succeeds {
+    db.requests.row(id) is some(found) and (found.giver_id == user.id or found.asker_id == user.id)
+  }
+
+  _ = request(db, user, id)
+  reader = private_rows.read_as(id)
+  db.history.all().under(id).values().filter_map(stored => copy try stored.read(reader))
 }

@@ -8,6 +8,7 @@ import ./people { invited }
 import ./samples { asking, aster, border, offered, requested }
 import ./beds
 import ./requests
+import ./messages
 
 // This fails if a user can see or change what's another's, or use what's only for staff. It finds
 // each export by itself. The list has what members are meant to share.
@@ -53,6 +54,19 @@ test "nobody else can tell what a member's bed is like" with scenarios {
   })
 }
 
+test "nobody else can tell that a member has asked for a plant, or what they wrote" with scenarios {
+  set_time_limit(5m)
+  two_worlds.run(play, worlds => {
+    (ann, asters) = (joined("ann"), offered(joined("gil"), aster))
+    bed_id = ann.send(Server.beds.add(border))
+    _ = worlds.secretly(
+      owner: ann,
+      outsiders: [signed_in("admin")],
+      () => ann.post_call(Server.requests.ask(bed_id, asters, calls.Seen.of(aster), 1, "Please")),
+    )
+  })
+}
+
 // List what a lower role may use after `except`, so that a route that's added later is refused too.
 const only_for_admins = """
   /_calls/people/* except /_calls/people/list /_calls/people/invite /_calls/people/withdraw
@@ -69,7 +83,10 @@ fn set_up_users(name: Str) -> Customer {
   giver = joined("giver-{name}")
   plant = Plant { ..aster, name: "{name}'s aster" }
   offer_id = offered(giver, plant, 9)
-  giver.send(Server.requests.accept(requested(user, offer_id, plant), 1))
+  _ = offered(user, plant)
+  request_id = requested(user, offer_id, plant)
+  giver.send(Server.requests.accept(request_id, 1))
+  giver.send(Server.messages.send(request_id, "Come to {name} cottage."))
   for asker in [copy user, copy leaver] { _ = requested(asker, offer_id, plant) }
   user.send(Server.beds.delete(user.send(Server.beds.add(border)), calls.Seen.of(border)))
   Customer {

@@ -19,6 +19,7 @@ pub data ShownRequest {
   asked_at: Moment,
   status: Status,
   side: Side,  // the user's
+  is_unread: Bool,
   may_accept: Bool,
   moves: List<Status>,  // what else the user may mark it as
   bed: BedLink?,        // none for the giver, or if the bed has been deleted
@@ -35,6 +36,7 @@ pub fn shown(db: State, user: User, id: Str, request: Request) -> ShownRequest {
     asked_at: request.asked_at,
     status: access.visible_status(user, request),
     side: access.side(user, request),
+    is_unread: db.unread.has((user.id, id)),
     may_accept: access.may_accept(user, request),
     moves: access.moves(user, request),
     bed: access.find_bed(db, user, request.bed_id)

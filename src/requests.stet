@@ -2,11 +2,12 @@
 import calls { Seen }
 import server/backend { Tx, User }
 import ../share/credit
-import ../share/garden { Plant, Quantity }
+import ../share/garden { Message, Plant, Quantity }
 import ../share/status { Status }
 import ./access
 import ./beds
 import ./exchange
+import ./history
 import ./state { Request, State }
 
 // `seen` is the plant as it was described to the asker. This returns the request's id.
@@ -18,6 +19,7 @@ export mutation ask(
   offer_id: Text,
   seen: Seen<Plant>,
   quantity: Quantity = 1,
+  message: Message? = none,
 ) -> Text {
   own = beds.own_bed(db, user, bed_id)
   offer = access.offer_to_ask_for(db, user, offer_id)
@@ -31,8 +33,7 @@ export mutation ask(
   }
 
   exchange.check_enough_left(offer, quantity)
-  id = tx.new_id()
-  db.requests.insert(id, Request {
+  request = Request {
     offer_id,
     bed_id,
     giver_id: offer.giver_id,
@@ -40,8 +41,11 @@ export mutation ask(
     wanted: quantity,
     would_fill: credit.months_filled(offer.plant, credit.bare_months(own.bed, own.accepted)).size,
     asked_at: tx.now,
-  })
+  }
 
+  id = tx.new_id()
+  db.requests.insert(id, request)
+  if message is some(text) { history.add(edit db, tx, id, request, :said(text)) }
   id
 }
 

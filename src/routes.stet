@@ -4,6 +4,7 @@ import server/http
 import ./account
 import ./account_mail
 import ./beds
+import ./messages
 import ./offers
 import ./people
 import ./request_lists
@@ -22,6 +23,7 @@ pub fn config() -> http.Config {
 pub fn add(edit router: backend.Router) {
   account.add_routes(edit router)
   beds.add_routes(edit router)
+  messages.add_routes(edit router)
   offers.add_routes(edit router)
   people.add_routes(edit router)
   request_lists.add_routes(edit router)

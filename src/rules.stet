@@ -101,6 +101,13 @@ fn terms(request: Request) -> (Text, Text, Text, Text, Int) {
   (request.offer_id, request.bed_id, request.giver_id, request.asker_id, request.wanted)
 }
 
+pub fn history_is_genuine(before: State, after: State, user_id: Str) -> Bool {
+  after.history.all_changes(before.history, ((request_id, _), old_entry, new_entry) => {
+    stored = new_entry else return false
+    old_entry is none and stored.read(private_rows.read_as(request_id))?.author_id == user_id
+  })
+}
+
 // With the limit on an Offer's `promised`, this means that no plant is given twice.
 pub fn counts_add_up(before: State, after: State) -> Bool {
   after.requests.totals_match(

@@ -4,8 +4,9 @@ import server/members
 import server/private_rows { Private }
 import server/saved_state
 import server/store
-import ../share/garden { Bed, Note, Plant, Quantity }
+import ../share/garden { Bed, Message, Note, Plant, Quantity }
 import ../share/status { Status }
+import ./history
 import ./roles { Role }
 import ./rules
 
@@ -52,6 +53,10 @@ pub data Request {
   granted: Size = 0,  // how many plants it takes from the offer
 } where granted <= wanted and (granted > 0) == status.takes_plants()
 
+pub fn Request.people_but(self, user_id: Str) -> List<Text> {
+  [@giver_id, @asker_id].filter(id => id != user_id)
+}
+
 pub data RequestIndexes {
   offer: store.Index<Text>,
   bed: store.Index<Text>,
@@ -68,12 +73,22 @@ pub RequestIndexes is store.Indexes<Text, Request> {
   }
 }
 
+pub type Event = said(Message) | moved(Status)
+
+pub data Entry { author_id: Text, at: Moment, event: Event }
+
 pub type State {
   // By user id. Show these to others, and not email addresses.
   pub names: store.Table<Text, UserName> = store.Table(),
   pub beds: store.Table<Text, Private<SavedBed>, store.InMemory, BedIndexes> = store.Table(),
   pub offers: store.Table<Text, Offer, store.InMemory, OfferIndexes> = store.Table(),
   pub requests: store.Table<Text, Request, store.InMemory, RequestIndexes> = store.Table(),
+
+  // By request id and position. An entry's owner is its request.
+  pub history: store.Table<(Text, Int), Private<Entry>> = store.Table(),
+
+  // By user id and request id, the position of the newest entry, if they haven't read it.
+  pub unread: store.Table<(Text, Text), Int> = store.Table(),
 }
 
 pub State is store.Tables
@@ -95,6 +110,10 @@ pub State is saved_state.Stored {
   keeps_members = true
   keeps_jobs = true
   staff_role = Role.staff.rank()  // The lowest rank for an export that takes `Staff`.
+
+  fn add_to_change(before: State, edit after: State, edit tx: saved_state.Tx) {
+    history.record_moves(before, edit after, edit tx)
+  }
 
   // This runs after every change, whichever mutation, job or sign-up made it. If a rule is broken,
   // nothing is saved.
@@ -154,6 +173,11 @@ pub State is saved_state.Stored {
       rules.only_own_requests(before, after, user_id),
     )
     proved require own_moves
+
+    tx.guard_rule(
+      "nobody forges or rewrites a message",
+      rules.history_is_genuine(before, after, user_id),
+    )
   }
 
   // A release also tests these on the rows that it starts with.

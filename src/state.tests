@@ -20,6 +20,7 @@ fn sample_state() -> State {
   sample.beds.insert("border", bed_of("ann"))
   sample.offers.insert("asters", asters)
   sample.requests.insert("first", anns_request)
+  sample.history.insert(("first", 0), entry_by("ann", "Please"))
   sample
 }
 
@@ -135,4 +136,15 @@ test "only its own two people move a request" {
   rule = "only its own two people move a request"
   expect is_allowed("ann", db => force_status(edit db, :canceled))
   expect broken_rule("bo", db => force_status(edit db, each(:canceled, :closed))) == rule
+}
+
+fn entry_by(author_id: Str, text: Message) -> Private<Entry> {
+  Private("first", Entry { author_id, at: Moment.epoch(), event: :said(text) })
+}
+
+test "nobody forges or rewrites a message" {
+  expect is_allowed("gil", db => db.history.put(("first", 1), entry_by("gil", "Yes")))
+  expect not is_allowed("ann", db => db.history.put(("first", 1), entry_by("gil", "Yes")))
+  expect not is_allowed("ann", db => db.history.put(("first", 0), entry_by("ann", "Now")))
+  expect not is_allowed("ann", db => db.history.remove(("first", 0)))
 }

@@ -1,0 +1,34 @@
+// Each request has a history of what its two people have said and done.
+import server/private_rows { Private }
+import server/saved_state { Tx }
+import ./state { Entry, Event, Request, State }
+
+// Adds to a request's history, and marks it as unread for whoever didn't make the entry.
+pub fn add(edit db: State, tx: Tx, id: Str, request: Request, event: Event) {
+  position = db.history.count_under(id)
+  db.history.insert((id, position), Private(id, Entry { author_id: tx.user_id, at: tx.now, event }))
+  for reader in request.people_but(tx.user_id) { db.unread.put((reader, id), position) }
+}
+
+// This runs after every change, so no mutation can forget to record a move.
+pub fn record_moves(before: State, edit after: State, edit tx: Tx) {
+  for (id, request) in moved_requests(before, after) {
+    // A request has its own time of asking, and only its asker may know that a plant was lost.
+    if request.status is not :waiting | :lost {
+      add(edit after, tx, id, request, :moved(request.status))
+    }
+  }
+}
+
+fn moved_requests(before: State, after: State) -> List<(Text, Request)> {
+  var moved = List<(Text, Request)>()
+  _ = after.requests.all_changes(before.requests, (id, old_request, new_request) => {
+    if new_request is some(request) and old_request?.status != request.status {
+      moved.push((id, request))
+    }
+
+    true
+  })
+
+  moved
+}

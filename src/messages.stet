@@ -1,0 +1,46 @@
+// What a giver and an asker write to each other, as when they arrange to hand a plant over.
+import server/backend { Tx, User }
+import ../share/garden { Message }
+import ../share/status { Status }
+import ./access
+import ./account
+import ./history
+import ./request_lists { ShownRequest }
+import ./state { Entry, State }
+
+pub type Content = said(Text) | moved(Status)
+
+pub data ShownEntry { author: Text, is_mine: Bool, at: Moment, content: Content }
+
+// The entries are oldest first.
+pub data Thread { request: ShownRequest, entries: List<ShownEntry> }
+
+export query thread(user: User, db: State, id: Text) -> Thread {
+  Thread {
+    request: request_lists.shown(db, user, id, access.request(db, user, id)),
+    entries: access.history(db, user, id).map(entry => shown(db, user, entry)),
+  }
+}
+
+fn shown(db: State, user: User, entry: Entry) -> ShownEntry {
+  ShownEntry {
+    author: account.name_of(db, entry.author_id),
+    is_mine: entry.author_id == user.id,
+    at: entry.at,
+    content: match entry.event {
+      :said(text) => :said(text)
+      :moved(to) => :moved(to)
+    },
+  }
+}
+
+export mutation send(user: User, edit db: State, edit tx: Tx, id: Text, text: Message) {
+  history.add(edit db, tx, id, access.request(db, user, id), :said(text))
+}
+
+// `count` is how many entries the screen has shown, so one that has come since stays unread.
+export mutation mark_read(user: User, edit db: State, id: Text, count: Int) {
+  if db.unread.get((user.id, id)) is some(position) and position < count {
+    db.unread.remove((user.id, id))
+  }
+}
