@@ -31,6 +31,13 @@ h1, h2, h3, p { overflow-wrap: anywhere }
 .account-link { display: flex; align-items: center; gap: 0.5rem; color: inherit; text-decoration: none }
 .account-link .wide-only { max-width: 10rem; overflow: hidden; text-overflow: ellipsis; white-space: nowrap }
 
+.shell nav a { position: relative }
+.nav-count { min-width: 1.25rem; padding-inline: 0.3rem; border-radius: 1rem; font-size: 0.75rem; line-height: 1.25rem; text-align: center }
+.nav-count, .button.unread { background: #b23a66; color: white; font-weight: 600 }
+
+.requests > li { flex-wrap: wrap; padding-block: 0.75rem }
+.requests > li > :first-child { flex: 1 1 18rem }
+
 .cards { display: grid; grid-template-columns: repeat(auto-fill, minmax(min(100%, 27rem), 1fr)); align-items: start; gap: 1.25rem; padding: 0; list-style: none }
 .cards > li { margin: 0 }
 

@@ -48,3 +48,17 @@ pub fn shown(db: State, user: User, id: Str, request: Request) -> ShownRequest {
 export query mine(user: User, db: State, side: Side) -> List<ShownRequest> {
   access.requests(db, user, side).map(((id, request)) => shown(db, user, id, request))
 }
+
+// How many requests have something for the user to read or to answer.
+pub data ToDo { as_giver: Int, as_asker: Int }
+
+export query to_do(user: User, db: State) -> ToDo {
+  ToDo { as_giver: count_to_do(db, user, :giver), as_asker: count_to_do(db, user, :asker) }
+}
+
+fn count_to_do(db: State, user: User, side: Side) -> Int {
+  access.requests(db, user, side).count(((id, request)) => {
+    db.unread.has((user.id, id))
+      or (access.may_accept(user, request) and exchange.offer_of(db, request).is_available())
+  })
+}

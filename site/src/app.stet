@@ -11,6 +11,7 @@ import ./people_screen
 import ./requests_screen
 import ./reset_screens
 import ./sign_in { SignInForm }
+import ./thread_screen
 
 const config = site.Config {}
 

@@ -59,6 +59,7 @@ view AskDialog(own: OwnBed, offer: Listing, on.close) {
         min="1"
         required
       />
+      <label>"A message, if you like" <textarea name="message" rows="2"></textarea></label>
       <footer>
         <button type="button" on.click={on.close()}>"Cancel"</button>
         <button class="primary">"Send request"</button>

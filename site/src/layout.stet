@@ -6,6 +6,7 @@ import widgets/dialog
 import widgets/toasts
 import widgets/tooltips
 import ../../src/account
+import ../../src/request_lists
 import ./sign_in { SignInAgain }
 
 // Goes around every screen.
@@ -26,6 +27,7 @@ pub view Doorway(children: view()) in Layout { <main class="flow narrow">childre
 // Goes around the members' screens.
 pub view Shell(children: view()) in Layout {
   live name = await Server.account.my_name()
+  live to_do = await Server.request_lists.to_do()
 
   // Shows what other members have done meanwhile.
   task live { await Server.follow_changes() }
@@ -35,8 +37,8 @@ pub view Shell(children: view()) in Layout {
       <a class="brand" href="/"><Icon name={icons.flower_2}/>"Fill the Bare Months"</a>
       <nav>
         <NavLink href="/" section="beds"><Icon name={icons.fence}/>"My beds"</NavLink>
-        <NavLink href="/offers" section="offers"><Icon name={icons.sprout}/>"My offers"</NavLink>
-        <NavLink href="/requests" section="requests">
+        <NavLink href="/offers" section="offers" count={@to_do.as_giver}><Icon name={icons.sprout}/>"My offers"</NavLink>
+        <NavLink href="/requests" section="requests" count={@to_do.as_asker}>
           <Icon name={icons.hand_heart}/>"My requests"
         </NavLink>
       </nav>
@@ -63,11 +65,12 @@ pub view Shell(children: view()) in Layout {
 }
 
 // `section` is how the addresses of the link's screens begin.
-view NavLink(section: Str, children: view(), ...a) {
+view NavLink(section: Str, count: Int = 0, children: view(), ...a) {
   live is_current = (router.segments().first() else "beds") == section
 
   <a aria-current={if @is_current { "page" }} ...>
     children()
+    if count > 0 { <span class="nav-count">{count}<span class="sr-only">" to look at"</span></span> }
   </a>
 }
 

@@ -9,7 +9,7 @@ import ../../src/request_lists { ShownRequest }
 import ./layout { Shell }
 import ./month_bar { MonthBar }
 import ./plant_parts { PlantTitle, Tolerances }
-import ./request_parts { RequestButtons, StatusBadge, amount, benefit }
+import ./request_parts { RequestButtons, StatusBadge, ThreadLink, amount, benefit }
 
 view OffersScreen() at "/offers" in Shell {
   live my_offers = await Server.offers.mine()
@@ -45,11 +45,11 @@ view Waiting(requests: [ShownRequest]) {
     <ul class="list requests">
       for request in requests {
         <li>
-          <PlantTitle plant={request.offer.plant}>
+          <PlantTitle plant={request.offer.plant} href="/threads/{request.id}">
             "{request.asker} would like {amount(request)}, {benefit(request)} · "
             <RelativeTime at={request.asked_at} is_past={true}/>
           </PlantTitle>
-          <span class="row"><RequestButtons request={request}/></span>
+          <span class="row"><RequestButtons request={request}/><ThreadLink request={request}/></span>
         </li>
       }
     </ul>
@@ -90,6 +90,7 @@ view OfferCard(offer: OwnOffer, requests: [ShownRequest]) {
           <li>
             <div>"{request.asker} · {amount(request)}"</div>
             <StatusBadge status={request.status}/>
+            <ThreadLink request={request}/>
           </li>
         }
       </ul>

@@ -1,5 +1,6 @@
 // The ways that a request is shown, and acted on, on several screens.
 import calls
+import icons { Icon }
 import widgets/dialog
 import ../../share/status { Status }
 import ../../src/request_lists { ShownRequest }
@@ -22,6 +23,17 @@ pub view StatusBadge(status: Status) {
   <span class="badge {tone}">{label}</span>
 }
 
+pub view ThreadLink(request: ShownRequest) {
+  <a class="button small" class.unread={request.is_unread} href="/threads/{request.id}" aria-label="{if request.is_unread { "News" } else { "Messages" }}: {subject_of(request)}">
+    <Icon name={icons.message_circle}/>
+    if request.is_unread { "News" } else { "Messages" }
+  </a>
+}
+
+fn subject_of(request: ShownRequest) -> Text {
+  "{request.offer.plant.name} for {request.bed?.name else request.asker}"
+}
+
 // A move's button, and what the person is warned of before they make it.
 table wording(to: Status) -> (Str, Str) {
   :collected => ("Mark collected", "The request can't be canceled after that.")
@@ -33,7 +45,7 @@ table wording(to: Status) -> (Str, Str) {
 // The buttons for all that this person may do with a request.
 pub view RequestButtons(request: ShownRequest) {
   live decision = calls.deciding_on(request.status)
-  live subject = "{request.offer.plant.name} for {request.bed?.name else request.asker}"
+  live subject = subject_of(request)
 
   if request.may_accept { <AcceptButton request={request} subject={@subject}/> }
   for to in request.moves key to {

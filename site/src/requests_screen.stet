@@ -4,7 +4,7 @@ import widgets/relative_time { RelativeTime }
 import ../../src/request_lists { ShownRequest }
 import ./layout { Shell }
 import ./plant_parts { PlantTitle }
-import ./request_parts { RequestButtons, StatusBadge, amount }
+import ./request_parts { RequestButtons, StatusBadge, ThreadLink, amount }
 
 view RequestsScreen() at "/requests" in Shell {
   live sent = await Server.request_lists.mine(:asker)
@@ -33,15 +33,16 @@ view Group(title: Str, requests: [ShownRequest]) {
     <ul class="list requests">
       for request in requests {
         <li>
-          <PlantTitle plant={request.offer.plant}>
+          <PlantTitle plant={request.offer.plant} href="/threads/{request.id}">
             "{amount(request)} from {request.offer.giver}"
             if request.bed is some(bed) { " for " <a href="/beds/{bed.id}">{bed.name}</a> }
             " · asked "
             <RelativeTime at={request.asked_at} is_past={true}/>
           </PlantTitle>
           <span class="row">
+            if not request.status.is_open() { <StatusBadge status={request.status}/> }
             <RequestButtons request={request}/>
-            <StatusBadge status={request.status}/>
+            <ThreadLink request={request}/>
           </span>
         </li>
       }
