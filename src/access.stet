@@ -51,12 +51,20 @@ pub fn own_offers(db: State, user: User) -> List<(Text, Offer)> {
   db.offers.all_with_key(it => it.giver, user.id).to_list()
 }
 
-// The offers that the user could ask for, oldest first.
-pub fn offers_open_to(db: State, user: User) -> List<(Text, Offer)> {
-  db.offers.all()
-    .to_list()
-    .filter(((_, found)) => found.is_available() and found.giver_id != user.id)
+// Gives the oldest first.
+pub fn available_offers(db: State, _user: User) -> List<(Text, Offer)> {
+  db.offers.all().to_list().filter(((_, found)) => found.is_available())
 }
+
+pub fn may_ask_for(user: User, found: Offer) -> Bool {
+  found.is_available() and found.giver_id != user.id
+}
+
+pub fn offers_open_to(db: State, user: User) -> List<(Text, Offer)> {
+  available_offers(db, user).filter(((_, found)) => may_ask_for(user, found))
+}
+
+pub fn may_withdraw(user: User, found: Offer) -> Bool { found.giver_id == user.id }
 
 pub fn offer_to_ask_for(db: State, user: User, id: Str) -> Offer {
   found = offer(db, user, id)

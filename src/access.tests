@@ -18,6 +18,8 @@ test "each route keeps users apart" with scenarios {
     :shared("/_calls/account/join"),
     :shared("/_calls/reset/*"),
     :shared_reply("/_calls/beds/one"),  // It has the offers that are ranked for the bed.
+    :shared("/_calls/offers/available"),
+    :shared("/_calls/offers/one"),
     :shared_input("/_calls/requests/ask", "offer_id"),
   ])
 }

@@ -55,6 +55,21 @@ fn own_offer(db: State, id: Str, offer: Offer) -> OwnOffer {
 
 fn was_asked_for(db: State, id: Str) -> Bool { db.requests.count_by(it => it.offer, id) > 0 }
 
+export query available(user: User, db: State) -> List<Listing> {
+  access.available_offers(db, user).map(((id, offer)) => listing(db, id, offer))
+}
+
+pub data ShownOffer { offer: Listing, may_ask: Bool, may_withdraw: Bool }
+
+export query one(user: User, db: State, id: Text) -> ShownOffer {
+  offer = access.offer(db, user, id)
+  ShownOffer {
+    offer: listing(db, id, offer),
+    may_ask: access.may_ask_for(user, offer),
+    may_withdraw: not offer.is_withdrawn and access.may_withdraw(user, offer),
+  }
+}
+
 // Gives the newest first.
 export query mine(user: User, db: State) -> List<OwnOffer> {
   access.own_offers(db, user).reversed().map(((id, offer)) => own_offer(db, id, offer))

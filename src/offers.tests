@@ -1,8 +1,13 @@
 import test_tabs { css }
 import server/scenarios
+import ../share/garden { Bed }
 import ./account { joined }
 import ./main { play }
-import ./samples { aster, offered }
+import ./samples {
+  aster, border, cyclamen, daylily, heather, hellebore, offered, primrose, requested,
+}
+import ./requests
+import ./beds
 
 with scenarios
 
@@ -57,5 +62,42 @@ test "a member offers a plant, edits the offer and withdraws it" with test_tabs 
     tab.click("Withdraw Winter iris")
     tab.click("Withdraw it")
     expect tab.is_visible("Withdrawn") and not tab.is_visible("Edit Winter iris")
+  })
+}
+
+test "the list of all plants has what's still available, and can be narrowed" with test_tabs {
+  play(() => {
+    (ann, gil) = (joined("ann"), joined("gil"))
+    tab = ann.open_tab("/plants")
+    expect tab.count(css("tbody h3")) == 0
+    for plant in [primrose, heather, cyclamen] { _ = offered(gil, plant) }
+    gil.send(Server.offers.withdraw(offered(gil, hellebore), Seen.of(hellebore)))
+    gil.send(Server.requests.accept(requested(ann, offered(gil, daylily), daylily), 1))
+    gil.send(Server.requests.accept(requested(ann, offered(gil, aster, 8), aster), 1))
+
+    tab.reload()
+    expect tab.texts(css("tbody h3")) == ["Aster", "Cyclamen", "Heather", "Primrose"]
+    tab.type("Light", "Full sun")
+    expect tab.texts(css("tbody h3")) == ["Aster", "Heather", "Primrose"]
+    tab.type("Soil", "Clay")
+    tab.type("Month", "October")
+    expect tab.texts(css("tbody h3")) == ["Aster"]
+      and tab.texts(css("tbody td:last-child")) == ["7"]
+  })
+}
+
+test "a plant's screen says what it would do for each bed" with test_tabs {
+  play(() => {
+    (ann, gil) = (joined("ann"), joined("gil"))
+    for bed in [border, Bed { name: "New" }, Bed { name: "Dell", light: :shade, soil: :chalk }] {
+      _ = ann.send(Server.beds.add(bed))
+    }
+
+    address = "/plants/{offered(gil, aster)}"
+    tab = ann.open_tab(address)
+    expect tab.texts(css(".year-rows p"))
+      == ["+2 months", "+5 months", "Doesn't tolerate shade or chalk"]
+    expect tab.count(css(".year-rows button")) == 2 and not tab.is_visible("Withdraw Aster")
+    expect not gil.open_tab(address).is_visible("In your beds")
   })
 }

@@ -8,6 +8,8 @@ import ./beds_screen
 import ./offer_forms
 import ./offers_screen
 import ./people_screen
+import ./plant_screen
+import ./plants_screen
 import ./requests_screen
 import ./reset_screens
 import ./sign_in { SignInForm }

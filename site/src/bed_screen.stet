@@ -41,7 +41,9 @@ view Plantings(own: OwnBed) {
   <ul class="year-rows plantings" aria-label="Plants from the exchange">
     for planting in own.plantings.sorted_by(it => it.status == :waiting) {
       <li class="year-columns" class.not-yet={planting.status == :waiting}>
-        <PlantTitle plant={planting.plant} href="/threads/{planting.request_id}">"From {planting.giver}"</PlantTitle>
+        <PlantTitle plant={planting.plant} href="/threads/{planting.request_id}">
+          "From {planting.giver}"
+        </PlantTitle>
         <MonthBar plant={planting.plant}/>
         <div class="row">
           <StatusBadge status={planting.status}/>

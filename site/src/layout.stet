@@ -37,7 +37,9 @@ pub view Shell(children: view()) in Layout {
       <a class="brand" href="/"><Icon name={icons.flower_2}/>"Fill the Bare Months"</a>
       <nav>
         <NavLink href="/" section="beds"><Icon name={icons.fence}/>"My beds"</NavLink>
-        <NavLink href="/offers" section="offers" count={@to_do.as_giver}><Icon name={icons.sprout}/>"My offers"</NavLink>
+        <NavLink href="/offers" section="offers" count={@to_do.as_giver}>
+          <Icon name={icons.sprout}/>"My offers"
+        </NavLink>
         <NavLink href="/requests" section="requests" count={@to_do.as_asker}>
           <Icon name={icons.hand_heart}/>"My requests"
         </NavLink>
@@ -70,7 +72,9 @@ view NavLink(section: Str, count: Int = 0, children: view(), ...a) {
 
   <a aria-current={if @is_current { "page" }} ...>
     children()
-    if count > 0 { <span class="nav-count">{count}<span class="sr-only">" to look at"</span></span> }
+    if count > 0 {
+      <span class="nav-count">{count}<span class="sr-only">" to look at"</span></span>
+    }
   </a>
 }
 

@@ -49,7 +49,9 @@ view Waiting(requests: [ShownRequest]) {
             "{request.asker} would like {amount(request)}, {benefit(request)} · "
             <RelativeTime at={request.asked_at} is_past={true}/>
           </PlantTitle>
-          <span class="row"><RequestButtons request={request}/><ThreadLink request={request}/></span>
+          <span class="row">
+            <RequestButtons request={request}/><ThreadLink request={request}/>
+          </span>
         </li>
       }
     </ul>
@@ -62,7 +64,7 @@ view OfferCard(offer: OwnOffer, requests: [ShownRequest]) {
 
   <li class="card stack">
     <div class="row">
-      <PlantTitle plant={@plant}>
+      <PlantTitle plant={@plant} href="/plants/{offer.id}">
         if offer.is_withdrawn {
           "Withdrawn"
         } else {

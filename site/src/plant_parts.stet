@@ -4,11 +4,11 @@ import ../../share/garden { Light, Plant, Soil }
 import ./flowers { FlowerIcon }
 
 // A plant's picture and its name. The children go below the name.
-pub view PlantTitle(plant: Plant, href: Href? = none, children: view()) {
+pub view PlantTitle(plant: Plant, href: Href, children: view()) {
   <div class="plant-title">
     <FlowerIcon color={plant.color} shape={plant.shape}/>
     <div>
-      <h3>if href is some(address) { <a href={address}>{plant.name}</a> } else { {plant.name} }</h3>
+      <h3><a href={href}>{plant.name}</a></h3>
       <p>children()</p>
     </div>
   </div>

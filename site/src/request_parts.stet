@@ -24,7 +24,12 @@ pub view StatusBadge(status: Status) {
 }
 
 pub view ThreadLink(request: ShownRequest) {
-  <a class="button small" class.unread={request.is_unread} href="/threads/{request.id}" aria-label="{if request.is_unread { "News" } else { "Messages" }}: {subject_of(request)}">
+  <a
+    class="button small"
+    class.unread={request.is_unread}
+    href="/threads/{request.id}"
+    aria-label="{if request.is_unread { "News" } else { "Messages" }}: {subject_of(request)}"
+  >
     <Icon name={icons.message_circle}/>
     if request.is_unread { "News" } else { "Messages" }
   </a>

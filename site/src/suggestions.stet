@@ -50,13 +50,12 @@ view RankedList(own: OwnBed, rows: [Ranked], on.preview: List<Plant>, ...ol) {
         on.focusin={on.preview([offer.plant])}
         on.focusout={on.preview([])}
       >
-        <PlantTitle plant={offer.plant}>"{offer.giver} · {offer.remaining} left"</PlantTitle>
+        <PlantTitle plant={offer.plant} href="/plants/{offer.id}">
+          "{offer.giver} · {offer.remaining} left"
+        </PlantTitle>
         <MonthBar plant={offer.plant} bare={copy @bare}/>
         <div class="row-end">
-          <p class="score">
-            <strong>"+{row.fills.size}"</strong>
-            if row.fills.size == 1 { " month" } else { " months" }
-          </p>
+          <Score months={row.fills.size}/>
           <AskButton own={own} offer={offer}/>
         </div>
       </li>
@@ -67,17 +66,27 @@ view RankedList(own: OwnBed, rows: [Ranked], on.preview: List<Plant>, ...ol) {
   }
 }
 
+pub view Score(months: Int) {
+  <p class="score">
+    <strong>"+{months}"</strong> if months == 1 { " month" } else { " months" }
+  </p>
+}
+
 view Unsuited(offers: [Listing], bed: Bed) {
   <Fold title="Not suited to this bed" count={offers.size}>
     <ul class="unsuited">
       for offer in offers {
-        <li><PlantTitle plant={offer.plant}>{objection(offer.plant, bed)}</PlantTitle></li>
+        <li>
+          <PlantTitle plant={offer.plant} href="/plants/{offer.id}">
+            {objection(offer.plant, bed)}
+          </PlantTitle>
+        </li>
       }
     </ul>
   </Fold>
 }
 
-fn objection(plant: Plant, bed: Bed) -> Text {
+pub fn objection(plant: Plant, bed: Bed) -> Text {
   var conditions = List<Text>()
   if not plant.lights.has(bed.light) { conditions.push(bed.light.title) }
   if not plant.soils.has(bed.soil) { conditions.push(bed.soil.title) }

@@ -29,7 +29,9 @@ view ThreadScreen(id: Text) at "/threads/{id}" in Shell {
     <div class="wide stack">
       <ol class="entries">
         <li class="move">
-          <p>"{if @is_giver { @other } else { "You" }} asked for {@request.wanted}, {benefit(@request)}."</p>
+          <p>
+            "{if @is_giver { @other } else { "You" }} asked for {@request.wanted}, {benefit(@request)}."
+          </p>
           <small>{locale.date_time(@request.asked_at)}</small>
         </li>
         for i, entry in @thread.entries key i { <EntryRow entry={entry}/> }
@@ -42,7 +44,7 @@ view ThreadScreen(id: Text) at "/threads/{id}" in Shell {
 view Summary(request: ShownRequest) {
   <div class="card stack summary">
     <div class="row">
-      <PlantTitle plant={request.offer.plant}>
+      <PlantTitle plant={request.offer.plant} href="/plants/{request.offer.id}">
         {amount(request)}
         if request.bed is some(bed) { " for " <a href="/beds/{bed.id}">{bed.name}</a> }
       </PlantTitle>
@@ -58,6 +60,7 @@ view Summary(request: ShownRequest) {
 
 view EntryRow(entry: ShownEntry) {
   author = if entry.is_mine { "You" } else { entry.author }
+
   match entry.content {
     :said(text) => <li class="message" class.mine={entry.is_mine}>
       <p class="as-typed">{text}</p>
@@ -87,7 +90,12 @@ view MessageForm(id: Text, other: Str) {
   >
     <label>
       "Write to {other}"
-      <textarea name="text" rows="2" placeholder="When and where would suit you?" required></textarea>
+      <textarea
+        name="text"
+        rows="2"
+        placeholder="When and where would suit you?"
+        required
+      ></textarea>
     </label>
     <div class="row">
       <small class="muted">"No other member can read this."</small>

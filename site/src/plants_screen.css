@@ -1,0 +1,2 @@
+.filters select { width: auto }
+.season { width: 26rem; max-width: 100% }
