@@ -101,3 +101,14 @@ test "a plant's screen says what it would do for each bed" with test_tabs {
     expect not gil.open_tab(address).is_visible("In your beds")
   })
 }
+
+test "picking a common plant fills in its description, which the giver can correct" with test_tabs {
+  play(() => {
+    tab = joined("ann").open_tab("/offers/new")
+    tab.type("Plant", "christ")
+    for label in ["Christmas rose", "March", "Offer it"] { tab.click(label) }
+    expect tab.texts(css(".cards h3")) == ["Christmas rose"]
+    expect tab.texts(css(".tolerances li")) == ["Part shade, Shade", "Clay, Loam, Chalk"]
+    expect tab.texts(css(".bright")) == ["Jan", "Feb", "Mar", "Dec"]
+  })
+}
