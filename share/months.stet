@@ -1,18 +1,18 @@
 // The months of a gardener's year, which has no number, and runs on from December into January.
 
-pub table Month | title: Str  | short: Str | initial: Str {
-  january       | "January"   | "Jan"      | "J"
-  february      | "February"  | "Feb"      | "F"
-  march         | "March"     | "Mar"      | "M"
-  april         | "April"     | "Apr"      | "A"
-  may           | "May"       | "May"      | "M"
-  june          | "June"      | "Jun"      | "J"
-  july          | "July"      | "Jul"      | "J"
-  august        | "August"    | "Aug"      | "A"
-  september     | "September" | "Sep"      | "S"
-  october       | "October"   | "Oct"      | "O"
-  november      | "November"  | "Nov"      | "N"
-  december      | "December"  | "Dec"      | "D"
+pub table Month | title: Str  | short: Str {
+  january       | "January"   | "Jan"
+  february      | "February"  | "Feb"
+  march         | "March"     | "Mar"
+  april         | "April"     | "Apr"
+  may           | "May"       | "May"
+  june          | "June"      | "Jun"
+  july          | "July"      | "Jul"
+  august        | "August"    | "Aug"
+  september     | "September" | "Sep"
+  october       | "October"   | "Oct"
+  november      | "November"  | "Nov"
+  december      | "December"  | "Dec"
 }
 
 // A caller may send these in any order, or send one twice. So ask whether a month is among them,

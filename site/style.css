@@ -7,6 +7,7 @@
   --font-size: 16px;
   --font-heading: "Iowan Old Style", "Palatino Linotype", Palatino, Georgia, "Liberation Serif", serif;
   --radius: 10px;
+  --spacing: 4.5px;
   --background: light-dark(#fbf9f3, #171915);
   --leaf: light-dark(#5b8a4a, #6c9c5a);
   --bare-earth: light-dark(#e2cfa8, #7a6647);
@@ -20,6 +21,11 @@
 .petal-purple { --petal: #9d74d0 }
 .petal-blue { --petal: #6391e3 }
 .petal-green { --petal: #b3cf55 }
+
+/* A field that gets the focus is scrolled clear of the top bar. */
+html { scroll-padding-block: 7rem }
+
+.flow > section { border-top-color: var(--leaf) }
 
 h1 { font-size: 2.25rem; line-height: 1.15 }
 h2 { font-family: var(--font-heading); font-size: 1.45rem }
@@ -35,14 +41,14 @@ h1, h2, h3, p { overflow-wrap: anywhere }
 .nav-count { min-width: 1.25rem; padding-inline: 0.3rem; border-radius: 1rem; font-size: 0.75rem; line-height: 1.25rem; text-align: center }
 .nav-count, .button.unread { background: #b23a66; color: white; font-weight: 600 }
 
-.requests > li { flex-wrap: wrap; padding-block: 0.75rem }
+.requests > li { flex-wrap: wrap; align-items: center }
 .requests > li > :first-child { flex: 1 1 18rem }
 
 .cards { display: grid; grid-template-columns: repeat(auto-fill, minmax(min(100%, 27rem), 1fr)); align-items: start; gap: 1.25rem; padding: 0; list-style: none }
 .cards > li { margin: 0 }
 
 /* A bed's strip and the rows below it share these columns, so that their months line up. */
-.year-columns { display: grid; grid-template-columns: 16rem minmax(0, 1fr) 11rem; align-items: center; gap: 0.5rem 1.25rem }
+.year-columns { display: grid; grid-template-columns: 17.5rem minmax(0, 1fr) 11rem; align-items: center; gap: 0.5rem 1.25rem }
 .year-rows { margin: 0; padding: 0; list-style: none }
 .year-rows > li { min-height: 4rem; margin: 0; border-top: 1px solid var(--border) }
 .year-rows > li:hover { background: var(--card) }

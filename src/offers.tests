@@ -68,8 +68,9 @@ test "a member offers a plant, edits the offer and withdraws it" with test_tabs 
 test "the list of all plants has what's still available, and can be narrowed" with test_tabs {
   play(() => {
     (ann, gil) = (joined("ann"), joined("gil"))
-    tab = ann.open_tab("/plants")
-    expect tab.count(css("tbody h3")) == 0
+    tab = ann.open_tab("/")
+    tab.click("All plants")
+    expect tab.is_visible("Nothing is on offer just now")
     for plant in [primrose, heather, cyclamen] { _ = offered(gil, plant) }
     gil.send(Server.offers.withdraw(offered(gil, hellebore), Seen.of(hellebore)))
     gil.send(Server.requests.accept(requested(ann, offered(gil, daylily), daylily), 1))

@@ -17,7 +17,7 @@ test "when the giver accepts, the plant's months join the strip and the ranking 
     for plant in [aster, hellebore, primrose] { _ = offered(gil, plant, 2) }
     tab = ann.open_tab("/beds/{ann.send(Server.beds.add(border))}")
     tab.click("Ask for Primrose for Border")
-    expect tab.is_visible("If gil accepts, it fills Feb–Apr in Border.")
+    expect tab.is_visible("If gil accepts, it fills Feb–Apr in “Border”.")
     tab.type("How many? (2 left)", "3")
     tab.click("Send request")
     expect tab.is_visible("Only 2 left.")

@@ -41,13 +41,13 @@ view AskDialog(own: OwnBed, offer: Listing, on.close) {
     >
       <h2>"Ask {offer.giver} for {offer.plant.name}"</h2>
       <Tolerances plant={offer.plant}/>
-      if not offer.note.is_blank() { <blockquote class="as-typed">{offer.note}</blockquote> }
+      if not offer.note.is_blank() { <p class="as-typed muted">"“{offer.note}”"</p> }
       <MonthBar plant={offer.plant} bare={@bare}/>
       <p>
         if @fills.is_empty() {
-          "It suits {own.bed.name}, but wouldn't fill any bare month there."
+          "It suits “{own.bed.name}”, but wouldn't fill any bare month there."
         } else {
-          "If {offer.giver} accepts, it fills {months.describe(@fills)} in {own.bed.name}."
+          "If {offer.giver} accepts, it fills {months.describe(@fills)} in “{own.bed.name}”."
         }
       </p>
       <Field

@@ -37,6 +37,7 @@ pub view Shell(children: view()) in Layout {
       <a class="brand" href="/"><Icon name={icons.flower_2}/>"Fill the Bare Months"</a>
       <nav>
         <NavLink href="/" section="beds"><Icon name={icons.fence}/>"My beds"</NavLink>
+        <NavLink href="/plants" section="plants"><Icon name={icons.flower}/>"All plants"</NavLink>
         <NavLink href="/offers" section="offers" count={@to_do.as_giver}>
           <Icon name={icons.sprout}/>"My offers"
         </NavLink>

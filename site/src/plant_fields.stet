@@ -50,8 +50,12 @@ view NameField(edit plant: Draft<Plant>) {
         on.blur={@list.close()}
       />
     </label>
-    <combobox.Listbox list={@list}>view row(option) { {option.name} }</combobox.Listbox>
-    <small class="muted">"Pick a common plant to fill in the rest, and check that against your own."</small>
+    <combobox.Listbox list={@list}>
+      view row(option) { {option.name} }
+    </combobox.Listbox>
+    <small class="muted">
+      "Pick a common plant to fill in the rest, and check that against your own."
+    </small>
   </div>
 }
 

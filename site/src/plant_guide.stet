@@ -54,7 +54,15 @@ const guide: List<Plant> = [
   entry("Winter jasmine", [:sun, :part_shade], any_soil, :december, :march, :yellow, :daisy),
 ]
 
-fn entry(name: Str, lights: [Light], soils: [Soil], first: Month, last: Month, color: Color, shape: Shape) -> Plant {
+fn entry(
+  name: Str,
+  lights: [Light],
+  soils: [Soil],
+  first: Month,
+  last: Month,
+  color: Color,
+  shape: Shape,
+) -> Plant {
   season = Month.all.filter(month => months_from(first, month) <= months_from(first, last))
   Plant { name, lights, soils, months: season, color, shape }
 }

@@ -1,4 +1,4 @@
-.plant-title { display: flex; align-items: center; gap: 0.75rem; min-width: 0 }
+.plant-title { display: flex; align-items: center; gap: 0.75rem; min-width: 0; padding-block: 0.375rem }
 .plant-title h3 { margin: 0; font-family: var(--font-heading); line-height: 1.2 }
 .plant-title h3 a { color: inherit; text-decoration: none }
 .plant-title h3 a:hover { text-decoration: underline }

@@ -1,3 +1,3 @@
-header { --icon-size: 4.5rem }
+header { gap: 1rem; --icon-size: 4.5rem }
 hgroup { flex: 1 }
-h3 { font-family: var(--font-heading) }
+h3 { margin: 0; font-family: var(--font-heading) }

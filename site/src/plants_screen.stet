@@ -40,6 +40,13 @@ view PlantsScreen(
     <h1>"All plants"</h1>
     <p>"Everything that the club's members can spare just now."</p>
   </hgroup>
+  if @available.is_empty() {
+    <div class="empty">
+      <h2>"Nothing is on offer just now"</h2>
+      <a href="/offers/new">"Offer a plant"</a>
+    </div>
+    return
+  }
   <div class="row filters">
     <data_table.Search table={@table}/>
     <select aria-label="Light" value={edit @light}>

@@ -1,4 +1,4 @@
-.columns { --column-width: 23rem }
+.columns { --column-width: 23rem; --gap: 2rem }
 .summary { align-self: start }
 
 .entries { display: grid; gap: 0.875rem; margin: 0; padding: 0; list-style: none }

@@ -23,7 +23,7 @@ view ThreadScreen(id: Text) at "/threads/{id}" in Shell {
   }
 
   <title>{@heading}</title>
-  <h1>{@heading}</h1>
+  <div class="row"><h1>{@heading}</h1><StatusBadge status={@request.status}/></div>
   <div class="columns">
     <Summary request={@request}/>
     <div class="wide stack">
@@ -43,13 +43,10 @@ view ThreadScreen(id: Text) at "/threads/{id}" in Shell {
 
 view Summary(request: ShownRequest) {
   <div class="card stack summary">
-    <div class="row">
-      <PlantTitle plant={request.offer.plant} href="/plants/{request.offer.id}">
-        {amount(request)}
-        if request.bed is some(bed) { " for " <a href="/beds/{bed.id}">{bed.name}</a> }
-      </PlantTitle>
-      <span class="end"><StatusBadge status={request.status}/></span>
-    </div>
+    <PlantTitle plant={request.offer.plant} href="/plants/{request.offer.id}">
+      {amount(request)}
+      if request.bed is some(bed) { " for " <a href="/beds/{bed.id}">{bed.name}</a> }
+    </PlantTitle>
     <MonthBar plant={request.offer.plant}/>
     <Tolerances plant={request.offer.plant}/>
     if not request.moves.is_empty() {

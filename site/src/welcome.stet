@@ -10,8 +10,14 @@ pub view Welcome() {
   <main class="welcome">
     <div class="stack">
       <h1>"Fill the Bare Months"</h1>
-      <p class="pitch">"Someone in the club has a spare plant that flowers just when your bed doesn't."</p>
-      <YearStrip bed={example} accepted={plant_guide.search("Winter aconite")} preview={plant_guide.search("Dahlia")}/>
+      <p class="pitch">
+        "Someone in the club has a spare plant that flowers just when your bed doesn't."
+      </p>
+      <YearStrip
+        bed={example}
+        accepted={plant_guide.search("Winter aconite")}
+        preview={plant_guide.search("Dahlia")}
+      />
       <ol>
         <li>"Describe a bed: its light, its soil, and when it's in bloom."</li>
         <li>"See which spare plants would fill the most bare months."</li>
