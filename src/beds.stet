@@ -10,6 +10,7 @@ import ./account
 import ./exchange
 import ./offers { Listing }
 import ./ranking { Ranked }
+import ./shortlist
 import ./state { SavedBed, State }
 
 // A plant that's in a bed, or has been asked for.
@@ -25,7 +26,12 @@ pub data Planting {
 pub data OwnBed { key id: Text, bed: Bed, plantings: List<Planting>, accepted: List<Plant> }
 
 // These come in one reply, so that the strip and the ranking always agree.
-pub data BedWithOffers { own: OwnBed, ranked: List<Ranked>, unsuited: List<Listing> }
+pub data BedWithOffers {
+  own: OwnBed,
+  ranked: List<Ranked>,
+  shortlist: List<Ranked>,  // the fewest of those that fill all the months that they can
+  unsuited: List<Listing>,
+}
 
 pub fn own_bed(db: State, user: User, id: Str) -> OwnBed {
   bed = access.bed(db, user, id)
@@ -53,7 +59,8 @@ export query one(user: User, db: State, id: Text) -> BedWithOffers {
     access.offers_open_to(db, user).map(((offer_id, offer)) => offers.listing(db, offer_id, offer))
   ranked = ranking.rank(own.bed, own.accepted, listings)
   unsuited = listings.filter(offer => not credit.suits(offer.plant, own.bed))
-  BedWithOffers { own, ranked, unsuited }
+  fewest = shortlist.fewest(ranked.map(row => row.fills)).map(position => ranked[position])
+  BedWithOffers { own, ranked, shortlist: fewest, unsuited }
 }
 
 export mutation add(user: User, edit db: State, edit tx: Tx, bed: Bed) -> Text {

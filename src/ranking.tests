@@ -27,6 +27,8 @@ test "a bed's screen ranks the offers that suit it by the bare months that they 
     expect tab.texts(css(".ranking li:nth-child(3) .bright")) == ["Sep", "Oct"]
     expect tab.texts(css(".ranking li:nth-child(3) .faded")) == ["Jun", "Jul", "Aug"]
     expect tab.count(css(".ranking li:nth-child(3) .gap")) == 8
+    expect tab.is_visible("Together, these 2 would fill all but Nov–Dec:")
+    expect tab.texts(css(".shortlist a")) == ["Hellebore", "Aster"]
 
     tab.click("Suited to this bed, but filling no bare month (1)")
     expect tab.texts(css(".no-credit h3")) == ["Daylily"]

@@ -4,7 +4,6 @@ import icons { Icon }
 import router
 import widgets/dialog
 import ../../share/credit
-import ../../share/garden { Plant }
 import ../../src/beds { OwnBed }
 import ./bed_forms { EditBedDialog }
 import ./layout { Shell }
@@ -17,7 +16,9 @@ import ./year_strip { YearStrip, YearSummary }
 view BedScreen(id: Text) at "/beds/{id}" in Shell {
   live found = await Server.beds.one(id)
   live own = @found.own
-  var preview: List<Plant> = []
+  var previewed_ids: List<Text> = []
+  live preview =
+    @found.ranked.filter(row => @previewed_ids.has(row.offer.id)).map(row => row.offer.plant)
 
   <title>{@own.bed.name}</title>
   <BedHeader own={@own}/>
@@ -29,12 +30,7 @@ view BedScreen(id: Text) at "/beds/{id}" in Shell {
     }
   </div>
   if not @own.plantings.is_empty() { <Plantings own={@own}/> }
-  <Suggestions
-    own={@own}
-    ranked={@found.ranked}
-    unsuited={@found.unsuited}
-    on.preview={@preview = value}
-  />
+  <Suggestions found={@found} on.preview={@previewed_ids = value}/>
 }
 
 view Plantings(own: OwnBed) {

@@ -1,42 +1,77 @@
 // The club's offers, ranked for one bed.
 import ../../share/credit
 import ../../share/garden { Bed, Plant }
-import ../../src/beds { OwnBed }
+import ../../share/months { Month }
+import ../../src/beds { BedWithOffers, OwnBed }
 import ../../src/offers { Listing }
 import ../../src/ranking { Ranked }
 import ./ask_dialog { AskButton }
+import ./flowers { FlowerIcon }
 import ./month_bar { MonthBar }
 import ./plant_parts { PlantTitle }
 
 const rows_at_a_time = 12
 
-// `on.preview` is sent the plants to try out on the strip.
-pub view Suggestions(own: OwnBed, ranked: [Ranked], unsuited: [Listing], on.preview: List<Plant>) {
-  live filling = ranked.filter(row => not row.fills.is_empty())
-  live others = ranked.filter(row => row.fills.is_empty())
+// `on.preview` is sent the ids of the offers to try out on the strip.
+pub view Suggestions(found: BedWithOffers, on.preview: List<Text>) {
+  live own = found.own
+  live bare = credit.bare_months(@own.bed, @own.accepted)
+  live filling = found.ranked.filter(row => not row.fills.is_empty())
+  live others = found.ranked.filter(row => row.fills.is_empty())
 
   <section class="stack">
     <hgroup>
       <h2>"Best for this bed"</h2>
       <p>"Spare plants that suit its light and its soil, by the bare months that they'd fill."</p>
     </hgroup>
-    if credit.bare_months(own.bed, own.accepted).is_empty() {
+    if @bare.is_empty() {
       <p class="empty">"Something flowers here in every month of the year."</p>
     } else if @filling.is_empty() {
       <p class="empty">
         "Nothing on offer fills this bed's bare months yet. New offers will show up here."
       </p>
     } else {
-      <RankedList class="ranking" rows={@filling} own={own} on.preview={on.preview(value)}/>
+      if found.shortlist.size > 1 {
+        <Shortlist rows={found.shortlist} bare={@bare} on.preview={on.preview(value)}/>
+      }
+      <RankedList class="ranking" rows={@filling} own={@own} on.preview={on.preview(value)}/>
     }
     <Fold title="Suited to this bed, but filling no bare month" count={@others.size}>
-      <RankedList class="no-credit" rows={@others} own={own} on.preview={}/>
+      <RankedList class="no-credit" rows={@others} own={@own} on.preview={}/>
     </Fold>
-    <Unsuited offers={unsuited} bed={own.bed}/>
+    <Unsuited offers={found.unsuited} bed={@own.bed}/>
   </section>
 }
 
-view RankedList(own: OwnBed, rows: [Ranked], on.preview: List<Plant>, ...ol) {
+view Shortlist(rows: [Ranked], bare: [Month], on.preview: List<Text>) {
+  live ids = rows.map(row => row.offer.id)
+  live still_bare = bare.filter(month => not rows.any(row => row.fills.has(month)))
+
+  <div
+    class="shortlist"
+    on.pointerenter={on.preview(@ids)}
+    on.pointerleave={on.preview([])}
+    on.focusin={on.preview(@ids)}
+    on.focusout={on.preview([])}
+  >
+    <p>
+      "Together, these {rows.size} would fill "
+      if @still_bare.is_empty() {
+        "the whole year:"
+      } else {
+        "all but {months.describe(@still_bare)}:"
+      }
+    </p>
+    for row in rows key row.offer.id {
+      plant = row.offer.plant
+      <a href="/plants/{row.offer.id}">
+        <FlowerIcon color={plant.color} shape={plant.shape}/>{plant.name}
+      </a>
+    }
+  </div>
+}
+
+view RankedList(own: OwnBed, rows: [Ranked], on.preview: List<Text>, ...ol) {
   live bare = credit.bare_months(own.bed, own.accepted)
   var limit = rows_at_a_time
 
@@ -45,9 +80,9 @@ view RankedList(own: OwnBed, rows: [Ranked], on.preview: List<Plant>, ...ol) {
       offer = row.offer
       <li
         class="year-columns"
-        on.pointerenter={on.preview([offer.plant])}
+        on.pointerenter={on.preview([offer.id])}
         on.pointerleave={on.preview([])}
-        on.focusin={on.preview([offer.plant])}
+        on.focusin={on.preview([offer.id])}
         on.focusout={on.preview([])}
       >
         <PlantTitle plant={offer.plant} href="/plants/{offer.id}">
