@@ -42,3 +42,5 @@ The brief is silent on these. Each says what the app does until the owner decide
 - Withdrawing an offer is final. It closes the waiting requests, and the accepted ones stand.
 - Changing a bed's light or soil cancels its waiting requests for plants that no longer suit it.
 - A bed can't be deleted while one of its requests is waiting, or is accepted and not yet collected.
+- Disabling a member withdraws their offers. Their other requests stand until the other person declines or cancels them.
+- A bed's screen names the fewest offers that would together fill all the months that any could, if that takes more than one.

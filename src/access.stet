@@ -5,6 +5,7 @@ import server/backend { User }
 import server/private_rows { Private }
 import ../share/garden { Bed }
 import ../share/status { Side, Status }
+import ./roles { Role }
 import ./state { Entry, Offer, Request, State }
 
 // ## Beds
@@ -64,7 +65,18 @@ pub fn offers_open_to(db: State, user: User) -> List<(Text, Offer)> {
   available_offers(db, user).filter(((_, found)) => may_ask_for(user, found))
 }
 
-pub fn may_withdraw(user: User, found: Offer) -> Bool { found.giver_id == user.id }
+pub fn may_withdraw(user: User, found: Offer) -> Bool {
+  found.giver_id == user.id or user.role >= Role.staff.rank()
+}
+
+pub fn offer_to_withdraw(db: State, user: User, id: Str) -> Offer {
+  found = offer(db, user, id)
+  if not may_withdraw(user, found) {
+    fail calls.forbidden("Only its giver or staff can withdraw an offer.")
+  }
+
+  found
+}
 
 pub fn offer_to_ask_for(db: State, user: User, id: Str) -> Offer {
   found = offer(db, user, id)

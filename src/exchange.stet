@@ -53,7 +53,8 @@ pub fn move(edit db: State, id: Str, request: Request, to: Status) {
   db.requests.put(id, Request { ..request, status: to, granted })
 }
 
-pub fn withdraw(edit db: State, offer_id: Str, offer: Offer) {
+pub fn withdraw(edit db: State, offer_id: Str) {
+  offer = db.offers.get(offer_id) else return
   db.offers.put(offer_id, Offer { ..offer, is_withdrawn: true })
   for id in db.requests.all_with_key(it => it.offer, offer_id).keys() {
     request = db.requests.get(id) else continue

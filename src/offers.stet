@@ -105,7 +105,7 @@ export mutation update(user: User, edit db: State, id: Text, change: Edit<Detail
 }
 
 export mutation withdraw(user: User, edit db: State, id: Text, seen: Seen<Plant>) {
-  offer = access.own_offer(db, user, id)
+  offer = access.offer_to_withdraw(db, user, id)
   seen.check_unchanged(offer.plant)
-  exchange.withdraw(edit db, id, offer)
+  exchange.withdraw(edit db, id)
 }

@@ -3,11 +3,13 @@ import server/scenarios
 import ../share/garden { Bed }
 import ./account { joined }
 import ./main { play }
+import ./people { invited }
 import ./samples {
   aster, border, cyclamen, daylily, heather, hellebore, offered, primrose, requested,
 }
 import ./requests
 import ./beds
+import ./request_lists
 
 with scenarios
 
@@ -111,5 +113,20 @@ test "picking a common plant fills in its description, which the giver can corre
     expect tab.texts(css(".cards h3")) == ["Christmas rose"]
     expect tab.texts(css(".tolerances li")) == ["Part shade, Shade", "Clay, Loam, Chalk"]
     expect tab.texts(css(".bright")) == ["Jan", "Feb", "Mar", "Dec"]
+  })
+}
+
+test "staff can withdraw an offer, and disabling a member withdraws all of theirs" with test_tabs {
+  play(() => {
+    (ann, (gil, gil_id), (clerk, _)) = (joined("ann"), invited("gil"), invited("clerk", :staff))
+    tab = clerk.open_tab("/plants/{offered(gil, heather)}")
+    for label in ["Withdraw Heather", "Withdraw it"] { tab.click(label) }
+    expect tab.is_visible("From gil · withdrawn")
+
+    for plant in [aster, primrose] { _ = requested(ann, offered(gil, plant), plant) }
+    kept = offered(ann, daylily)
+    clerk.send(Server.people.set_disabled(gil_id, true))
+    expect ann.send(Server.offers.available()).map(it => it.id) == [kept]
+    expect ann.send(Server.request_lists.mine(:asker)).map(it => it.status) == [:closed, :closed]
   })
 }

@@ -15,13 +15,16 @@ pub fn only_own_beds(before: State, after: State, user_id: Str) -> Bool {
     and after.beds.all_new_values(before.beds, bed => bed.owner, owner => owner == user_id)
 }
 
-// An offer is never removed. Its count follows its requests, so `counts_add_up` guards that.
-pub fn only_own_offers(before: State, after: State, user_id: Str) -> Bool {
+// An offer is never removed, or brought back once it's withdrawn. Its count follows its requests,
+// so `counts_add_up` guards that.
+pub fn only_own_offers(before: State, after: State, user_id: Str, role: Int) -> Bool {
   after.offers.all_changes(before.offers, (_, old_offer, new_offer) => {
     offer = new_offer else return false
     previous = old_offer else return offer.giver_id == user_id
+    if previous.is_withdrawn and not offer.is_withdrawn { return false }
     if previous.giver_id == user_id { return offer.giver_id == user_id }
-    wording(offer) == wording(previous) and offer.is_withdrawn == previous.is_withdrawn
+    wording(offer) == wording(previous)
+      and (offer.is_withdrawn == previous.is_withdrawn or role >= Role.staff.rank())
   })
 }
 

@@ -130,8 +130,8 @@ pub State is saved_state.Stored {
     proved require own_beds
 
     own_offers = tx.keeps_rule(
-      "only its giver changes an offer",
-      rules.only_own_offers(before, after, user_id),
+      "only its giver changes an offer, though staff may withdraw it",
+      rules.only_own_offers(before, after, user_id, tx.role),
     )
     proved require own_offers
 

@@ -148,3 +148,10 @@ test "nobody forges or rewrites a message" {
   expect not is_allowed("ann", db => db.history.put(("first", 0), entry_by("ann", "Now")))
   expect not is_allowed("ann", db => db.history.remove(("first", 0)))
 }
+
+test "staff may withdraw an offer, and do nothing else to it" {
+  (withdrawn, staff) = (Offer { ..asters, is_withdrawn: true }, Role.staff.rank())
+  expect is_allowed("bo", staff, db => db.offers.put("asters", withdrawn))
+  expect not is_allowed("bo", db => db.offers.put("asters", withdrawn))
+  expect not is_allowed("bo", staff, db => db.offers.put("asters", Offer { ..asters, quantity: 9 }))
+}
