@@ -44,3 +44,5 @@ The brief is silent on these. Each says what the app does until the owner decide
 - A bed can't be deleted while one of its requests is waiting, or is accepted and not yet collected.
 - Disabling a member withdraws their offers. Their other requests stand until the other person declines or cancels them.
 - A bed's screen names the fewest offers that would together fill all the months that any could, if that takes more than one.
+- Each person is mailed when the other moves a request, and when they write while nothing in it is unread. The mail never has the message, and can be turned off.
+- The counts in the top bar are of requests with something unread, and of waiting ones that the giver still has plants for.

@@ -1,6 +1,7 @@
 // Each request has a history of what its two people have said and done.
 import server/private_rows { Private }
 import server/saved_state { Tx }
+import ./notices
 import ./state { Entry, Event, Request, State }
 
 // Adds to a request's history, and marks it as unread for whoever didn't make the entry.
@@ -10,13 +11,14 @@ pub fn add(edit db: State, tx: Tx, id: Str, request: Request, event: Event) {
   for reader in request.people_but(tx.user_id) { db.unread.put((reader, id), position) }
 }
 
-// This runs after every change, so no mutation can forget to record a move.
+// This runs after every change, so no mutation can forget to record a move or to tell of it.
 pub fn record_moves(before: State, edit after: State, edit tx: Tx) {
   for (id, request) in moved_requests(before, after) {
-    // A request has its own time of asking, and only its asker may know that a plant was lost.
-    if request.status is not :waiting | :lost {
-      add(edit after, tx, id, request, :moved(request.status))
-    }
+    // Only its asker may know that a plant was lost.
+    if request.status == :lost { continue }
+
+    notices.queue(edit tx, id, request, request.status)
+    if request.status != :waiting { add(edit after, tx, id, request, :moved(request.status)) }
   }
 }
 

@@ -5,6 +5,7 @@ import ../share/status { Status }
 import ./access
 import ./account
 import ./history
+import ./notices
 import ./request_lists { ShownRequest }
 import ./state { Entry, State }
 
@@ -35,7 +36,14 @@ fn shown(db: State, user: User, entry: Entry) -> ShownEntry {
 }
 
 export mutation send(user: User, edit db: State, edit tx: Tx, id: Text, text: Message) {
-  history.add(edit db, tx, id, access.request(db, user, id), :said(text))
+  request = access.request(db, user, id)
+
+  // One mail is enough until they've looked.
+  if not request.people_but(user.id).any(reader => db.unread.has((reader, id))) {
+    notices.queue(edit tx, id, request, none)
+  }
+
+  history.add(edit db, tx, id, request, :said(text))
 }
 
 // `count` is how many entries the screen has shown, so one that has come since stays unread.

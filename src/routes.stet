@@ -5,6 +5,7 @@ import ./account
 import ./account_mail
 import ./beds
 import ./messages
+import ./notices
 import ./offers
 import ./people
 import ./request_lists
@@ -24,6 +25,7 @@ pub fn add(edit router: backend.Router) {
   account.add_routes(edit router)
   beds.add_routes(edit router)
   messages.add_routes(edit router)
+  notices.add_routes(edit router)
   offers.add_routes(edit router)
   people.add_routes(edit router)
   request_lists.add_routes(edit router)
@@ -32,6 +34,7 @@ pub fn add(edit router: backend.Router) {
   backend.add_sign_out(edit router, database)
   router.background(() => account_mail.send_codes(database))
   router.background(() => account_mail.send_links(database))
+  router.background(() => notices.send_queued())
 }
 
 // Says who sent each request.

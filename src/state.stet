@@ -89,6 +89,7 @@ pub type State {
 
   // By user id and request id, the position of the newest entry, if they haven't read it.
   pub unread: store.Table<(Text, Text), Int> = store.Table(),
+  pub wants_mail: store.Table<Text, Bool> = store.Table(),  // by user id
 }
 
 pub State is store.Tables

@@ -1,9 +1,11 @@
 // A user's own account.
 import ../../src/account
+import ../../src/notices
 import ./layout { Field, Shell }
 
 view AccountScreen() at "/account" in Shell {
   live is_staff = await Server.account.is_staff()
+  live wants_mail = await Server.notices.is_wanted()
   var is_changed = false
 
   <title>"Your account"</title>
@@ -11,6 +13,15 @@ view AccountScreen() at "/account" in Shell {
     <h1>"Your account"</h1>
     if @is_staff { <a class="button" href="/people">"People"</a> }
   </header>
+  <label>
+    <input
+      type="checkbox"
+      role="switch"
+      checked={@wants_mail}
+      on.change={await Server.notices.set_wanted(checked)}
+    />
+    "Email me when there's news of a request"
+  </label>
   <form
     class="card short-form"
     on.submit={

@@ -1,0 +1,57 @@
+import test_tabs
+import server/scenarios { Checkpoint, checkpoint, kill, last_as_reply, set_peer, start, wait }
+import ../share/garden { Plant }
+import ./account { joined }
+import ./main { play }
+import ./samples { aster, moving, offered, requested }
+import ./messages
+import ./requests
+
+with scenarios
+
+// Gives the mail time to arrive, and returns its subjects.
+fn subjects(since: Checkpoint, name: Str) -> List<Text> {
+  wait(20s)
+  since.outgoing_calls("MAIL {name}@example.com")
+    .map(call => Text(last_as_reply([call]).header("subject")))
+}
+
+test "each person is mailed the other's news, but not what they wrote, or that a plant was lost" {
+  play(() => {
+    (ann, gil, since) = (joined("ann"), joined("gil"), checkpoint())
+    id = requested(ann, offered(gil, aster), aster)
+    for text in ["I'm at Mill Lane.", "Number 4."] { gil.send(Server.messages.send(id, text)) }
+    expect subjects(since, "ann") == ["gil wrote to you about Aster"]
+    expect last_as_reply(since.outgoing_calls("MAIL")).contains("https://app.example/threads/{id}")
+
+    gil.send(Server.requests.accept(id, 1))
+    ann.send(moving(id, :accepted, :collected))
+    ann.send(moving(id, :collected, :lost))
+    expect subjects(since, "ann")[1..] == ["gil accepted the request for Aster"]
+    expect subjects(since, "gil") == ["ann asked for your Aster", "ann collected your Aster"]
+    expect since.places_reached("Mill Lane").is_empty()
+  })
+}
+
+test "mail outlasts an outage and a restart, and a plant's name can't add a recipient" {
+  play(() => {
+    (ann, gil) = (joined("ann"), joined("gil"))
+    plant = Plant { ..aster, name: "Aster\r\nBcc: mal@example.com" }
+    set_peer("smtp", :down)
+    _ = requested(ann, offered(gil, plant), plant)
+    kill()
+    set_peer("smtp", :ok)
+    since = checkpoint()
+    start([])
+    expect subjects(since, "gil").size == 1 and since.outgoing_calls("MAIL").size == 1
+  })
+}
+
+test "a member can turn the mail off" with test_tabs {
+  play(() => {
+    (ann, gil, since) = (joined("ann"), joined("gil"), checkpoint())
+    gil.open_tab("/account").click("Email me when there's news of a request")
+    gil.send(Server.requests.accept(requested(ann, offered(gil, aster), aster), 1))
+    expect subjects(since, "ann").size == 1 and subjects(since, "gil").is_empty()
+  })
+}
