@@ -80,7 +80,7 @@ fn cancel_unsuited_requests(edit db: State, user: User, bed_id: Str, bed: Bed) {
   for (id, _) in access.requests_for_bed(db, user, bed_id) {
     request = access.request(db, user, id)
     if request.status == :waiting and not credit.suits(exchange.offer_of(db, request).plant, bed) {
-      exchange.move(edit db, id, request, :canceled)
+      _ = db.requests.update(id, row => { row.status = :canceled })
     }
   }
 }

@@ -53,11 +53,16 @@ pub fn move(edit db: State, id: Str, request: Request, to: Status) {
   db.requests.put(id, Request { ..request, status: to, granted })
 }
 
-pub fn withdraw(edit db: State, offer_id: Str) {
-  offer = db.offers.get(offer_id) else return
-  db.offers.put(offer_id, Offer { ..offer, is_withdrawn: true })
-  for id in db.requests.all_with_key(it => it.offer, offer_id).keys() {
+// Withdraws some of one giver's offers, and closes the requests that were waiting for them.
+pub fn withdraw(edit db: State, giver_id: Str, offer_ids: [Text]) {
+  for id in offer_ids {
+    _ = db.offers.update(id, offer => { offer.is_withdrawn = true })
+  }
+
+  for id in db.requests.all_with_key(it => it.giver, giver_id).keys() {
     request = db.requests.get(id) else continue
-    if request.status == :waiting { move(edit db, id, request, :closed) }
+    if request.status == :waiting and offer_of(db, request).is_withdrawn {
+      _ = db.requests.update(id, row => { row.status = :closed })
+    }
   }
 }

@@ -107,5 +107,5 @@ export mutation update(user: User, edit db: State, id: Text, change: Edit<Detail
 export mutation withdraw(user: User, edit db: State, id: Text, seen: Seen<Plant>) {
   offer = access.offer_to_withdraw(db, user, id)
   seen.check_unchanged(offer.plant)
-  exchange.withdraw(edit db, id)
+  exchange.withdraw(edit db, offer.giver_id, [id])
 }

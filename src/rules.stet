@@ -1,4 +1,5 @@
 // What every change has to obey. state.stet gives each rule its name, and has it checked.
+// They are `inline` so that the prover can follow them through a loop that edits rows.
 import server/private_rows
 import ../share/credit
 import ../share/garden { Plant }
@@ -6,18 +7,18 @@ import ../share/status { Status }
 import ./roles { Role }
 import ./state { Offer, Request, State }
 
-pub fn only_own_name(before: State, after: State, user_id: Str, role: Int) -> Bool {
+pub inline fn only_own_name(before: State, after: State, user_id: Str, role: Int) -> Bool {
   role >= Role.staff.rank() or after.names.all_changes(before.names, (id, _, _) => id == user_id)
 }
 
-pub fn only_own_beds(before: State, after: State, user_id: Str) -> Bool {
+pub inline fn only_own_beds(before: State, after: State, user_id: Str) -> Bool {
   after.beds.all_old_rows(before.beds, bed => bed.owner == user_id)
     and after.beds.all_new_values(before.beds, bed => bed.owner, owner => owner == user_id)
 }
 
 // An offer is never removed, or brought back once it's withdrawn. Its count follows its requests,
 // so `counts_add_up` guards that.
-pub fn only_own_offers(before: State, after: State, user_id: Str, role: Int) -> Bool {
+pub inline fn only_own_offers(before: State, after: State, user_id: Str, role: Int) -> Bool {
   after.offers.all_changes(before.offers, (_, old_offer, new_offer) => {
     offer = new_offer else return false
     previous = old_offer else return offer.giver_id == user_id
@@ -32,14 +33,14 @@ fn wording(offer: Offer) -> (Text, Plant, Text, Int) {
   (offer.giver_id, offer.plant, offer.note, offer.quantity)
 }
 
-pub fn asked_plants_are_fixed(before: State, after: State) -> Bool {
+pub inline fn asked_plants_are_fixed(before: State, after: State) -> Bool {
   after.offers.all_changes(before.offers, (id, old_offer, new_offer) => {
     previous = old_offer else return true
     new_offer?.plant == previous.plant or before.requests.count_by(it => it.offer, id) == 0
   })
 }
 
-pub fn asks_for_own_bed(before: State, after: State, user_id: Str) -> Bool {
+pub inline fn asks_for_own_bed(before: State, after: State, user_id: Str) -> Bool {
   after.requests.all_new_values(
     before.requests,
     request => (request.asker_id, request.giver_id, request.bed_id),
@@ -50,7 +51,7 @@ pub fn asks_for_own_bed(before: State, after: State, user_id: Str) -> Bool {
 }
 
 // Each request that has just got this status is for a plant that suits its bed.
-pub fn suits_when(reached: Status, before: State, after: State) -> Bool {
+pub inline fn suits_when(reached: Status, before: State, after: State) -> Bool {
   after.requests.all_changes(before.requests, (_, old_request, new_request) => {
     request = new_request else return true
     if request.status != reached or old_request?.status == reached { return true }
@@ -61,7 +62,7 @@ pub fn suits_when(reached: Status, before: State, after: State) -> Bool {
   })
 }
 
-pub fn only_giver_answers(before: State, after: State, user_id: Str) -> Bool {
+pub inline fn only_giver_answers(before: State, after: State, user_id: Str) -> Bool {
   after.requests.all_changes(before.requests, (_, old_request, new_request) => {
     request = new_request else return true
     is_answer = request.status is :accepted | :declined and old_request?.status != request.status
@@ -71,7 +72,7 @@ pub fn only_giver_answers(before: State, after: State, user_id: Str) -> Bool {
 }
 
 // Anyone who may withdraw an offer closes its requests by doing so.
-pub fn only_own_requests(before: State, after: State, user_id: Str) -> Bool {
+pub inline fn only_own_requests(before: State, after: State, user_id: Str) -> Bool {
   after.requests.all_changes(before.requests, (_, old_request, new_request) => {
     request = new_request else return true
     old_request?.status == request.status or match request.status {
@@ -91,7 +92,7 @@ table follows(from: Status, to: Status) -> Bool {
 
 // A request begins by waiting and is never removed. Only its status changes, and with that, how
 // many plants it takes.
-pub fn requests_move_forward(before: State, after: State) -> Bool {
+pub inline fn requests_move_forward(before: State, after: State) -> Bool {
   after.requests.all_changes(before.requests, (_, old_request, new_request) => {
     request = new_request else return false
     previous = old_request else return request.status == :waiting
@@ -104,7 +105,7 @@ fn terms(request: Request) -> (Text, Text, Text, Text, Int) {
   (request.offer_id, request.bed_id, request.giver_id, request.asker_id, request.wanted)
 }
 
-pub fn history_is_genuine(before: State, after: State, user_id: Str) -> Bool {
+pub inline fn history_is_genuine(before: State, after: State, user_id: Str) -> Bool {
   after.history.all_changes(before.history, ((request_id, _), old_entry, new_entry) => {
     stored = new_entry else return false
     old_entry is none and stored.read(private_rows.read_as(request_id))?.author_id == user_id
@@ -112,7 +113,7 @@ pub fn history_is_genuine(before: State, after: State, user_id: Str) -> Bool {
 }
 
 // With the limit on an Offer's `promised`, this means that no plant is given twice.
-pub fn counts_add_up(before: State, after: State) -> Bool {
+pub inline fn counts_add_up(before: State, after: State) -> Bool {
   after.requests.totals_match(
     before.requests,
     key: request => request.offer_id,
@@ -123,7 +124,7 @@ pub fn counts_add_up(before: State, after: State) -> Bool {
   )
 }
 
-pub fn requests_name_giver(before: State, after: State) -> Bool {
+pub inline fn requests_name_giver(before: State, after: State) -> Bool {
   after.requests.all_new_values(
     before.requests,
     request => (request.offer_id, request.giver_id),
