@@ -9,6 +9,8 @@
   --radius: 10px;
   --spacing: 4.5px;
   --background: light-dark(#fbf9f3, #171915);
+  --card: light-dark(#ffffff, #1f221c);
+  --news: #b23a66;
   --leaf: light-dark(#5b8a4a, #6c9c5a);
   --bare-earth: light-dark(#e2cfa8, #7a6647);
 }
@@ -22,8 +24,9 @@
 .petal-blue { --petal: #6391e3 }
 .petal-green { --petal: #b3cf55 }
 
-/* A field that gets the focus is scrolled clear of the top bar. */
+/* What gets the focus is scrolled clear of the top bar, and of a bed's strip. */
 html { scroll-padding-block: 7rem }
+html:has(.year-head) { scroll-padding-top: 14rem }
 
 .flow > section { border-top-color: var(--leaf) }
 
@@ -33,15 +36,9 @@ h3 { font-size: 1.2rem }
 h1, h2, h3, p { overflow-wrap: anywhere }
 .as-typed { white-space: pre-line; overflow-wrap: anywhere }
 
-.brand { font-family: var(--font-heading); font-size: 1.2rem }
-.account-link { display: flex; align-items: center; gap: 0.5rem; color: inherit; text-decoration: none }
-.account-link .wide-only { max-width: 10rem; overflow: hidden; text-overflow: ellipsis; white-space: nowrap }
+.button.unread { background: var(--news); color: white; font-weight: 600 }
 
-.shell nav a { position: relative }
-.nav-count { min-width: 1.25rem; padding-inline: 0.3rem; border-radius: 1rem; font-size: 0.75rem; line-height: 1.25rem; text-align: center }
-.nav-count, .button.unread { background: #b23a66; color: white; font-weight: 600 }
-
-.requests > li { flex-wrap: wrap; align-items: center }
+.requests > li { flex-wrap: wrap; align-items: center; row-gap: 0.25rem; padding-block: 0.75rem }
 .requests > li > :first-child { flex: 1 1 18rem }
 
 .cards { display: grid; grid-template-columns: repeat(auto-fill, minmax(min(100%, 27rem), 1fr)); align-items: start; gap: 1.25rem; padding: 0; list-style: none }

@@ -34,7 +34,9 @@ pub view Shell(children: view()) in Layout {
 
   <div class="shell">
     <header>
-      <a class="brand" href="/"><Icon name={icons.flower_2}/>"Fill the Bare Months"</a>
+      <a class="brand" href="/" aria-label="Fill the Bare Months">
+        <Icon name={icons.flower_2}/><span>"Fill the Bare Months"</span>
+      </a>
       <nav>
         <NavLink href="/" section="beds"><Icon name={icons.fence}/>"My beds"</NavLink>
         <NavLink href="/plants" section="plants"><Icon name={icons.flower}/>"All plants"</NavLink>
@@ -48,7 +50,7 @@ pub view Shell(children: view()) in Layout {
       <div class="row">
         <a class="account-link" href="/account" aria-label="Your account">
           <Avatar name={@name}/>
-          <span class="wide-only">{@name}</span>
+          <span class="member-name">{@name}</span>
         </a>
         <button
           class="ghost icon"

@@ -47,6 +47,7 @@ view Waiting(requests: [ShownRequest]) {
         <li>
           <PlantTitle plant={request.offer.plant} href="/threads/{request.id}">
             "{request.asker} would like {amount(request)}, {benefit(request)} · "
+            "{request.offer.remaining} left · "
             <RelativeTime at={request.asked_at} is_past={true}/>
           </PlantTitle>
           <span class="row">

@@ -1,4 +1,5 @@
 // The staff's list of accounts. For anyone else the query is refused, and they get the error page.
+import widgets/dialog
 import ../../src/account
 import ../../src/people { Person }
 import ../../src/roles { Role }
@@ -59,7 +60,19 @@ view PersonRow(person: Person, is_admin: Bool) {
       verb = if person.is_disabled { "Enable" } else { "Disable" }
       <button
         aria-label="{verb} {person.email}"
-        on.click={await Server.people.set_disabled(person.id, not person.is_disabled)}
+        on.click={
+          is_disabling = not person.is_disabled
+          detail = "Their offers will be withdrawn, and won't come back if you enable them again."
+          if not is_disabling
+              or await dialog.confirm(
+                "Disable {person.name}?",
+                detail,
+                accept: "Disable them",
+                is_destructive: true,
+              ) {
+            await Server.people.set_disabled(person.id, is_disabling)
+          }
+        }
       >
         {verb}
       </button>

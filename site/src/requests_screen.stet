@@ -36,7 +36,7 @@ view Group(title: Str, requests: [ShownRequest]) {
           <PlantTitle plant={request.offer.plant} href="/threads/{request.id}">
             "{amount(request)} from {request.offer.giver}"
             if request.bed is some(bed) { " for " <a href="/beds/{bed.id}">{bed.name}</a> }
-            " · asked "
+            " · "
             <RelativeTime at={request.asked_at} is_past={true}/>
           </PlantTitle>
           <span class="row">
