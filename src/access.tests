@@ -5,7 +5,7 @@ import ../share/garden { Bed, Plant }
 import ./account { joined, signed_in }
 import ./main { play }
 import ./people { invited }
-import ./samples { asking, aster, border, offered, requested }
+import ./samples { asking, aster, border, moving, offered, requested }
 import ./beds
 import ./requests
 import ./messages
@@ -89,7 +89,12 @@ fn set_up_users(name: Str) -> Customer {
   request_id = requested(user, offer_id, plant)
   giver.send(Server.requests.accept(request_id, 1))
   giver.send(Server.messages.send(request_id, "Come to {name} cottage."))
-  for asker in [copy user, copy leaver] { _ = requested(asker, offer_id, plant) }
+  giver.send(moving(requested(user, offer_id, plant), :waiting, :declined))
+  for asker in [copy user, copy leaver] {
+    bed_id = asker.send(Server.beds.add(border))
+    _ = asker.send(Server.requests.ask(bed_id, offer_id, calls.Seen.of(plant), 1, "For {name}"))
+  }
+
   user.send(Server.beds.delete(user.send(Server.beds.add(border)), calls.Seen.of(border)))
   Customer {
     people: [user, giver],

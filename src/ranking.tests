@@ -61,3 +61,19 @@ test "a member's own offers aren't ranked, and nor are withdrawn ones" with scen
     expect tab.has_text(css(".empty"), "Nothing on offer fills this bed's bare months yet.")
   })
 }
+
+test "a long ranking is shown a dozen at a time, and a long name fits a phone"
+    with scenarios, test_tabs {
+  play(() => {
+    (ann, gil) = (joined("ann"), joined("gil"))
+    for _ in 0..13 { _ = offered(gil, Plant { ..aster, name: "W".repeat(60) }) }
+    _ = offered(gil, hellebore, 7)
+    tab = ann.open_tab("/beds/{ann.send(Server.beds.add(border))}")
+    expect shown_ranking(tab).size == 12 and shown_ranking(tab)[0] == "Hellebore +4"
+    expect tab.has_text(css(".ranking li:first-child"), "gil · 7 left")
+    tab.click("Show more")
+    expect shown_ranking(tab).size == 14 and not tab.is_visible("Show more")
+    tab.resize(360, 800)
+    expect not tab.overflows_horizontally(css("main"))
+  })
+}
