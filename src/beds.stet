@@ -4,6 +4,7 @@ import server/backend { Tx, User }
 import server/private_rows { Private }
 import ../share/credit
 import ../share/garden { Bed, Plant }
+import ../share/months { Month }
 import ../share/status { Status }
 import ./access
 import ./account
@@ -22,8 +23,13 @@ pub data Planting {
   status: Status,
 }
 
-// `accepted` is the plants whose months are on the strip.
-pub data OwnBed { key id: Text, bed: Bed, plantings: List<Planting>, accepted: List<Plant> }
+pub data OwnBed {
+  key id: Text,
+  bed: Bed,
+  plantings: List<Planting>,
+  accepted: List<Plant>,  // the plants whose months are on the strip
+  bare: List<Month>,
+}
 
 // These come in one reply, so that the strip and the ranking always agree.
 pub data BedWithOffers {
@@ -46,7 +52,8 @@ pub fn own_bed(db: State, user: User, id: Str) -> OwnBed {
     })
 
   accepted = plantings.filter(it => it.status.is_on_strip()).map(it => it.plant)
-  OwnBed { id, bed, plantings, accepted }
+  bare = credit.bare_months(bed, accepted)
+  OwnBed { id, bed, plantings, accepted, bare }
 }
 
 export query mine(user: User, db: State) -> List<OwnBed> {

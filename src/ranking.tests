@@ -4,7 +4,8 @@ import server/scenarios
 import ./account { joined }
 import ./beds { drawn_bare }
 import ./main { play }
-import ./samples { aster, border, cyclamen, daylily, heather, hellebore, offered, primrose }
+import ./samples { asking, aster, border, cyclamen, daylily, heather, hellebore, offered, primrose }
+import ./requests
 
 // The ranking on a bed's screen, with rows such as "Aster +2".
 pub fn shown_ranking(tab: BrowserTab) -> List<Text> {
@@ -75,5 +76,24 @@ test "a long ranking is shown a dozen at a time, and a long name fits a phone"
     expect shown_ranking(tab).size == 14 and not tab.is_visible("Show more")
     tab.resize(360, 800)
     expect not tab.overflows_horizontally(css("main"))
+  })
+}
+
+test "every screen leaves out the months that an accepted plant has filled"
+    with scenarios, test_tabs {
+  play(() => {
+    (ann, gil) = (joined("ann"), joined("gil"))
+    (bed, _, _) = (ann.send(Server.beds.add(border)), offered(gil, hellebore), offered(gil, aster))
+    gil.send(Server.requests.accept(ann.send(asking(bed, offered(gil, primrose), primrose)), 1))
+    tab = ann.open_tab("/beds/{bed}")
+    expect tab.texts(css(".ranking .bright")) == ["Sep", "Oct", "Jan"]
+    expect tab.is_visible("Together, these 2 would fill all but Nov–Dec:")
+
+    tab.click(css(".ranking a", text: "Hellebore"))
+    expect tab.texts(css(".score")) == ["+1 month"]
+    tab.click("Ask for Hellebore for Border")
+    expect tab.is_visible("If gil accepts, it fills Jan in “Border”.")
+    tab.click("Send request")
+    expect gil.open_tab("/offers").has_text(css(".waiting"), "to fill 1 bare month · 1 left")
   })
 }

@@ -39,7 +39,7 @@ export mutation ask(
     giver_id: offer.giver_id,
     asker_id: user.id,
     wanted: quantity,
-    would_fill: credit.months_filled(offer.plant, credit.bare_months(own.bed, own.accepted)).size,
+    would_fill: credit.months_filled(offer.plant, own.bare).size,
     asked_at: tx.now,
   }
 

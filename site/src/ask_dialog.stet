@@ -28,8 +28,7 @@ pub view AskButton(own: OwnBed, offer: Listing) {
 
 view AskDialog(own: OwnBed, offer: Listing, on.close) {
   live decision = calls.deciding_on(offer.plant)
-  live bare = credit.bare_months(own.bed, own.accepted)
-  live fills = credit.months_filled(offer.plant, @bare)
+  live fills = credit.months_filled(offer.plant, own.bare)
 
   <dialog.Dialog class="roomy" aria-label="Ask for a plant" on.close={on.close()}>
     <form
@@ -42,7 +41,7 @@ view AskDialog(own: OwnBed, offer: Listing, on.close) {
       <h2>"Ask {offer.giver} for {offer.plant.name}"</h2>
       <Tolerances plant={offer.plant}/>
       if not offer.note.is_blank() { <p class="as-typed muted">"“{offer.note}”"</p> }
-      <MonthBar plant={offer.plant} bare={@bare}/>
+      <MonthBar plant={offer.plant} bare={own.bare}/>
       <p>
         if @fills.is_empty() {
           "It suits “{own.bed.name}”, but wouldn't fill any bare month there."

@@ -44,17 +44,15 @@ view PlantScreen(id: Text) at "/plants/{id}" in Shell {
 }
 
 view BedRow(own: OwnBed, offer: Listing) {
-  live bare = credit.bare_months(own.bed, own.accepted)
-
   <li class="year-columns">
     <div>
       <h3><a href="/beds/{own.id}">{own.bed.name}</a></h3>
       <small class="muted">"{own.bed.light.title} · {own.bed.soil.title}"</small>
     </div>
     if credit.suits(offer.plant, own.bed) {
-      <MonthBar plant={offer.plant} bare={@bare}/>
+      <MonthBar plant={offer.plant} bare={own.bare}/>
       <div class="row-end">
-        <Score months={credit.months_filled(offer.plant, @bare).size}/>
+        <Score months={credit.months_filled(offer.plant, own.bare).size}/>
         <AskButton own={own} offer={offer}/>
       </div>
     } else {

@@ -1,5 +1,4 @@
 // The club's offers, ranked for one bed.
-import ../../share/credit
 import ../../share/garden { Bed, Plant }
 import ../../share/months { Month }
 import ../../src/beds { BedWithOffers, OwnBed }
@@ -15,7 +14,6 @@ const rows_at_a_time = 12
 // `on.preview` is sent the ids of the offers to try out on the strip.
 pub view Suggestions(found: BedWithOffers, on.preview: List<Text>) {
   live own = found.own
-  live bare = credit.bare_months(@own.bed, @own.accepted)
   live filling = found.ranked.filter(row => not row.fills.is_empty())
   live others = found.ranked.filter(row => row.fills.is_empty())
 
@@ -24,7 +22,7 @@ pub view Suggestions(found: BedWithOffers, on.preview: List<Text>) {
       <h2>"Best for this bed"</h2>
       <p>"Spare plants that suit its light and its soil, by the bare months that they'd fill."</p>
     </hgroup>
-    if @bare.is_empty() {
+    if @own.bare.is_empty() {
       <p class="empty">"Something flowers here in every month of the year."</p>
     } else if @filling.is_empty() {
       <p class="empty">
@@ -32,7 +30,7 @@ pub view Suggestions(found: BedWithOffers, on.preview: List<Text>) {
       </p>
     } else {
       if found.shortlist.size > 1 {
-        <Shortlist rows={found.shortlist} bare={@bare} on.preview={on.preview(value)}/>
+        <Shortlist rows={found.shortlist} bare={@own.bare} on.preview={on.preview(value)}/>
       }
       <RankedList class="ranking" rows={@filling} own={@own} on.preview={on.preview(value)}/>
     }
@@ -72,7 +70,6 @@ view Shortlist(rows: [Ranked], bare: [Month], on.preview: List<Text>) {
 }
 
 view RankedList(own: OwnBed, rows: [Ranked], on.preview: List<Text>, ...ol) {
-  live bare = credit.bare_months(own.bed, own.accepted)
   var limit = rows_at_a_time
 
   <ol class="year-rows" ...>
@@ -88,7 +85,7 @@ view RankedList(own: OwnBed, rows: [Ranked], on.preview: List<Text>, ...ol) {
         <PlantTitle plant={offer.plant} href="/plants/{offer.id}">
           "{offer.giver} · {offer.remaining} left"
         </PlantTitle>
-        <MonthBar plant={offer.plant} bare={copy @bare}/>
+        <MonthBar plant={offer.plant} bare={copy own.bare}/>
         <div class="row-end">
           <Score months={row.fills.size}/>
           <AskButton own={own} offer={offer}/>
