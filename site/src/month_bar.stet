@@ -3,7 +3,7 @@ import ../../share/months { Month }
 
 // A plant's season, in its own color. Given a bed's `bare` months, it shades those, and fades the
 // part of the season that falls outside them.
-pub view MonthBar(plant: Plant, bare: List<Month>? = none) {
+pub view MonthBar(plant: Plant, bare: [Month]? = none) {
   <div
     class="month-bar petal-{plant.color.name}"
     role="img"

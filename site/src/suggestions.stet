@@ -85,7 +85,7 @@ view RankedList(own: OwnBed, rows: [Ranked], on.preview: List<Text>, ...ol) {
         <PlantTitle plant={offer.plant} href="/plants/{offer.id}">
           "{offer.giver} · {offer.remaining} left"
         </PlantTitle>
-        <MonthBar plant={offer.plant} bare={copy own.bare}/>
+        <MonthBar plant={offer.plant} bare={own.bare}/>
         <div class="row-end">
           <Score months={row.fills.size}/>
           <AskButton own={own} offer={offer}/>
