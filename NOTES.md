@@ -13,7 +13,7 @@ The brief is silent on these. Each says what the app does until the owner decide
 ### Who may see and do what
 - A visitor sees only the screens for signing in and joining.
 - A member sees every offer and its giver's name. They describe their own beds, offer their own plants, and ask for other people's.
-- Nobody else sees or changes my beds, not even staff. All that a giver learns of one is how many bare months their plant would have filled when I asked.
+- Nobody else sees or changes my beds, not even staff. All that a giver learns of one is that their plant suits it, and how many bare months it would have filled when I asked.
 - Only the giver and the asker see a request, and what they write to each other about it.
 - Only its giver changes an offer. Staff may withdraw one, and do nothing else to it.
 - Only staff see email addresses. They invite and disable members, and admins give out roles.
@@ -30,7 +30,7 @@ The brief is silent on these. Each says what the app does until the owner decide
 - The plants that remain are those offered, less those that were accepted and not canceled.
 - Nobody asks in my name, for someone else's bed, or for their own plant.
 - Once anyone has asked for a plant, its description can't change. So I get what I asked for, and no edit of a giver's redraws my strip.
-- A request that has ended is never reopened, and none is erased.
+- A request never goes back a step, and none is erased.
 
 ## Other rules that a user would notice
 - Of two plants that fill as many months, the one that was offered first is ranked first.
