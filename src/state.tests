@@ -28,7 +28,15 @@ fn bed_of(owner: Str) -> Private<SavedBed> { Private(owner, SavedBed { descripti
 
 // Returns the name of the rule that `user_id` would break by this edit to the sample.
 fn broken_rule(user_id: Str, role: Int = 0, make_edit: fn(edit State)) -> Text? {
-  before = sample_state()
+  broken_rule_from(sample_state(), user_id, role, make_edit)
+}
+
+fn broken_rule_from(
+  before: State,
+  user_id: Str,
+  role: Int = 0,
+  make_edit: fn(edit State),
+) -> Text? {
   var after = copy before, tx = saved_state.fake_tx(user_id, Moment.epoch(), role)
   make_edit(edit after)
   saved_state.run_rules(before, after, edit tx)
@@ -107,8 +115,17 @@ fn force_accept(edit db: State, promised: Size) {
   db.offers.put("asters", Offer { ..asters, promised })
 }
 
+// Keeps the offer's count in step.
 fn force_status(edit db: State, status: Status) {
-  db.requests.put("first", Request { ..anns_request, status })
+  granted = if status is :accepted | :collected | :lost { 2 } else { 0 }
+  db.requests.put("first", Request { ..anns_request, status, granted })
+  _ = db.offers.update("asters", offer => { offer.promised = granted })
+}
+
+fn sample_with(status: Status) -> State {
+  var sample = sample_state()
+  force_status(edit sample, status)
+  sample
 }
 
 test "only the giver accepts or declines a request" {
@@ -130,12 +147,54 @@ test "a request only moves forward" {
   expect broken_rule("ann", db => db.requests.put("first", Request { ..anns_request, wanted: 3 }))
     == rule
   expect broken_rule("ann", db => db.requests.remove("first")) == rule
+  expect broken_rule("ann", db => db.requests.put("second", Request {
+    ..anns_request,
+    status: :canceled,
+  })) == rule
 }
 
 test "only its own two people move a request" {
   rule = "only its own two people move a request"
   expect is_allowed("ann", db => force_status(edit db, :canceled))
   expect broken_rule("bo", db => force_status(edit db, each(:canceled, :closed))) == rule
+}
+
+// Tries every move as the asker, the giver and an admin, and lists those that the rules allow.
+fn allowed_moves(withdrawing: Bool) -> List<Text> {
+  var allowed = List<Text>()
+  for from in Status.all {
+    for to in Status.all.filter(to => to != from) {
+      for (user_id, role) in [("ann", Role.member), ("gil", Role.member), ("bo", Role.admin)] {
+        broken = broken_rule_from(sample_with(from), user_id, role.rank(), db => {
+          force_status(edit db, to)
+          _ = db.offers.update("asters", offer => { offer.is_withdrawn = withdrawing })
+        })
+
+        if broken is none { allowed.push("{from.name} to {to.name} by {user_id}") }
+      }
+    }
+  }
+
+  allowed
+}
+
+test "of all the moves that anyone could make, the rules allow just these" {
+  expect allowed_moves(withdrawing: false) == [
+    "waiting to accepted by gil",
+    "waiting to declined by gil",
+    "waiting to canceled by ann",
+    "waiting to canceled by gil",
+    "accepted to collected by ann",
+    "accepted to canceled by ann",
+    "accepted to canceled by gil",
+    "collected to lost by ann",
+  ]
+}
+
+test "withdrawing an offer can close only a waiting request, and lets staff make no other move" {
+  expect allowed_moves(withdrawing: true)
+      .filter(it => it.contains("to closed") or it.ends_with("bo"))
+    == ["waiting to closed by gil", "waiting to closed by bo"]
 }
 
 fn entry_by(author_id: Str, text: Message) -> Private<Entry> {
@@ -153,5 +212,20 @@ test "staff may withdraw an offer, and do nothing else to it" {
   (withdrawn, staff) = (Offer { ..asters, is_withdrawn: true }, Role.staff.rank())
   expect is_allowed("bo", staff, db => db.offers.put("asters", withdrawn))
   expect not is_allowed("bo", db => db.offers.put("asters", withdrawn))
-  expect not is_allowed("bo", staff, db => db.offers.put("asters", Offer { ..asters, quantity: 9 }))
+  edited = each(
+    Offer { ..asters, quantity: 9 },
+    Offer { ..asters, note: "Free" },
+    Offer { ..asters, giver_id: "bo" },
+  )
+  expect not is_allowed("bo", staff, db => db.offers.put("asters", edited))
+}
+
+test "nobody brings back an offer that was withdrawn" {
+  var before = sample_with(:closed)
+  before.offers.put("asters", Offer { ..asters, is_withdrawn: true })
+  restoring = broken_rule_from(before, each("gil", "ann", "bo"), each(0, Role.admin.rank()), db => {
+    db.offers.put("asters", asters)
+  })
+
+  expect restoring == "only its giver changes an offer, though staff may withdraw it"
 }
