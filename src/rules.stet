@@ -97,12 +97,19 @@ pub inline fn requests_move_forward(before: State, after: State) -> Bool {
     request = new_request else return false
     previous = old_request else return request.status == :waiting
     request == previous
-      or (follows(previous.status, request.status) and terms(request) == terms(previous))
+      or (follows(previous.status, request.status) and as_asked(request) == as_asked(previous))
   })
 }
 
-fn terms(request: Request) -> (Text, Text, Text, Text, Int) {
-  (request.offer_id, request.bed_id, request.giver_id, request.asker_id, request.wanted)
+// The request as it was first made. This names what may change, so a new field is fixed too.
+fn as_asked(request: Request) -> Request { Request { ..request, status: :waiting, granted: 0 } }
+
+// Once a number of plants has been granted, it stands for as long as the request does.
+pub inline fn granted_plants_stay(before: State, after: State) -> Bool {
+  after.requests.all_changes(before.requests, (_, old_request, new_request) => {
+    granted = old_request?.granted else 0
+    granted == 0 or new_request?.granted == granted or new_request?.status == :canceled
+  })
 }
 
 pub inline fn history_is_genuine(before: State, after: State, user_id: Str) -> Bool {

@@ -169,6 +169,12 @@ pub State is saved_state.Stored {
       tx.keeps_rule("a request only moves forward", rules.requests_move_forward(before, after))
     proved require forward
 
+    plants_stay = tx.keeps_rule(
+      "plants only go back on offer when their request is canceled",
+      rules.granted_plants_stay(before, after),
+    )
+    proved require plants_stay
+
     own_moves = tx.keeps_rule(
       "only its own two people move a request",
       rules.only_own_requests(before, after, user_id),

@@ -153,6 +153,35 @@ test "a request only moves forward" {
   })) == rule
 }
 
+test "plants that have been collected or lost never go back on offer" {
+  (from, to) = each((Status.accepted, Status.collected), (Status.collected, Status.lost))
+  giving_back = broken_rule_from(sample_with(from), "ann", db => {
+    db.requests.put("first", Request { ..anns_request, status: to, granted: 1 })
+    db.offers.put("asters", Offer { ..asters, promised: 1 })
+  })
+
+  expect giving_back == "plants only go back on offer when their request is canceled"
+}
+
+test "a move changes nothing that was asked, nor when, nor the credit" {
+  canceled = Request { ..anns_request, status: :canceled }
+  rewritten = each(
+    Request { ..canceled, wanted: 3 },
+    Request { ..canceled, would_fill: 12 },
+    Request { ..canceled, asked_at: Moment.epoch() + 1s },
+    Request { ..canceled, bed_id: "verge" },
+    Request { ..canceled, offer_id: "more asters" },
+  )
+
+  rewriting = broken_rule("ann", db => {
+    db.beds.put("verge", bed_of("ann"))
+    db.offers.put("more asters", Offer { ..asters, giver_id: "ann" })
+    db.requests.put("first", rewritten)
+  })
+
+  expect rewriting == "a request only moves forward"
+}
+
 test "only its own two people move a request" {
   rule = "only its own two people move a request"
   expect is_allowed("ann", db => force_status(edit db, :canceled))
