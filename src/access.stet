@@ -86,13 +86,23 @@ pub fn offer_to_ask_for(db: State, user: User, id: Str) -> Offer {
 
 // ## Requests
 
+// What becomes of a plant in its new bed is private, so its giver goes on seeing it as collected.
+// Each request that they get from here has been through this, so no reply or refusal can tell.
+fn as_seen_by(user: User, take found: Request) -> Request {
+  if found.status == :lost and side(user, found) == :giver {
+    return Request { ..found, status: :collected }
+  }
+
+  found
+}
+
 // Only its giver and its asker can tell that a request exists.
 pub fn request(db: State, user: User, id: Str) -> Request {
   claim if succeeds { result.giver_id == user.id or result.asker_id == user.id }
 
   if db.requests.get(id) is some(found)
       and (found.giver_id == user.id or found.asker_id == user.id) {
-    return found
+    return as_seen_by(user, found)
   }
 
   fail calls.not_found("That isn't one of your requests.")
@@ -110,11 +120,6 @@ pub fn may_accept(user: User, found: Request) -> Bool {
 
 pub fn side(user: User, found: Request) -> Side {
   if found.giver_id == user.id { :giver } else { :asker }
-}
-
-// What becomes of a plant in its new bed is private, so its giver goes on seeing it as collected.
-pub fn visible_status(user: User, found: Request) -> Status {
-  if found.status == :lost and side(user, found) == :giver { :collected } else { found.status }
 }
 
 // Accepting isn't here, since it takes a quantity, and has a mutation of its own.
@@ -139,10 +144,12 @@ pub fn permit_move(user: User, found: Request, to: Status) {
 }
 
 pub fn requests(db: State, user: User, who: Side) -> List<(Text, Request)> {
-  match who {
+  rows = match who {
     :giver => db.requests.all_with_key(it => it.giver, user.id).to_list()
     :asker => db.requests.all_with_key(it => it.asker, user.id).to_list()
   }
+
+  rows.map(((id, found)) => (id, as_seen_by(user, found)))
 }
 
 pub fn requests_for_bed(db: State, user: User, bed_id: Str) -> List<(Text, Request)> {

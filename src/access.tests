@@ -2,10 +2,11 @@ import server/access_test { Customer }
 import server/scenarios { anonymous }
 import server/two_worlds
 import ../share/garden { Bed, Plant }
+import ../share/status { Status }
 import ./account { joined, signed_in }
 import ./main { play }
 import ./people { invited }
-import ./samples { asking, aster, border, moving, offered, requested }
+import ./samples { asking, aster, border, moving, offered, primrose, requested }
 import ./beds
 import ./requests
 import ./messages
@@ -66,6 +67,56 @@ test "nobody else can tell that a member has asked for a plant, or what they wro
       outsiders: [signed_in("admin")],
       () => ann.post_call(Server.requests.ask(bed_id, asters, calls.Seen.of(aster), 1, "Please")),
     )
+  })
+}
+
+test "a giver learns nothing of a bed but that their plant suits it, and what it would have filled"
+    with scenarios {
+  set_time_limit(5m)
+  is_accepted = each(false, true)
+  two_worlds.run(play, worlds => {
+    (ann, gil) = (joined("ann"), joined("gil"))
+    (asters, primroses) = (offered(gil, aster, 3), offered(gil, primrose))
+
+    // The aster suits this as it does the border, and fills two other months. The primrose has a
+    // different credit in each.
+    verge = Bed {
+      name: "Verge",
+      light: :part_shade,
+      soil: :loam,
+      blooming: [:february, :august, :september, :october],
+    }
+
+    added = worlds.secretly_either(
+      owner: ann,
+      outsiders: [gil],
+      () => ann.post_call(Server.beds.add(border)),
+      () => ann.post_call(Server.beds.add(verge)),
+    )
+
+    id = ann.send(asking(added.text_at(""), asters, aster))
+    if is_accepted { gil.send(Server.requests.accept(id, 1)) }
+    _ = gil.post_call(asking(added.text_at(""), primroses, primrose))
+  })
+}
+
+test "a giver can't tell that a plant was lost" with scenarios {
+  set_time_limit(5m)
+  two_worlds.run(play, worlds => {
+    (ann, gil) = (joined("ann"), joined("gil"))
+    id = requested(ann, offered(gil, aster, 3), aster)
+    gil.send(Server.requests.accept(id, 1))
+    ann.send(moving(id, :accepted, :collected))
+    _ = worlds.secretly(
+      owner: ann,
+      outsiders: [gil],
+      () => ann.post_call(moving(id, :collected, :lost)),
+    )
+
+    _ = gil.post_call(Server.requests.accept(id, 1))
+    for seen in [Status.collected, :lost] {
+      for to in Status.all { _ = gil.post_call(moving(id, seen, to)) }
+    }
   })
 }
 

@@ -34,7 +34,7 @@ pub fn shown(db: State, user: User, id: Str, request: Request) -> ShownRequest {
     granted: request.granted,
     would_fill: request.would_fill,
     asked_at: request.asked_at,
-    status: access.visible_status(user, request),
+    status: request.status,
     side: access.side(user, request),
     is_unread: db.unread.has((user.id, id)),
     may_accept: access.may_accept(user, request),

@@ -56,8 +56,7 @@ export mutation accept(user: User, edit db: State, id: Text, quantity: Quantity 
 
 export mutation move(user: User, edit db: State, id: Text, seen: Seen<Status>, to: Status) {
   request = access.request(db, user, id)
-  current = access.visible_status(user, request)
-  seen.check_unchanged(current, "That request is now {current.name}.")
+  seen.check_unchanged(request.status, "That request is now {request.status.name}.")
   access.permit_move(user, request, to)
   exchange.move(edit db, id, request, to)
 }

@@ -159,6 +159,8 @@ test "a collected plant stays on the strip until it's lost, and never goes back 
     expect gil.send(moving(id, :collected, :lost)) fails e and e.kind is :forbidden
     ann.send(moving(id, :collected, :lost))
     expect gil.send(Server.request_lists.mine(:giver))[0].status == :collected
+    expect gil.send(Server.requests.accept(id, 1)) fails e
+      and e.message == "That request has already been collected."
     expect remaining(gil, asters) == 2 and accepted_plants(ann).is_empty()
   })
 }
