@@ -1,5 +1,6 @@
+import calls { Seen }
 import server/access_test { Customer }
-import server/scenarios { anonymous }
+import server/scenarios { TestClient, anonymous }
 import server/two_worlds
 import ../share/garden { Bed, Plant }
 import ../share/status { Status }
@@ -40,10 +41,19 @@ test "only staff can tell what a member's email address is" with scenarios {
   })
 }
 
+// two_worlds can't make up these writes, so an outsider sends each for a bed of their own, and for
+// the hidden one. Nor can it make up a mailed code, so each scene has someone who is `invited`.
+fn try_hard_writes(outsider: TestClient, hidden_bed_id: Str, asters: Str) {
+  outsider.send(Server.beds.delete(outsider.send(Server.beds.add(border)), Seen.of(border)))
+  _ = outsider.post_call(Server.beds.delete(hidden_bed_id, Seen.of(border)))
+  _ = outsider.post_call(asking(hidden_bed_id, asters, aster))
+  _ = requested(outsider, asters, aster)
+}
+
 test "nobody else can tell what a member's bed is like" with scenarios {
   set_time_limit(5m)
   two_worlds.run(play, worlds => {
-    (ann, gil) = (joined("ann"), joined("gil"))
+    (ann, (gil, _)) = (joined("ann"), invited("gil"))
     asters = offered(ann, aster)
     added = worlds.secretly_either(
       owner: ann,
@@ -53,20 +63,22 @@ test "nobody else can tell what a member's bed is like" with scenarios {
     )
 
     // The aster suits only the first of these beds.
-    _ = gil.post_call(asking(added.text_at(""), asters, aster))
+    try_hard_writes(gil, added.text_at(""), asters)
   })
 }
 
 test "nobody else can tell that a member has asked for a plant, or what they wrote" with scenarios {
   set_time_limit(5m)
   two_worlds.run(play, worlds => {
-    (ann, asters) = (joined("ann"), offered(joined("gil"), aster))
-    bed_id = ann.send(Server.beds.add(border))
+    (ann, asters) = (joined("ann"), offered(invited("gil").0, aster))
+    (bed_id, admin) = (ann.send(Server.beds.add(border)), signed_in("admin"))
     _ = worlds.secretly(
       owner: ann,
-      outsiders: [signed_in("admin")],
-      () => ann.post_call(Server.requests.ask(bed_id, asters, calls.Seen.of(aster), 1, "Please")),
+      outsiders: [admin, anonymous()],
+      () => ann.post_call(Server.requests.ask(bed_id, asters, Seen.of(aster), 1, "Please")),
     )
+
+    try_hard_writes(admin, bed_id, asters)
   })
 }
 
@@ -75,8 +87,8 @@ test "a giver learns nothing of a bed but that their plant suits it, and what it
   set_time_limit(5m)
   is_accepted = each(false, true)
   two_worlds.run(play, worlds => {
-    (ann, gil) = (joined("ann"), joined("gil"))
-    (asters, primroses) = (offered(gil, aster, 3), offered(gil, primrose))
+    (ann, (gil, _)) = (joined("ann"), invited("gil"))
+    (asters, _) = (offered(gil, aster, 3), offered(gil, primrose))
 
     // The aster suits this as it does the border, and fills two other months. The primrose has a
     // different credit in each.
@@ -96,15 +108,16 @@ test "a giver learns nothing of a bed but that their plant suits it, and what it
 
     id = ann.send(asking(added.text_at(""), asters, aster))
     if is_accepted { gil.send(Server.requests.accept(id, 1)) }
-    _ = gil.post_call(asking(added.text_at(""), primroses, primrose))
+    try_hard_writes(gil, added.text_at(""), offered(ann, aster))
   })
 }
 
 test "a giver can't tell that a plant was lost" with scenarios {
   set_time_limit(5m)
   two_worlds.run(play, worlds => {
-    (ann, gil) = (joined("ann"), joined("gil"))
-    id = requested(ann, offered(gil, aster, 3), aster)
+    (ann, (gil, _)) = (joined("ann"), invited("gil"))
+    bed_id = ann.send(Server.beds.add(border))
+    id = ann.send(asking(bed_id, offered(gil, aster, 3), aster))
     gil.send(Server.requests.accept(id, 1))
     ann.send(moving(id, :accepted, :collected))
     _ = worlds.secretly(
@@ -113,6 +126,7 @@ test "a giver can't tell that a plant was lost" with scenarios {
       () => ann.post_call(moving(id, :collected, :lost)),
     )
 
+    try_hard_writes(gil, bed_id, offered(ann, aster))
     _ = gil.post_call(Server.requests.accept(id, 1))
     for seen in [Status.collected, :lost] {
       for to in Status.all { _ = gil.post_call(moving(id, seen, to)) }
@@ -141,12 +155,16 @@ fn set_up_users(name: Str) -> Customer {
   giver.send(Server.requests.accept(request_id, 1))
   giver.send(Server.messages.send(request_id, "Come to {name} cottage."))
   giver.send(moving(requested(user, offer_id, plant), :waiting, :declined))
+  lost_id = requested(user, offer_id, plant)
+  giver.send(Server.requests.accept(lost_id, 1))
+  user.send(moving(lost_id, :accepted, :collected))
+  user.send(moving(lost_id, :collected, :lost))
   for asker in [copy user, copy leaver] {
     bed_id = asker.send(Server.beds.add(border))
-    _ = asker.send(Server.requests.ask(bed_id, offer_id, calls.Seen.of(plant), 1, "For {name}"))
+    _ = asker.send(Server.requests.ask(bed_id, offer_id, Seen.of(plant), 1, "For {name}"))
   }
 
-  user.send(Server.beds.delete(user.send(Server.beds.add(border)), calls.Seen.of(border)))
+  user.send(Server.beds.delete(user.send(Server.beds.add(border)), Seen.of(border)))
   Customer {
     people: [user, giver],
     staff: [copy admin, copy clerk],  // They may see every user's data.

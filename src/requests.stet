@@ -55,6 +55,9 @@ export mutation accept(user: User, edit db: State, id: Text, quantity: Quantity 
 }
 
 export mutation move(user: User, edit db: State, id: Text, seen: Seen<Status>, to: Status) {
+  // The access test notes that it never got these to work. Nobody can.
+  claim if succeeds { to is not :waiting | :accepted | :closed }
+
   request = access.request(db, user, id)
   seen.check_unchanged(request.status, "That request is now {request.status.name}.")
   access.permit_move(user, request, to)
