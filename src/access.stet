@@ -62,7 +62,16 @@ pub fn may_ask_for(user: User, found: Offer) -> Bool {
 }
 
 pub fn offers_open_to(db: State, user: User) -> List<(Text, Offer)> {
-  available_offers(db, user).filter(((_, found)) => may_ask_for(user, found))
+  claim identical(
+    result,
+    db.offers.entries().filter(
+      ((_, found)) => found.giver_id != user.id
+        and not found.is_withdrawn
+        and found.promised < found.quantity
+    ),
+  )
+
+  db.offers.all().to_list().filter(((_, found)) => may_ask_for(user, found))
 }
 
 pub fn may_withdraw(user: User, found: Offer) -> Bool {
@@ -153,6 +162,16 @@ pub fn requests(db: State, user: User, who: Side) -> List<(Text, Request)> {
 }
 
 pub fn requests_for_bed(db: State, user: User, bed_id: Str) -> List<(Text, Request)> {
+  claim every (id, found) in result {
+    db.requests.row(id) == found and found.bed_id == bed_id and found.asker_id == user.id
+  }
+
+  claim every id: Text {
+    if db.requests.row(id) is some(found) and found.bed_id == bed_id and found.asker_id == user.id {
+      result.has((id, found))
+    }
+  }
+
   db.requests
     .all_with_key(it => it.bed, bed_id)
     .to_list()

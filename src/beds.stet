@@ -8,6 +8,7 @@ import ../share/months { Month }
 import ../share/status { Status }
 import ./access
 import ./account
+import ./brief
 import ./exchange
 import ./offers { Listing }
 import ./ranking { Ranked }
@@ -39,9 +40,24 @@ pub data BedWithOffers {
   unsuited: List<Listing>,
 }
 
-pub fn own_bed(db: State, user: User, id: Str) -> OwnBed {
-  bed = access.bed(db, user, id)
-  plantings = access.requests_for_bed(db, user, id)
+fn plantings_in(db: State, user: User, bed_id: Str) -> List<Planting> {
+  claim every planting in result {
+    db.requests.row(planting.request_id) is some(request)
+      and brief.is_for_bed(request, user, bed_id)
+      and request.status == planting.status
+      and request.offer_id == planting.offer_id
+      and db.offers.row(request.offer_id)?.plant == planting.plant
+  }
+
+  claim every id: Text {
+    if db.requests.row(id) is some(request)
+        and brief.is_for_bed(request, user, bed_id)
+        and request.status is :waiting | :accepted | :collected {
+      any planting in result { planting.request_id == id }
+    }
+  }
+
+  access.requests_for_bed(db, user, bed_id)
     .filter(((_, request)) => request.status == :waiting or request.status.is_on_strip())
     .map(((request_id, request)) => Planting {
       request_id,
@@ -50,20 +66,59 @@ pub fn own_bed(db: State, user: User, id: Str) -> OwnBed {
       giver: account.name_of(db, request.giver_id),
       status: request.status,
     })
+}
 
+pub fn own_bed(db: State, user: User, id: Str) -> OwnBed {
+  claim succeeds == (db.beds.row(id)?.owner == user.id)
+  claim if succeeds { result.id == id and brief.is_true_strip(db, user, result) }
+
+  bed = access.bed(db, user, id)
+  plantings = plantings_in(db, user, id)
   accepted = plantings.filter(it => it.status.is_on_strip()).map(it => it.plant)
   bare = credit.bare_months(bed, accepted)
+  prove every planting in plantings {
+    if planting.status.is_on_strip() { accepted.has(planting.plant) }
+  }
+
+  prove every plant in accepted {
+    any planting in plantings { planting.status.is_on_strip() and planting.plant == plant }
+  }
+
   OwnBed { id, bed, plantings, accepted, bare }
 }
 
 export query mine(user: User, db: State) -> List<OwnBed> {
+  claim if succeeds {
+    every own in result { brief.is_true_strip(db, user, own) }
+  }
+
   access.bed_ids(db, user).map(id => own_bed(db, user, id))
 }
 
+fn listings_open_to(db: State, user: User) -> List<Listing> {
+  claim every listing in result { brief.open_plant(db, user, listing.id) == listing.plant }
+  claim every id: Text {
+    if brief.open_plant(db, user, id) is not none {
+      any listing in result { listing.id == id }
+    }
+  }
+
+  claim ranking.is_oldest_first(result)
+
+  access.offers_open_to(db, user).map(((id, offer)) => offers.listing(db, id, offer))
+}
+
 export query one(user: User, db: State, id: Text) -> BedWithOffers {
+  claim succeeds == (db.beds.row(id)?.owner == user.id)
+  claim if succeeds {
+    result.own.id == id and brief.is_true_strip(db, user, result.own)
+  }
+
+  claim if succeeds { brief.is_true_ranking(db, user, result.own, result.ranked) }
+  claim if succeeds { ranking.is_in_order(result.ranked) }
+
   own = own_bed(db, user, id)
-  listings =
-    access.offers_open_to(db, user).map(((offer_id, offer)) => offers.listing(db, offer_id, offer))
+  listings = listings_open_to(db, user)
   ranked = ranking.rank(own.bed, own.accepted, listings)
   unsuited = listings.filter(offer => not credit.suits(offer.plant, own.bed))
   fewest = shortlist.fewest(ranked.map(row => row.fills)).map(position => ranked[position])

@@ -1,0 +1,60 @@
+// The brief's rule for a bed's screen, in terms of the saved rows. beds.stet claims that its
+// replies follow it. This is never run. It doesn't use the indexes, or the helpers that pick rows
+// by their status, so that a slip in those can't change it too.
+import server/backend { User }
+import ../share/credit
+import ../share/garden { Bed, Plant }
+import ../share/months { Month }
+import ./access
+import ./beds { OwnBed }
+import ./ranking { Ranked }
+import ./state { Request, State }
+
+pub spec fn is_for_bed(request: Request, user: User, bed_id: Str) -> Bool {
+  request.bed_id == bed_id and request.asker_id == user.id
+}
+
+// Nothing flowers in this month: not the bed, and no plant that's been accepted or collected for
+// it.
+pub spec fn is_bare(db: State, user: User, bed_id: Str, bed: Bed, month: Month) -> Bool {
+  not bed.blooming.has(month) and every id: Text {
+    if db.requests.row(id) is some(request)
+        and is_for_bed(request, user, bed_id)
+        and request.status is :accepted | :collected
+        and db.offers.row(request.offer_id) is some(offer) {
+      not offer.plant.months.has(month)
+    }
+  }
+}
+
+// The page draws the strip from `bed` and `accepted`, so those have to give the same months as
+// `bare`.
+pub spec fn is_true_strip(db: State, user: User, own: OwnBed) -> Bool {
+  db.beds.row(own.id) is some(stored)
+    and access.own(user, stored)?.description == own.bed
+    and own.bare == credit.bare_months(own.bed, own.accepted)
+    and every month: Month {
+      own.bare.has(month) == is_bare(db, user, own.id, own.bed, month)
+    }
+}
+
+// An offer's plant, if it's someone else's, isn't withdrawn and has some left.
+pub spec fn open_plant(db: State, user: User, offer_id: Str) -> Plant? {
+  offer = try db.offers.row(offer_id)
+  is_open = offer.giver_id != user.id and not offer.is_withdrawn and offer.promised < offer.quantity
+  if is_open { offer.plant } else { none }
+}
+
+// It has every open offer that suits the bed and no other, each with the bare months that it fills.
+pub spec fn is_true_ranking(db: State, user: User, own: OwnBed, rows: [Ranked]) -> Bool {
+  (every row in rows {
+    open_plant(db, user, row.offer.id) == row.offer.plant
+      and credit.suits(row.offer.plant, own.bed)
+      and row.fills == credit.months_filled(row.offer.plant, own.bare)
+  })
+    and every id: Text {
+      if open_plant(db, user, id) is some(plant) and credit.suits(plant, own.bed) {
+        any row in rows { row.offer.id == id }
+      }
+    }
+}
