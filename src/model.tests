@@ -1,0 +1,150 @@
+// A plain model of the club, written from SPEC.md and NOTES.md. It shares no logic with the server.
+// Members, beds, offers and requests go by their positions, and each change returns whether it's
+// allowed. exchange.tests compares the server with it.
+import ../share/garden { Bed, Plant }
+import ../share/months { Month }
+import ../share/status { Status }
+
+pub data ModelBed { owner: Int, bed: Bed, is_deleted: Bool = false }
+pub data ModelOffer { giver: Int, plant: Plant, quantity: Int, is_withdrawn: Bool = false }
+
+pub data ModelRequest {
+  bed: Int,
+  offer: Int,
+  wanted: Int,
+  would_fill: Int,
+  status: Status = :waiting,
+  given: Int = 0,
+}
+
+pub data Club {
+  beds: List<ModelBed> = [],
+  offers: List<ModelOffer> = [],
+  requests: List<ModelRequest> = [],
+}
+
+pub fn Club.asker(self, request: Int) -> Int { @beds[@requests[request].bed].owner }
+pub fn Club.giver(self, request: Int) -> Int { @offers[@requests[request].offer].giver }
+
+pub fn Club.left(self, offer: Int) -> Int {
+  @offers[offer].quantity - @requests.filter(it => it.offer == offer).sum(it => it.given)
+}
+
+pub fn Club.bare(self, bed: Int) -> List<Month> {
+  var in_flower = copy @beds[bed].bed.blooming[..].list()
+  for request in @requests {
+    if request.bed == bed and request.status is :accepted | :collected {
+      in_flower.extend(@offers[request.offer].plant.months)
+    }
+  }
+
+  Month.all.filter(month => not in_flower.has(month))
+}
+
+pub fn Club.fills(self, bed: Int, offer: Int) -> List<Month> {
+  @bare(bed).filter(month => @offers[offer].plant.months.has(month))
+}
+
+pub fn Club.suits(self, bed: Int, offer: Int) -> Bool {
+  (place, plant) = (@beds[bed].bed, @offers[offer].plant)
+  plant.lights.has(place.light) and plant.soils.has(place.soil)
+}
+
+// The offers that a bed's screen lists, whether or not they suit it.
+pub fn Club.open_offers(self, bed: Int) -> List<Int> {
+  positions(@offers.size).filter(offer => {
+    @offers[offer].giver != @beds[bed].owner and not @offers[offer].is_withdrawn and @left(offer) > 0
+  })
+}
+
+pub fn Club.ranking(self, bed: Int) -> List<Int> {
+  var ranked = List<Int>()
+  for credit in reverse 0..=12 {
+    for offer in @open_offers(bed) {
+      if @suits(bed, offer) and @fills(bed, offer).size == credit { ranked.push(offer) }
+    }
+  }
+
+  ranked
+}
+
+pub fn positions(count: Size) -> List<Int> { List.filled_by(count, position => Int(position)) }
+
+fn Club.has_bed(self, member: Int, bed: Int) -> Bool {
+  @beds[bed].owner == member and not @beds[bed].is_deleted
+}
+
+pub fn Club.change_bed(edit self, member: Int, bed: Int, description: Bed) -> Bool {
+  if not @has_bed(member, bed) { return false }
+  @beds[bed].bed = description
+  for at in 0..@requests.size {
+    request = @requests[at]
+    if request.bed == bed and request.status == :waiting and not @suits(bed, request.offer) {
+      @requests[at].status = :canceled
+    }
+  }
+
+  true
+}
+
+pub fn Club.delete_bed(edit self, member: Int, bed: Int) -> Bool {
+  is_settled = not @requests.any(it => it.bed == bed and it.status is :waiting | :accepted)
+  if not (@has_bed(member, bed) and is_settled) { return false }
+  @beds[bed].is_deleted = true
+  true
+}
+
+pub fn Club.change_offer(edit self, member: Int, offer: Int, plant: Plant, quantity: Int) -> Bool {
+  saved = @offers[offer]
+  if member != saved.giver or saved.is_withdrawn { return false }
+  if @left(offer) + quantity - saved.quantity < 0 { return false }
+  if plant != saved.plant and @requests.any(it => it.offer == offer) { return false }
+  @offers[offer] = ModelOffer { giver: member, plant, quantity }
+  true
+}
+
+pub fn Club.withdraw(edit self, member: Int, offer: Int) -> Bool {
+  if member != @offers[offer].giver { return false }
+  @offers[offer].is_withdrawn = true
+  for edit request in @requests {
+    if request.offer == offer and request.status == :waiting { request.status = :closed }
+  }
+
+  true
+}
+
+pub fn Club.ask(edit self, member: Int, bed: Int, offer: Int, wanted: Int) -> Bool {
+  is_repeat = @requests.any(it => it.bed == bed and it.offer == offer and it.status == :waiting)
+  if not @has_bed(member, bed) or not @ranking(bed).has(offer) { return false }
+  if is_repeat or wanted > @left(offer) { return false }
+  @requests.push(ModelRequest { bed, offer, wanted, would_fill: @fills(bed, offer).size })
+  true
+}
+
+pub fn Club.accept(edit self, member: Int, at: Int, count: Int) -> Bool {
+  request = @requests[at]
+  if member != @giver(at) or request.status != :waiting { return false }
+  if count > min(request.wanted, @left(request.offer)) { return false }
+  @requests[at] = ModelRequest { ..request, status: :accepted, given: count }
+  true
+}
+
+pub fn Club.move(edit self, member: Int, at: Int, to: Status) -> Bool {
+  (is_asker, is_giver) = (member == @asker(at), member == @giver(at))
+  is_allowed = match (@requests[at].status, to) {
+    (:waiting, :declined) => is_giver
+    (:waiting, :canceled) | (:accepted, :collected) | (:collected, :lost) => is_asker
+    (:accepted, :canceled) => is_asker or is_giver
+    else => false
+  }
+
+  if not is_allowed { return false }
+  @requests[at].status = to
+  if to == :canceled { @requests[at].given = 0 }
+  true
+}
+
+pub fn Club.status_shown_to(self, member: Int, at: Int) -> Status {
+  status = @requests[at].status
+  if status == :lost and member != @asker(at) { :collected } else { status }
+}
