@@ -1,5 +1,5 @@
-// The brief's rule for a bed's screen, in terms of the saved rows. beds.stet claims that its
-// replies follow it. This is never run. It doesn't use the indexes, or the helpers that pick rows
+// The brief's rules, in terms of the saved rows. beds.stet and requests.stet claim that their
+// exports follow them. This is never run. It doesn't use the indexes, or the helpers that pick rows
 // by their status, so that a slip in those can't change it too.
 import server/backend { User }
 import ../share/credit
@@ -57,4 +57,41 @@ pub spec fn is_true_ranking(db: State, user: User, own: OwnBed, rows: [Ranked]) 
         any row in rows { row.offer.id == id }
       }
     }
+}
+
+// `seen` is the plant as it was described to the asker.
+pub spec fn may_ask(
+  db: State,
+  user: User,
+  bed_id: Str,
+  offer_id: Str,
+  seen: Plant,
+  quantity: Int,
+) -> Bool {
+  db.beds.row(bed_id) is some(stored)
+    and access.own(user, stored) is some(bed)
+    and open_plant(db, user, offer_id) == seen
+    and credit.suits(seen, bed.description)
+    and has_left(db, offer_id, quantity)
+    and every id: Text {
+      if db.requests.row(id) is some(other)
+          and is_for_bed(other, user, bed_id)
+          and other.offer_id == offer_id {
+        other.status != :waiting
+      }
+    }
+}
+
+pub spec fn may_accept(db: State, user: User, id: Str, quantity: Int) -> Bool {
+  db.requests.row(id) is some(request)
+    and request.giver_id == user.id
+    and request.status == :waiting
+    and quantity <= request.wanted
+    and has_left(db, request.offer_id, quantity)
+}
+
+spec fn has_left(db: State, offer_id: Str, quantity: Int) -> Bool {
+  db.offers.row(offer_id) is some(offer)
+    and not offer.is_withdrawn
+    and offer.promised + quantity <= offer.quantity
 }

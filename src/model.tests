@@ -53,7 +53,9 @@ pub fn Club.suits(self, bed: Int, offer: Int) -> Bool {
 // The offers that a bed's screen lists, whether or not they suit it.
 pub fn Club.open_offers(self, bed: Int) -> List<Int> {
   positions(@offers.size).filter(offer => {
-    @offers[offer].giver != @beds[bed].owner and not @offers[offer].is_withdrawn and @left(offer) > 0
+    @offers[offer].giver != @beds[bed].owner
+      and not @offers[offer].is_withdrawn
+      and @left(offer) > 0
   })
 }
 

@@ -6,6 +6,7 @@ import ../share/garden { Message, Plant, Quantity }
 import ../share/status { Status }
 import ./access
 import ./beds
+import ./brief
 import ./exchange
 import ./history
 import ./state { Request, State }
@@ -21,6 +22,14 @@ export mutation ask(
   quantity: Quantity = 1,
   message: Message? = none,
 ) -> Text {
+  // The rules would all hold if nobody could ask, so this says just when they can.
+  claim succeeds == brief.may_ask(old db, user, bed_id, offer_id, seen.value, quantity)
+  claim if succeeds {
+    db.requests.row(result) is some(saved)
+      and brief.is_for_bed(saved, user, bed_id)
+      and (saved.offer_id, saved.wanted, saved.status) == (offer_id, quantity, :waiting)
+  }
+
   own = beds.own_bed(db, user, bed_id)
   offer = access.offer_to_ask_for(db, user, offer_id)
   seen.check_unchanged(offer.plant)
@@ -51,6 +60,11 @@ export mutation ask(
 
 // This needs no `Seen`, since nothing about a request changes while it's waiting.
 export mutation accept(user: User, edit db: State, id: Text, quantity: Quantity = 1) {
+  claim succeeds == brief.may_accept(old db, user, id, quantity)
+  claim if succeeds {
+    db.requests.row(id) is some(saved) and saved.status == :accepted and saved.granted == quantity
+  }
+
   exchange.accept(edit db, id, access.request_to_accept(db, user, id), quantity)
 }
 
