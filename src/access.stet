@@ -2,7 +2,8 @@
 // test the user themselves.
 import calls
 import server/backend { User }
-import server/private_rows { Private }
+import server/private_rows { Private, Reader }
+import server/store
 import ../share/garden { Bed }
 import ../share/status { Side, Status }
 import ./roles { Role }
@@ -185,6 +186,10 @@ pub fn history(db: State, user: User, id: Str) -> List<Entry> {
   }
 
   _ = request(db, user, id)
-  reader = private_rows.read_as(id)
-  db.history.all().under(id).values().filter_map(stored => copy try stored.read(reader))
+  entries_of(db.history, private_rows.read_as(id))
+}
+
+// This is given just the one table, so privacy.stet can tell that it depends on no other.
+fn entries_of(entries: store.Table<(Text, Int), Private<Entry>>, reader: Reader) -> List<Entry> {
+  entries.all().under(reader.owner).values().filter_map(stored => copy try stored.read(reader))
 }

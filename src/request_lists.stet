@@ -46,6 +46,12 @@ pub fn shown(db: State, user: User, id: Str, request: Request) -> ShownRequest {
 
 // The requests in which the user is on this side, oldest first.
 export query mine(user: User, db: State, side: Side) -> List<ShownRequest> {
+  // It has nobody else's, and only its asker is told that a plant was lost.
+  claim succeeds and every row in result {
+    db.requests.row(row.id) is some(saved)
+      and (saved.asker_id == user.id or (saved.giver_id == user.id and row.status != :lost))
+  }
+
   access.requests(db, user, side).map(((id, request)) => shown(db, user, id, request))
 }
 
