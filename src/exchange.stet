@@ -55,6 +55,8 @@ pub fn move(edit db: State, id: Str, request: Request, to: Status) {
 
 // Withdraws some of one giver's offers, and closes the requests that were waiting for them.
 pub fn withdraw(edit db: State, giver_id: Str, offer_ids: [Text]) {
+  claim identical(db.history, old db.history)
+
   for id in offer_ids {
     _ = db.offers.update(id, offer => { offer.is_withdrawn = true })
   }

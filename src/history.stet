@@ -13,12 +13,28 @@ pub fn add(edit db: State, tx: Tx, id: Str, request: Request, event: Event) {
 
 // This runs after every change, so no mutation can forget to record a move or to tell of it.
 pub fn record_moves(before: State, edit after: State, edit tx: Tx) {
+  claim tx.user_id == old tx.user_id and after.history.has_same_origin(old after.history)
+  claim only_adds_entries(old after, after, tx.user_id)
+
   for (id, request) in moved_requests(before, after) {
+    invariant tx.user_id == old tx.user_id and after.history.has_same_origin(old after.history)
+    invariant only_adds_entries(old after, after, tx.user_id)
+
     // Only its asker may know that a plant was lost.
     if request.status == :lost { continue }
 
     notices.queue(edit tx, id, request, request.status)
     if request.status != :waiting { add(edit after, tx, id, request, :moved(request.status)) }
+  }
+}
+
+spec fn only_adds_entries(before: State, after: State, author_id: Str) -> Bool {
+  every key: (Text, Int) {
+    if before.history.row(key) is some(entry) {
+      identical(after.history.row(key), some(entry))
+    } else if after.history.row(key) is some(added) {
+      added.read(private_rows.read_as(key.0))?.author_id == author_id
+    }
   }
 }
 

@@ -30,6 +30,8 @@ pub fn bed_is_hidden(
   stored = db.beds.get(bed_id) else return proof_only(true)
   if stored.owner == user.id { return proof_only(true) }
   var other = copy db
+
+  // allow(lost-edit): This copy is only compared.
   other.beds.put(bed_id, Private(stored.owner, SavedBed { description }))
   match call {
     :request(about_one) => agree_on_request(db, other, user, about_one)
@@ -50,6 +52,8 @@ pub fn loss_is_hidden(db: State, user: User, call: RequestCall, request_id: Text
   request = db.requests.get(request_id) else return proof_only(true)
   if request.status != :collected or request.asker_id == user.id { return proof_only(true) }
   var other = copy db
+
+  // allow(lost-edit): This copy is only compared.
   other.requests.put(request_id, Request { ..request, status: :lost })
   agree_on_request(db, other, user, call)
 }

@@ -119,6 +119,20 @@ pub inline fn history_is_genuine(before: State, after: State, user_id: Str) -> B
   })
 }
 
+// Staff do add to a history, when they close a request by withdrawing its offer. A history never
+// says that a plant was lost, since the giver reads it.
+pub inline fn history_is_private(before: State, after: State, user_id: Str) -> Bool {
+  after.history.all_changes(before.history, ((request_id, _), _, new_entry) => {
+    stored = new_entry else return true
+    entry = stored.read(private_rows.read_as(request_id)) else return false
+    request = after.requests.get(request_id) else return false
+    match entry.event {
+      :said(_) => request.asker_id == user_id or request.giver_id == user_id
+      :moved(to) => to == request.status and to != :lost
+    }
+  })
+}
+
 // With the limit on an Offer's `promised`, this means that no plant is given twice.
 pub inline fn counts_add_up(before: State, after: State) -> Bool {
   after.requests.totals_match(

@@ -181,9 +181,15 @@ pub State is saved_state.Stored {
     )
     proved require own_moves
 
-    tx.guard_rule(
+    genuine = tx.keeps_rule(
       "nobody forges or rewrites a message",
       rules.history_is_genuine(before, after, user_id),
+    )
+    proved require genuine
+
+    tx.guard_rule(
+      "a history has only its two people's messages, and the moves that both may know of",
+      rules.history_is_private(before, after, user_id),
     )
   }
 

@@ -237,6 +237,20 @@ test "nobody forges or rewrites a message" {
   expect not is_allowed("ann", db => db.history.remove(("first", 0)))
 }
 
+test "a history has no outsider's message, no move that wasn't made, and no lost plant" {
+  rule = "a history has only its two people's messages, and the moves that both may know of"
+  expect broken_rule(
+    "bo",
+    Role.admin.rank(),
+    db => db.history.put(("first", 1), entry_by("bo", "Hello")),
+  ) == rule
+
+  (status, recorded) = each((Status.waiting, Status.accepted), (Status.lost, Status.lost))
+  entry = Private("first", Entry { author_id: "ann", at: Moment.epoch(), event: :moved(recorded) })
+  expect broken_rule_from(sample_with(status), "ann", db => db.history.put(("first", 1), entry))
+    == rule
+}
+
 test "staff may withdraw an offer, and do nothing else to it" {
   (withdrawn, staff) = (Offer { ..asters, is_withdrawn: true }, Role.staff.rank())
   expect is_allowed("bo", staff, db => db.offers.put("asters", withdrawn))
