@@ -1,6 +1,6 @@
 import calls { Seen }
 import server/access_test { Customer }
-import server/scenarios { TestClient, anonymous }
+import server/scenarios { TestClient, anonymous, served_routes }
 import server/two_worlds
 import ../share/garden { Bed, Plant }
 import ../share/status { Status }
@@ -26,7 +26,25 @@ test "each route keeps users apart" with scenarios {
   ])
 }
 
-// The test above lets a `:shared` route send anything. This one plays a scene twice, changing only
+// A route that's `:shared` above is for every member, and still not for visitors.
+test "a visitor can only join, sign in and reset a password" with scenarios {
+  play(() => {
+    open_to_visitors = served_routes()
+      .filter(((_, path)) => path.starts_with("/_calls/"))
+      .filter(((method, path)) => anonymous().call(method, path, "\{}").status() != 401)
+      .map(((_, path)) => path)
+
+    expect open_to_visitors.sorted() == [
+      "/_calls/account/join",
+      "/_calls/account/sign_in",
+      "/_calls/live",  // This is Stet's, and only runs queries that the caller may run.
+      "/_calls/reset/send_link",
+      "/_calls/reset/set_password",
+    ]
+  })
+}
+
+// The access test lets a `:shared` route send anything. This one plays a scene twice, changing only
 // a secret, and fails if any route then sends an outsider something different.
 test "only staff can tell what a member's email address is" with scenarios {
   set_time_limit(5m)
