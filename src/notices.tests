@@ -1,3 +1,4 @@
+import calls { Seen }
 import test_tabs
 import server/scenarios { Checkpoint, checkpoint, kill, last_as_reply, set_peer, start, wait }
 import ../share/garden { Plant }
@@ -5,6 +6,7 @@ import ./account { joined }
 import ./main { play }
 import ./samples { aster, moving, offered, requested }
 import ./messages
+import ./offers
 import ./requests
 
 with scenarios
@@ -30,6 +32,20 @@ test "each person is mailed the other's news, but not what they wrote, or that a
     expect subjects(since, "ann")[1..] == ["gil accepted the request for Aster"]
     expect subjects(since, "gil") == ["ann asked for your Aster", "ann collected your Aster"]
     expect since.places_reached("Mill Lane").is_empty()
+  })
+}
+
+test "a request that's declined, canceled or closed is mailed to whoever didn't end it" {
+  play(() => {
+    (ann, gil) = (joined("ann"), joined("gil"))
+    (asters, since) = (offered(gil, aster), checkpoint())
+    ids = List.filled_by(3, _ => requested(ann, asters, aster))
+    gil.send(moving(ids[0], :waiting, :declined))
+    ann.send(moving(ids[1], :waiting, :canceled))
+    gil.send(Server.offers.withdraw(asters, Seen.of(aster)))
+    expect subjects(since, "ann")
+      == ["gil declined the request for Aster", "Aster is no longer on offer"]
+    expect subjects(since, "gil")[3..] == ["ann canceled the request for Aster"]
   })
 }
 

@@ -1,11 +1,11 @@
 import test_tabs { css }
 import server/scenarios
 import ../share/garden { Bed }
-import ./account { joined }
+import ./account { joined, signed_in }
 import ./main { play }
 import ./people { invited }
 import ./samples {
-  aster, border, cyclamen, daylily, heather, hellebore, offered, primrose, requested,
+  aster, border, cyclamen, daylily, heather, hellebore, moving, offered, primrose, requested,
 }
 import ./requests
 import ./beds
@@ -128,5 +128,17 @@ test "staff can withdraw an offer, and disabling a member withdraws all of their
     clerk.send(Server.people.set_disabled(gil_id, true))
     expect ann.send(Server.offers.available()).map(it => it.id) == [kept]
     expect ann.send(Server.request_lists.mine(:asker)).map(it => it.status) == [:closed, :closed]
+  })
+}
+
+test "a disabled member's other requests stand until the other person ends them" {
+  play(() => {
+    (ann, (gil, gil_id)) = (joined("ann"), invited("gil"))
+    given = requested(ann, offered(gil, aster), aster)
+    gil.send(Server.requests.accept(given, 1))
+    asked = requested(gil, offered(ann, primrose), primrose)
+    signed_in("admin").send(Server.people.set_disabled(gil_id, true))
+    ann.send(moving(given, :accepted, :canceled))
+    ann.send(moving(asked, :waiting, :declined))
   })
 }

@@ -96,6 +96,23 @@ test "of five requests that are accepted at once, only as many succeed as there 
   })
 }
 
+test "of an acceptance and a smaller quantity that arrive together, just one succeeds" {
+  play(() => {
+    gil = joined("gil")
+    (asters, saved) = (offered(gil, aster, 2), Details { plant: aster, quantity: 2 })
+    racing = [
+      gil.new_call(Server.requests.accept(requested(joined("ann"), asters, aster, 2), 2)),
+      gil.new_call(Server.offers.update(asters, Edit.of(saved, Details { ..saved, quantity: 1 }))),
+    ]
+
+    simulate(only: [], () => {
+      statuses = tasks.map_index(2, i => racing[i].send().status())
+      left = remaining(gil, asters)
+      expect (statuses == [200, 400] and left == 0) or (statuses == [400, 200] and left == 1)
+    })
+  })
+}
+
 test "an acceptance is counted once, even if the server crashes or its disk fails" {
   play(() => {
     gil = joined("gil")

@@ -53,6 +53,12 @@ pub data Request {
   granted: Size = 0,  // how many plants it takes from the offer
 } where granted <= wanted and (granted > 0) == status.takes_plants()
 
+// These rest on the two `where`s above, which no test would miss if they were loosened.
+pub proof fn nothing_is_overpromised(offer: Offer, request: Request) {
+  claim offer.remaining() >= 0 and request.granted <= request.wanted
+  claim (request.granted > 0) == (request.status is :accepted | :collected | :lost)
+}
+
 pub fn Request.people_but(self, user_id: Str) -> List<Text> {
   [@giver_id, @asker_id].filter(id => id != user_id)
 }
