@@ -1,4 +1,4 @@
-import calls { Seen }
+import calls { Edit, Seen }
 import server/access_test { Customer }
 import server/scenarios { TestClient, anonymous, served_routes }
 import server/two_worlds
@@ -127,6 +127,26 @@ test "a giver learns nothing of a bed but that their plant suits it, and what it
     id = ann.send(asking(added.text_at(""), asters, aster))
     if is_accepted { gil.send(Server.requests.accept(id, 1)) }
     try_hard_writes(gil, added.text_at(""), offered(ann, aster))
+  })
+}
+
+test "a giver can't tell that a request was canceled because its bed changed" with scenarios {
+  set_time_limit(5m)
+  two_worlds.run(play, worlds => {
+    (ann, (gil, _)) = (joined("ann"), invited("gil"))
+    bed_id = ann.send(Server.beds.add(border))
+    id = ann.send(asking(bed_id, offered(gil, aster), aster))
+    _ = worlds.secretly_either(
+      owner: ann,
+      outsiders: [gil],
+      () => ann.post_call(Server.beds.update(bed_id, Edit.of(border, Bed {
+        ..border,
+        soil: :sand,
+      }))),
+      () => ann.post_call(moving(id, :waiting, :canceled)),
+    )
+
+    try_hard_writes(gil, bed_id, offered(ann, aster))
   })
 }
 
