@@ -28,9 +28,10 @@ The brief is silent on these. Each says what the app does until the owner decide
 - Only the giver can accept or decline a request.
 - A request is never accepted for more plants than remain, or for more than were asked for.
 - The plants that remain are those offered, less those that were accepted and not canceled.
+- Plants only go back on offer when their request is canceled.
 - Nobody asks in my name, for someone else's bed, or for their own plant.
 - Once anyone has asked for a plant, its description can't change. So I get what I asked for, and no edit of a giver's redraws my strip.
-- A request never goes back a step, and none is erased.
+- A request never goes back a step, and none is erased. What was asked, when, and for what credit never changes.
 
 ## Other rules that a user would notice
 - Of two plants that fill as many months, the one that was offered first is ranked first.

@@ -17,20 +17,34 @@ Anyone can join, unless share/joining.stet says otherwise. Staff invite and disa
 
 ## What's proved, and what's only tested
 **Proved for every mutation,** and checked again as each change is saved (src/rules.stet):
-- Only the giver accepts or declines a request.
-- An offer's count of promised plants is the sum of what its requests take.
+- Only the giver accepts or declines a request, and only the asker marks it collected or lost.
+- An offer's count of promised plants is the sum of what its requests take. Plants only go back on offer when their request is canceled.
 - A member asks only in their own name, for their own bed, and for someone else's plant that suits its light and its soil.
-- A request only moves forward. Only its two people move it, unless it closes because the offer was withdrawn.
-- Only its owner changes a bed. Only its giver edits an offer, though staff may withdraw it. A plant that's been asked for keeps its description.
+- A request only moves forward, and is never erased. What was asked, when, and for what credit never changes. Only its two people move it, unless it closes because the offer was withdrawn.
+- Only its owner changes a bed. Only its giver edits an offer, though staff may withdraw it, and a withdrawn offer never comes back. A plant that's been asked for keeps its description.
+- Nobody forges, rewrites or erases a message.
 
-**Proved of the functions that decide:**
-- A request is accepted exactly when it's waiting, the offer stands, and the number is no more than was asked for and no more than remain (src/exchange.stet).
-- Given a bed, its accepted plants and some offers, the ranking has just those that suit both the light and the soil. Each earns credit for just the bare months in which it flowers, and those with more come first (share/credit.stet, src/ranking.stet). Finding the accepted plants and the open offers is only tested, as is the order of ties.
-- The functions that open a bed, a request or its messages refuse anyone else (src/access.stet). The compiler checks that a query has no other way into a bed or a message. That no reply gives one away is only tested.
+A rule that allowed too much would be proved too, so src/state.tests breaks each one, and tries every move by every kind of person.
 
-**Checked on every change, but not proved:** no offer has more promised than its quantity, a plant still suits the bed when it's accepted, and nobody forges or rewrites a message.
+**Proved of the server's replies,** from the saved rows (src/brief.stet):
+- A bed's screen opens for its owner, and nobody else. A month is bare just when neither the bed nor any plant that's been accepted or collected for that bed flowers in it. That holds of each bed in the list of beds too, though it's only tested that the list has them all.
+- Its ranking has every offer that suits both the light and the soil, is someone else's, isn't withdrawn and has plants left. It has each once, and no other. Each earns credit for just the bare months in which it flowers. Those with more come first, and ties go by id. That an older offer has a lower id is only tested.
+- Asking succeeds exactly when the bed is the member's, the offer would be in its ranking, the plant is still as they saw it, enough remain, and that bed isn't already waiting for it. The credit that's saved with the request is only tested.
+- Accepting succeeds exactly when the caller is the giver, the request is waiting, the offer stands, and the number is no more than was asked for and no more than remain. It grants that number.
 
-**Only tested:** everything else, including all that the page shows, the shortlist of fewest plants, and the mail. The tests have several members act at once, with screens that are out of date, lost replies and crashes.
+**Proved about privacy** (src/privacy.stet, src/access.stet):
+- How someone else's bed is described makes no difference to a bed's screen, the list of plants, a plant's screen, a list of requests, a thread or the top bar's counts. Nor does it to the reply to accepting or moving a request, even a refusal.
+- Whether someone else's plant was lost makes no difference to a thread, or to the reply to accepting or moving a request. A list of requests has nobody else's, and never shows a giver one as lost.
+- The functions that open a bed, a request or its messages refuse anyone else. The compiler checks that a query has no other way into a bed or a message.
+- The other calls aren't covered, and nor is what a change goes on to save or mail. Those are tested, by playing a scene with and without a secret and comparing all that an outsider is sent. The outsiders include a giver who holds a request for the bed. Nothing checks how long a reply takes.
+
+**Where the proofs stop.** They take Stet's word for the store, and for who is signed in. They say nothing of a call that panics, as one would if a request's offer were missing, and they end at the server's reply.
+
+**Checked on every change, but not proved:** no offer has more promised than its quantity, a plant still suits the bed when it's accepted, and only staff set someone else's name. A request's history has only its two people's messages, and never says that a plant was lost.
+
+**Only tested:** everything else, including all that the page shows, what a visitor may call, who sees email addresses, the shortlist of fewest plants, and the mail. So is the settling of requests when a bed is changed or deleted, or an offer is withdrawn. Three members play generated steps against a plain model of the club (src/model.tests), and every strip, ranking and list of requests is compared with it. Other tests have several members act at once, with screens that are out of date, lost replies and crashes.
+
+`stet test` notes that no call to `requests.move` worked with `to` as accepted or closed. It's proved that none can.
 
 The guide that fills in common plants assumes a mild northern climate, and hasn't been checked against a reference. The form asks givers to check what it fills in.
 
