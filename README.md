@@ -24,7 +24,7 @@ Anyone can join, unless share/joining.stet says otherwise. Staff invite and disa
 - Only its owner changes a bed. Only its giver edits an offer, though staff may withdraw it, and a withdrawn offer never comes back. A plant that's been asked for keeps its description.
 - Nobody forges, rewrites or erases a message.
 
-A rule that allowed too much would be proved too, so src/state.tests breaks each one, and tries every move by every kind of person.
+A rule that allowed too much would be proved too, so src/state.tests breaks each one, and tries every move as the asker, the giver and an admin.
 
 **Proved of the server's replies,** from the saved rows (src/brief.stet):
 - A bed's screen opens for its owner, and nobody else. A month is bare just when neither the bed nor any plant that's been accepted or collected for that bed flowers in it. That holds of each bed in the list of beds too, though it's only tested that the list has them all.
