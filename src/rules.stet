@@ -5,7 +5,7 @@ import ../share/credit
 import ../share/garden { Plant }
 import ../share/status { Status }
 import ./roles { Role }
-import ./state { Offer, Request, State }
+import ./state { max_standing_offers, Offer, Request, State }
 
 pub inline fn only_own_name(before: State, after: State, user_id: Str, role: Int) -> Bool {
   role >= Role.staff.rank() or after.names.all_changes(before.names, (id, _, _) => id == user_id)
@@ -31,6 +31,15 @@ pub inline fn only_own_offers(before: State, after: State, user_id: Str, role: I
 
 fn wording(offer: Offer) -> (Text, Plant, Text, Int) {
   (offer.giver_id, offer.plant, offer.note, offer.quantity)
+}
+
+// Only a new offer can add to the count, since none changes its giver or comes back.
+pub inline fn offers_are_limited(before: State, after: State) -> Bool {
+  after.offers.all_new_values(
+    before.offers,
+    offer => offer.giver_id,
+    giver_id => after.offers.count_by(it => it.standing, giver_id) <= max_standing_offers,
+  )
 }
 
 pub inline fn asked_plants_are_fixed(before: State, after: State) -> Bool {

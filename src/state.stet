@@ -35,10 +35,18 @@ pub data Offer {
 pub fn Offer.remaining(self) -> Int { @quantity - @promised }
 pub fn Offer.is_available(self) -> Bool { not @is_withdrawn and @remaining() > 0 }
 
-pub data OfferIndexes { giver: store.Index<Text> }
+// Every bed's screen is sent each member's offers, and disabling a member withdraws them all in one
+// change, whose size the store limits.
+pub const max_standing_offers = 500
+
+// Both are by giver. An offer stands until it's withdrawn, even if it has no plants left.
+pub data OfferIndexes { giver: store.Index<Text>, standing: store.Index<Text> }
 
 pub OfferIndexes is store.Indexes<Text, Offer> {
-  fn add_keys(edit self, _id: Text, offer: Offer) { @giver.add(offer.giver_id) }
+  fn add_keys(edit self, _id: Text, offer: Offer) {
+    @giver.add(offer.giver_id)
+    if not offer.is_withdrawn { @standing.add(offer.giver_id) }
+  }
 }
 
 pub data Request {
@@ -141,6 +149,10 @@ pub State is saved_state.Stored {
       rules.only_own_offers(before, after, user_id, tx.role),
     )
     proved require own_offers
+
+    few_offers =
+      tx.keeps_rule("nobody has too many offers standing", rules.offers_are_limited(before, after))
+    proved require few_offers
 
     fixed_plants = tx.keeps_rule(
       "a plant that's been asked for keeps its description",

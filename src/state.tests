@@ -72,6 +72,18 @@ test "only its giver changes an offer" {
   expect not is_allowed("gil", db => db.offers.remove("asters"))
 }
 
+test "nobody has too many offers standing" {
+  var before = sample_state()
+  for i in 1..499 { before.offers.insert("standing {i}", asters) }
+  before.offers.insert("withdrawn", Offer { ..asters, is_withdrawn: true })
+  before.offers.insert("another's", Offer { ..asters, giver_id: "bo" })
+  expect broken_rule_from(before, "gil", db => db.offers.insert("500th", asters)) is none
+
+  before.offers.insert("500th", asters)
+  expect broken_rule_from(before, "gil", db => db.offers.insert("501st", asters))
+    == "nobody has too many offers standing"
+}
+
 test "a plant that's been asked for keeps its description" {
   changed = Offer { ..asters, plant: Plant { ..aster, months: [:may] } }
   expect broken_rule("gil", db => db.offers.put("asters", changed))
