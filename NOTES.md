@@ -5,6 +5,7 @@ The brief is silent on these. Each says what the app does until the owner decide
 
 - **Who belongs to the club?** Anyone with an email address can join. To go by invitation only, change share/joining.stet.
 - **Does an accepted plant still count if its bed's light or soil is changed, so that it no longer suits?** Yes. It stays on the strip with a warning, until its owner says that it's gone.
+- **How many offers may one member have?** 500 that aren't withdrawn, counting those with no plants left. With no limit, one account could swamp every bed's screen, and then be too large to disable.
 - **May a giver accept for fewer plants than were asked for?** Yes, so that a request for three can still be met when two remain.
 - **May a member ask for a plant that fills no bare month?** Yes, if it suits the bed. It earns no credit, and is listed apart from the ranking.
 

@@ -22,6 +22,7 @@ Anyone can join, unless share/joining.stet says otherwise. Staff invite and disa
 - A member asks only in their own name, for their own bed, and for someone else's plant that suits its light and its soil.
 - A request only moves forward, and is never erased. What was asked, when, and for what credit never changes. Only its two people move it, unless it closes because the offer was withdrawn.
 - Only its owner changes a bed. Only its giver edits an offer, though staff may withdraw it, and a withdrawn offer never comes back. A plant that's been asked for keeps its description.
+- Nobody adds an offer when they have 500 that aren't withdrawn.
 - Nobody forges, rewrites or erases a message.
 
 A rule that allowed too much would be proved too, so src/state.tests breaks each one, and tries every move as the asker, the giver and an admin.

@@ -5,7 +5,7 @@ import ../share/garden { Note, Plant, Quantity }
 import ./access
 import ./account
 import ./exchange
-import ./state { Offer, State }
+import ./state { max_standing_offers, Offer, State }
 
 // What a giver fills in. `quantity` includes the plants that they've already promised.
 pub data Details { plant: Plant, quantity: Quantity = 1, note: Note = "" }
@@ -80,6 +80,10 @@ export query one_of_mine(user: User, db: State, id: Text) -> OwnOffer {
 }
 
 export mutation add(user: User, edit db: State, edit tx: Tx, details: Details) -> Text {
+  if db.offers.count_by(it => it.standing, user.id) >= max_standing_offers {
+    fail calls.invalid("You have {max_standing_offers} offers. Withdraw one to make room.")
+  }
+
   Details { plant, quantity, note } = details
   id = tx.new_id()
   db.offers.insert(id, Offer { giver_id: user.id, plant, quantity, note })

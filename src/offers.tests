@@ -43,6 +43,21 @@ test "the server refuses a plant that never flowers, or an offer of no plants" {
   })
 }
 
+test "a member can have 500 offers standing, and withdrawing one makes room for another" {
+  set_time_limit(2m)
+  play(() => {
+    (ann, bo) = (joined("ann"), joined("bo"))
+    ids = List.filled_by(500, _ => offered(ann, aster))
+    refusal = "You have 500 offers. Withdraw one to make room."
+    expect offered(ann, aster) fails e and e.message == refusal
+    _ = offered(bo, aster)
+
+    ann.send(Server.offers.withdraw(ids[0], Seen.of(aster)))
+    _ = offered(ann, aster)
+    expect offered(ann, aster) fails e and e.message == refusal
+  })
+}
+
 test "a member offers a plant, edits the offer and withdraws it" with test_tabs {
   play(() => {
     tab = joined("ann").open_tab("/offers")
