@@ -6,6 +6,7 @@ import json
 import os
 import re
 import subprocess
+import sys
 import time
 from concurrent.futures import ThreadPoolExecutor
 
@@ -87,6 +88,25 @@ def a_flood_of_offers(admin):
     assert admin.call("offers/available") == []
 
 
+# This takes minutes, so it's run by slow/flood_of_requests.sh.
+def a_flood_of_requests():
+    gil, mo = joined("gil"), joined("mo")
+    offer_id = gil.call("offers/add", details=dict(plant=ASTER, quantity=1, note=""))
+
+    def ask(member):
+        bed_id = member.call("beds/add", bed=BORDER)
+        member.call(
+            "requests/ask", bed_id=bed_id, offer_id=offer_id, seen=ASTER, quantity=1, message=None
+        )
+
+    flood(mo, 120_000, ask)
+    assert gil.call("request_lists/to_do")["as_giver"] == 120_000
+
+    gil.call("offers/withdraw", id=offer_id, seen=ASTER)
+    wait_for(lambda: mo.call("request_lists/to_do")["as_asker"] == 120_000)
+    assert {it["status"] for it in gil.call("request_lists/mine", side="giver")} == {"closed"}
+
+
 def main():
     settings = dict(SMTP="log", ADMIN_EMAIL="admin@example.com", ADMIN_PASSWORD=PASSWORD)
     with open("server.log", "w") as log:
@@ -97,7 +117,10 @@ def main():
         wait_for_log(r"ready \d+")
         admin = Member()
         admin.call("account/sign_in", email="admin@example.com", password=PASSWORD)
-        a_flood_of_offers(admin)
+        if sys.argv[1:] == ["requests"]:
+            a_flood_of_requests()
+        else:
+            a_flood_of_offers(admin)
     finally:
         server.terminate()
         server.wait()
