@@ -1,11 +1,13 @@
 // These call the server directly, as anyone could.
 import calls { Edit }
 import tasks
-import server/scenarios { TestClient, anonymous, kill, start }
+import server/scenarios { TestClient, anonymous, kill, start, wait }
 import ../share/garden { Bed }
 import ./account { joined, signed_in }
 import ./main { play }
+import ./messages
 import ./offers { Details }
+import ./people { invited }
 import ./samples {
   asking, aster, border, cyclamen, heather, hellebore, moving, offered, primrose, requested,
 }
@@ -214,6 +216,31 @@ test "withdrawing an offer closes its waiting requests, and the accepted ones st
     expect accepted_plants(ann) == [aster]
     expect gil.send(Server.requests.accept(second, 1)) fails e and e.message.contains("been closed")
     expect requested(ann, asters, aster) fails e and e.message == "This offer has been withdrawn."
+  })
+}
+
+test "more requests than one change can close are all closed, even across a restart" {
+  set_time_limit(5m)
+  is_disabling = each(false, true)
+  play(() => {
+    (ann, (gil, gil_id), admin) = (joined("ann"), invited("gil"), signed_in("admin"))
+    (primroses, asters) = (offered(gil, primrose), offered(gil, aster))
+    _ = requested(ann, primroses, primrose)
+    ids = List.filled_by(1_001, _ => requested(ann, asters, aster))
+    if is_disabling {
+      admin.send(Server.people.set_disabled(gil_id, true))
+    } else {
+      gil.send(Server.offers.withdraw(asters, Seen.of(aster)))
+    }
+
+    kill()
+    start([])
+    wait(1m)
+    statuses = ann.send(Server.request_lists.mine(:asker)).map(it => it.status)
+    expect statuses[0] == (if is_disabling { :closed } else { :waiting })
+    expect statuses.size == 1_002 and statuses[1..].all(it => it == :closed)
+    expect ann.send(Server.messages.thread(ids[1_000])).entries.map(it => it.content)
+      == [:moved(:closed)]
   })
 }
 

@@ -5,7 +5,7 @@ import ../share/credit
 import ../share/garden { Plant }
 import ../share/status { Status }
 import ./roles { Role }
-import ./state { max_standing_offers, Offer, Request, State }
+import ./state { max_closed_at_once, max_standing_offers, Offer, Request, State }
 
 pub inline fn only_own_name(before: State, after: State, user_id: Str, role: Int) -> Bool {
   role >= Role.staff.rank() or after.names.all_changes(before.names, (id, _, _) => id == user_id)
@@ -118,6 +118,14 @@ pub inline fn granted_plants_stay(before: State, after: State) -> Bool {
   after.requests.all_changes(before.requests, (_, old_request, new_request) => {
     granted = old_request?.granted else 0
     granted == 0 or new_request?.granted == granted or new_request?.status == :canceled
+  })
+}
+
+pub fn closings_are_limited(before: State, after: State) -> Bool {
+  var closed = 0
+  after.requests.all_changes(before.requests, (_, _, new_request) => {
+    if new_request?.status == :closed { closed += 1 }
+    closed <= max_closed_at_once
   })
 }
 

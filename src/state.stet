@@ -67,6 +67,9 @@ pub proof fn nothing_is_overpromised(offer: Offer, request: Request) {
   claim (request.granted > 0) == (request.status is :accepted | :collected | :lost)
 }
 
+// Any number of requests may wait for an offer, and the store limits the size of a change.
+pub const max_closed_at_once = 500
+
 pub fn Request.people_but(self, user_id: Str) -> List<Text> {
   [@giver_id, @asker_id].filter(id => id != user_id)
 }
@@ -198,6 +201,8 @@ pub State is saved_state.Stored {
       rules.only_own_requests(before, after, user_id),
     )
     proved require own_moves
+
+    tx.guard_rule("no change closes too many requests", rules.closings_are_limited(before, after))
 
     genuine = tx.keeps_rule(
       "nobody forges or rewrites a message",

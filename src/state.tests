@@ -238,6 +238,20 @@ test "withdrawing an offer can close only a waiting request, and lets staff make
     == ["waiting to closed by gil", "waiting to closed by bo"]
 }
 
+test "no change closes too many requests" {
+  var before = sample_state()
+  before.offers.put("asters", Offer { ..asters, is_withdrawn: true })
+  for i in 0..=500 { before.requests.insert("{i}", anns_request) }
+  (count, expected) = each((500, none), (501, some("no change closes too many requests")))
+  broken = broken_rule_from(before, "gil", db => {
+    for i in 0..count {
+      db.requests.put("{i}", Request { ..anns_request, status: :closed })
+    }
+  })
+
+  expect broken == expected
+}
+
 fn entry_by(author_id: Str, text: Message) -> Private<Entry> {
   Private("first", Entry { author_id, at: Moment.epoch(), event: :said(text) })
 }
