@@ -41,7 +41,7 @@ The brief is silent on these. Each says what the app does until the owner decide
 - Waiting requests reserve nothing. They go on waiting when the last plant goes, since it may come back.
 - Either person can cancel an accepted request until the asker marks it collected. The plants go back on offer, and their months leave the strip.
 - If a collected plant dies, its owner can mark it lost. Its months are bare again. The giver isn't told, and their count stays as it was.
-- Withdrawing an offer is final. It closes the waiting requests, and the accepted ones stand.
+- Withdrawing an offer is final. It closes the waiting requests, and the accepted ones stand. If over 500 are waiting, the rest close just afterwards, and can't be accepted meanwhile.
 - Changing a bed's light or soil cancels its waiting requests for plants that no longer suit it.
 - A bed can't be deleted while one of its requests is waiting, or is accepted and not yet collected.
 - Disabling a member withdraws their offers. Their other requests stand until the other person declines or cancels them.

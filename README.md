@@ -41,7 +41,7 @@ A rule that allowed too much would be proved too, so src/state.tests breaks each
 
 **Where the proofs stop.** They take Stet's word for the store, and for who is signed in. They say nothing of a call that panics, as one would if a request's offer were missing, and they end at the server's reply.
 
-**Checked on every change, but not proved:** no offer has more promised than its quantity, a plant still suits the bed when it's accepted, and only staff set someone else's name. A request's history has only its two people's messages, and never says that a plant was lost.
+**Checked on every change, but not proved:** no offer has more promised than its quantity, a plant still suits the bed when it's accepted, only staff set someone else's name, and no change closes more than 500 requests. A request's history has only its two people's messages, and never says that a plant was lost.
 
 **Only tested:** everything else, including all that the page shows, what a visitor may call, who sees email addresses, the shortlist of fewest plants, and the mail. So is the settling of requests when a bed is changed or deleted, or an offer is withdrawn. Three members play generated steps against a plain model of the club (src/model.tests), and every strip, ranking and list of requests is compared with it. Other tests have several members act at once, with screens that are out of date, lost replies and crashes.
 
@@ -52,6 +52,7 @@ The guide that fills in common plants assumes a mild northern climate, and hasn'
 ## Finding your way
 - share/ has the garden's vocabulary, which both sides use.
 - src/ is the server. Start with state.stet for the data, rules.stet for its rules, and access.stet for who may see and do what. The .tests files beside them test the page too.
+- test/ has scripts that run the built server. The one in slow/ takes minutes, so run it by hand.
 - site/ is the page, which starts in site/src/app.stet.
 - package.stet limits what the server and the page can reach.
 

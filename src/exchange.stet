@@ -1,9 +1,11 @@
 // The changes that a request goes through. Each keeps the offer's count in step with it. The
 // callers have asked access.stet whether the user may make them.
 import calls
+import server/jobs
+import server/saved_state { Tx }
 import ../share/garden { Quantity }
 import ../share/status { Status }
-import ./state { Offer, Request, State }
+import ./state { database, max_closed_at_once, Offer, Request, State }
 
 pub fn offer_of(db: State, request: Request) -> Offer {
   db.offers.get(request.offer_id) else panic("a request's offer is never removed")
@@ -54,17 +56,40 @@ pub fn move(edit db: State, id: Str, request: Request, to: Status) {
 }
 
 // Withdraws some of one giver's offers, and closes the requests that were waiting for them.
-pub fn withdraw(edit db: State, giver_id: Str, offer_ids: [Text]) {
+pub fn withdraw(edit db: State, edit tx: Tx, giver_id: Str, offer_ids: [Text]) {
   claim identical(db.history, old db.history)
 
   for id in offer_ids {
     _ = db.offers.update(id, offer => { offer.is_withdrawn = true })
   }
 
+  close_waiting(edit db, edit tx, giver_id)
+}
+
+// If there are too many for one change, this leaves the rest to a job. Nobody can accept them
+// meanwhile, since their offers are withdrawn.
+fn close_waiting(edit db: State, edit tx: Tx, giver_id: Str) {
+  claim identical(db.history, old db.history)
+
+  var closed = 0
   for id in db.requests.all_with_key(it => it.giver, giver_id).keys() {
     request = db.requests.get(id) else continue
     if request.status == :waiting and offer_of(db, request).is_withdrawn {
+      if closed == max_closed_at_once { return Closings {}.add(edit tx, giver_id, giver_id) }
       _ = db.requests.update(id, row => { row.status = :closed })
+      closed += 1
     }
   }
+}
+
+// Each job has the id of a giver who still has requests to close.
+data Closings {}
+
+Closings is jobs.Queue { name = "closings" }
+
+// Runs those jobs until the server stops. They call no other service, and only save.
+pub fn close_queued() {
+  Closings {}.run(database, :exact, _ => (), (edit db, edit tx, giver_id, _) => {
+    close_waiting(edit db, edit tx, giver_id)
+  })
 }

@@ -108,8 +108,8 @@ export mutation update(user: User, edit db: State, id: Text, change: Edit<Detail
   details
 }
 
-export mutation withdraw(user: User, edit db: State, id: Text, seen: Seen<Plant>) {
+export mutation withdraw(user: User, edit db: State, edit tx: Tx, id: Text, seen: Seen<Plant>) {
   offer = access.offer_to_withdraw(db, user, id)
   seen.check_unchanged(offer.plant)
-  exchange.withdraw(edit db, offer.giver_id, [id])
+  exchange.withdraw(edit db, edit tx, offer.giver_id, [id])
 }

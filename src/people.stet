@@ -91,7 +91,7 @@ export mutation set_disabled(
 ) {
   if is_disabled {
     members.disable(edit tx, id, members.as_staff(staff), database)
-    exchange.withdraw(edit db, id, db.offers.all_with_key(it => it.standing, id).keys())
+    exchange.withdraw(edit db, edit tx, id, db.offers.all_with_key(it => it.standing, id).keys())
   } else {
     members.enable(edit tx, id, members.as_staff(staff), database)
   }

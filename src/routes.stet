@@ -4,6 +4,7 @@ import server/http
 import ./account
 import ./account_mail
 import ./beds
+import ./exchange
 import ./messages
 import ./notices
 import ./offers
@@ -33,6 +34,7 @@ pub fn add(edit router: backend.Router) {
   backend.add_sign_out(edit router, database)
   router.background(() => account_mail.send_codes(database))
   router.background(() => account_mail.send_links(database))
+  router.background(() => exchange.close_queued())
   router.background(() => notices.send_queued())
 }
 
