@@ -146,3 +146,20 @@ test "a request that arrives during an edit fixes the description, and the rest 
     expect tab.texts(css(".cards h3")) == ["Aster"] and tab.is_visible("5 of 5 left")
   })
 }
+
+test "a cancellation doesn't raise the number that a giver is about to give" with test_tabs {
+  play(() => {
+    (ann, bo, gil) = (joined("ann"), joined("bo"), joined("gil"))
+    asters = offered(gil, aster, 5)
+    (bos, _) = (requested(bo, asters, aster, 3), requested(ann, asters, aster, 5))
+    gil.send(Server.requests.accept(bos, 3))
+    tab = gil.open_tab("/offers")
+    tab.click("Accept: Aster for ann")
+    expect tab.value("How many will you give?") == "2"
+
+    bo.send(moving(bos, :accepted, :canceled))
+    expect becomes_true(15s, () => tab.is_visible("They asked for 5, and you have 5 left."))
+    tab.click("Accept request")
+    expect tab.texts(css(".cards .plant-title p")) == ["3 of 5 left"]
+  })
+}
