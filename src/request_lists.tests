@@ -1,9 +1,13 @@
 // Asking and answering, through the page.
+import calls { Edit }
 import test_tabs { css }
-import server/scenarios { becomes_true, wait }
+import server/scenarios { TestClient, becomes_true, wait }
+import ../share/garden { Quantity }
 import ./account { joined }
 import ./beds { drawn_bare }
 import ./main { play }
+import ./messages
+import ./offers { Details }
 import ./ranking { shown_ranking }
 import ./samples { asking, aster, border, hellebore, moving, offered, primrose, requested }
 import ./requests
@@ -161,5 +165,35 @@ test "a cancellation doesn't raise the number that a giver is about to give" wit
     expect becomes_true(15s, () => tab.is_visible("They asked for 5, and you have 5 left."))
     tab.click("Accept request")
     expect tab.texts(css(".cards .plant-title p")) == ["3 of 5 left"]
+  })
+}
+
+fn restock(giver: TestClient, asters: Str, from: Quantity, to: Quantity) {
+  was = Details { plant: aster, quantity: from }
+  _ = giver.send(Server.offers.update(asters, Edit.of(was, Details { ..was, quantity: to })))
+}
+
+test "however the stock changes, a giver gives the number that they saw or typed, or is refused"
+    with test_tabs {
+  (stock, is_typed, is_in_thread) = (each(1, 2, 4, 9), each(false, true), each(false, true))
+  play(() => {
+    gil = joined("gil")
+    asters = offered(gil, aster, 5)
+    id = requested(joined("ann"), asters, aster, 5)
+    restock(gil, asters, 5, 3)
+    tab = gil.open_tab(if is_in_thread { "/threads/{id}" } else { "/offers" })
+    tab.click("Accept: Aster for ann")
+    if is_typed { tab.type("How many will you give?", "2") }
+    meant = if is_typed { 2 } else { 3 }
+
+    restock(gil, asters, 3, stock)
+    expect becomes_true(15s, () => tab.is_visible("They asked for 5, and you have {stock} left."))
+    tab.click("Accept request")
+    granted = gil.send(Server.messages.thread(id)).request.granted
+    if meant <= stock {
+      expect granted == meant
+    } else {
+      expect granted == 0 and tab.is_visible("Only {stock} left.")
+    }
   })
 }
