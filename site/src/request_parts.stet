@@ -89,13 +89,15 @@ view AcceptButton(request: ShownRequest, subject: Str) {
     if request.offer.remaining == 0 { "None left" } else { "Accept" }
   </button>
   if @is_choosing {
-    <AcceptDialog request={request} on.close={@is_choosing = false}/>
+    <AcceptDialog key={request.id} request={request} on.close={@is_choosing = false}/>
   }
 }
 
 view AcceptDialog(request: ShownRequest, on.close) {
+  // This doesn't follow the stock, which may change just as the giver presses the button.
+  var suggested = min(request.wanted, request.offer.remaining)
+
   <dialog.Dialog aria-label="Accept this request" on.close={on.close()}>
-    // allow(unchecked-edit): The number is only a suggestion, and replaces nothing.
     <form on.submit={await Server.requests.accept(request.id, form)}>
       <h2>"Give {request.offer.plant.name} to {request.asker}"</h2>
       <p>"They asked for {request.wanted}, and you have {request.offer.remaining} left."</p>
@@ -104,7 +106,7 @@ view AcceptDialog(request: ShownRequest, on.close) {
         class="count"
         name="quantity"
         type="number"
-        value={min(request.wanted, request.offer.remaining)}
+        value={@suggested}
         min="1"
         required
       />
