@@ -1,6 +1,6 @@
 import calls { Seen }
 import test_tabs { BrowserTab, css }
-import server/scenarios
+import server/scenarios { becomes_true }
 import ./account { joined }
 import ./beds { drawn_bare }
 import ./main { play }
@@ -95,5 +95,22 @@ test "every screen leaves out the months that an accepted plant has filled"
     expect tab.is_visible("If gil accepts, it fills Jan in “Border”.")
     tab.click("Send request")
     expect gil.open_tab("/offers").has_text(css(".waiting"), "to fill 1 bare month · 1 left")
+  })
+}
+
+test "someone else's new offer doesn't close the form that a member is asking in"
+    with scenarios, test_tabs {
+  play(() => {
+    (ann, gil) = (joined("ann"), joined("gil"))
+    for _ in 0..11 { _ = offered(gil, primrose) }
+    _ = offered(gil, aster)
+    tab = ann.open_tab("/beds/{ann.send(Server.beds.add(border))}")
+    tab.click("Ask for Aster for Border")
+    tab.type("A message, if you like", "Is it tall?")
+
+    // This pushes the aster out of the first dozen.
+    _ = offered(gil, hellebore)
+    expect becomes_true(15s, () => shown_ranking(tab)[0] == "Hellebore +4")
+    expect tab.count(css("dialog")) == 1 and tab.value("A message, if you like") == "Is it tall?"
   })
 }
