@@ -1,10 +1,16 @@
-import calls { Seen }
+import calls { Edit, Seen }
 import test_tabs { BrowserTab, css }
-import server/scenarios { becomes_true }
+import server/scenarios { becomes_true, wait }
+import ../share/months { Months }
 import ./account { joined }
 import ./beds { drawn_bare }
 import ./main { play }
-import ./samples { asking, aster, border, cyclamen, daylily, heather, hellebore, offered, primrose }
+import ./samples {
+  asking, aster, border, cyclamen, daylily, heather, hellebore, moving, offered, primrose,
+  requested,
+}
+import ./messages
+import ./request_lists
 import ./requests
 
 // The ranking on a bed's screen, with rows such as "Aster +2".
@@ -112,5 +118,46 @@ test "someone else's new offer doesn't close the form that a member is asking in
     _ = offered(gil, hellebore)
     expect becomes_true(15s, () => shown_ranking(tab)[0] == "Hellebore +4")
     expect tab.count(css("dialog")) == 1 and tab.value("A message, if you like") == "Is it tall?"
+  })
+}
+
+test "wherever an offer moves in the ranking, the form that's open still asks for it"
+    with scenarios, test_tabs {
+  // The aster fills two months, none, five, and none of a bed that has no bare month.
+  blooms: List<Months> = [border.blooming, aster.months, [], Month.all]
+  (was, now) =
+    (Bed { ..border, blooming: blooms[each(0..4)] }, Bed { ..border, blooming: blooms[each(0..4)] })
+  play(() => {
+    (ann, gil) = (joined("ann"), joined("gil"))
+    (bed, _, _) = (ann.send(Server.beds.add(was)), offered(gil, hellebore), offered(gil, aster, 3))
+    tab = ann.open_tab("/beds/{bed}")
+    if tab.count(css("summary")) > 0 { tab.click(css("summary")) }
+    tab.click("Ask for Aster for Border")
+    tab.type("How many? (3 left)", "2")
+    tab.type("A message, if you like", "Is it tall?")
+
+    _ = ann.send(Server.beds.update(bed, Edit.of(was, now)))
+    wait(15s)
+    tab.click("Send request")
+    [request] = gil.send(Server.request_lists.mine(:giver)) else panic("one request was sent")
+    expect request.offer.plant == aster and request.wanted == 2
+    expect gil.send(Server.messages.thread(request.id)).entries[0].content == :said("Is it tall?")
+    expect tab.count(css("dialog")) == 0
+  })
+}
+
+test "the form closes if its last plant goes, and doesn't come back with the plant"
+    with scenarios, test_tabs {
+  play(() => {
+    (ann, gil) = (joined("ann"), joined("gil"))
+    bos = requested(joined("bo"), offered(gil, aster), aster)
+    tab = ann.open_tab("/beds/{ann.send(Server.beds.add(border))}")
+    tab.click("Ask for Aster for Border")
+    gil.send(Server.requests.accept(bos, 1))
+    expect becomes_true(15s, () => tab.count(css("dialog")) == 0)
+
+    gil.send(moving(bos, :accepted, :canceled))
+    expect becomes_true(15s, () => shown_ranking(tab) == ["Aster +2"])
+    expect tab.count(css("dialog")) == 0
   })
 }
