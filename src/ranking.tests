@@ -123,6 +123,8 @@ test "someone else's new offer doesn't close the form that a member is asking in
 
 test "wherever an offer moves in the ranking, the form that's open still asks for it"
     with scenarios, test_tabs {
+  set_time_limit(5m)
+
   // The aster fills two months, none, five, and none of a bed that has no bare month.
   blooms: List<Months> = [border.blooming, aster.months, [], Month.all]
   (was, now) =

@@ -10,23 +10,18 @@ import ./layout { Field }
 import ./month_bar { MonthBar }
 import ./plant_parts { Tolerances }
 
-// Asks for an offer for one bed, or says that the member already has.
-pub view AskButton(own: OwnBed, offer: Listing) {
-  var is_asking = false
-
+// Begins asking for an offer for one bed, or says that the member already has.
+pub view AskButton(own: OwnBed, offer: Listing, on.ask) {
   if own.plantings.any(it => it.offer_id == offer.id and it.status == :waiting) {
     <span class="badge warning">"Asked"</span>
   } else {
-    <button aria-label="Ask for {offer.plant.name} for {own.bed.name}" on.click={@is_asking = true}>
+    <button aria-label="Ask for {offer.plant.name} for {own.bed.name}" on.click={on.ask()}>
       "Ask"
     </button>
   }
-  if @is_asking {
-    <AskDialog own={own} offer={offer} on.close={@is_asking = false}/>
-  }
 }
 
-view AskDialog(own: OwnBed, offer: Listing, on.close) {
+pub view AskDialog(own: OwnBed, offer: Listing, on.close) {
   live decision = calls.deciding_on(offer.plant)
   live fills = credit.months_filled(offer.plant, own.bare)
 

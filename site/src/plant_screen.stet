@@ -2,7 +2,7 @@
 import ../../share/credit
 import ../../src/beds { OwnBed }
 import ../../src/offers { Listing }
-import ./ask_dialog { AskButton }
+import ./ask_dialog { AskButton, AskDialog }
 import ./flowers { FlowerIcon }
 import ./layout { Shell }
 import ./month_bar { MonthBar }
@@ -44,6 +44,8 @@ view PlantScreen(id: Text) at "/plants/{id}" in Shell {
 }
 
 view BedRow(own: OwnBed, offer: Listing) {
+  var is_asking = false
+
   <li class="year-columns">
     <div>
       <h3><a href="/beds/{own.id}">{own.bed.name}</a></h3>
@@ -53,7 +55,8 @@ view BedRow(own: OwnBed, offer: Listing) {
       <MonthBar plant={offer.plant} bare={own.bare}/>
       <div class="row-end">
         <Score months={credit.months_filled(offer.plant, own.bare).size}/>
-        <AskButton own={own} offer={offer}/>
+        <AskButton own={own} offer={offer} on.ask={@is_asking = true}/>
+        if @is_asking { <AskDialog own={own} offer={offer} on.close={@is_asking = false}/> }
       </div>
     } else {
       <p class="muted">{objection(offer.plant, own.bed)}</p>

@@ -4,7 +4,7 @@ import ../../share/months { Month }
 import ../../src/beds { BedWithOffers, OwnBed }
 import ../../src/offers { Listing }
 import ../../src/ranking { Ranked }
-import ./ask_dialog { AskButton }
+import ./ask_dialog { AskButton, AskDialog }
 import ./flowers { FlowerIcon }
 import ./month_bar { MonthBar }
 import ./plant_parts { PlantTitle }
@@ -16,6 +16,16 @@ pub view Suggestions(found: BedWithOffers, on.preview: List<Text>) {
   live own = found.own
   live filling = found.ranked.filter(row => not row.fills.is_empty())
   live others = found.ranked.filter(row => row.fills.is_empty())
+
+  // The dialog is here and not in its row, which can move out of sight while a member types.
+  var asking_id: Text? = none
+  live asking = found.ranked.first_where(row => row.offer.id == @asking_id)?.offer
+
+  task forget_offer {
+    run while @asking is none
+
+    @asking_id = none
+  }
 
   <section class="stack">
     <hgroup>
@@ -32,13 +42,28 @@ pub view Suggestions(found: BedWithOffers, on.preview: List<Text>) {
       if found.shortlist.size > 1 {
         <Shortlist rows={found.shortlist} bare={@own.bare} on.preview={on.preview(value)}/>
       }
-      <RankedList class="ranking" rows={@filling} own={@own} on.preview={on.preview(value)}/>
+      <RankedList
+        class="ranking"
+        rows={@filling}
+        own={@own}
+        on.preview={on.preview(value)}
+        on.ask={@asking_id = value}
+      />
     }
     <Fold title="Suited to this bed, but filling no bare month" count={@others.size}>
-      <RankedList class="no-credit" rows={@others} own={@own} on.preview={}/>
+      <RankedList
+        class="no-credit"
+        rows={@others}
+        own={@own}
+        on.preview={}
+        on.ask={@asking_id = value}
+      />
     </Fold>
     <Unsuited offers={found.unsuited} bed={@own.bed}/>
   </section>
+  if @asking is some(offer) {
+    <AskDialog key={offer.id} own={@own} offer={offer} on.close={@asking_id = none}/>
+  }
 }
 
 view Shortlist(rows: [Ranked], bare: [Month], on.preview: List<Text>) {
@@ -69,7 +94,7 @@ view Shortlist(rows: [Ranked], bare: [Month], on.preview: List<Text>) {
   </div>
 }
 
-view RankedList(own: OwnBed, rows: [Ranked], on.preview: List<Text>, ...ol) {
+view RankedList(own: OwnBed, rows: [Ranked], on.preview: List<Text>, on.ask: Text, ...ol) {
   var limit = rows_at_a_time
 
   <ol class="year-rows" ...>
@@ -88,7 +113,7 @@ view RankedList(own: OwnBed, rows: [Ranked], on.preview: List<Text>, ...ol) {
         <MonthBar plant={offer.plant} bare={own.bare}/>
         <div class="row-end">
           <Score months={row.fills.size}/>
-          <AskButton own={own} offer={offer}/>
+          <AskButton own={own} offer={offer} on.ask={on.ask(offer.id)}/>
         </div>
       </li>
     }
