@@ -7,7 +7,7 @@ import ../share/status { Status }
 import ./account { joined, signed_in }
 import ./main { play }
 import ./people { invited }
-import ./samples { asking, aster, border, moving, offered, primrose, requested }
+import ./samples { asking, aster, border, hellebore, moving, offered, primrose, requested }
 import ./beds
 import ./requests
 import ./messages
@@ -127,6 +127,27 @@ test "a giver learns nothing of a bed but that their plant suits it, and what it
     id = ann.send(asking(added.text_at(""), asters, aster))
     if is_accepted { gil.send(Server.requests.accept(id, 1)) }
     try_hard_writes(gil, added.text_at(""), offered(ann, aster))
+  })
+}
+
+test "a giver can't tell what else has been asked for a bed, or planted in it" with scenarios {
+  set_time_limit(5m)
+  two_worlds.run(play, worlds => {
+    (ann, bo, (gil, _)) = (joined("ann"), joined("bo"), invited("gil"))
+    (bed_id, other_bed_id) = (ann.send(Server.beds.add(border)), ann.send(Server.beds.add(border)))
+    _ = ann.send(asking(bed_id, offered(gil, hellebore), hellebore))
+
+    // The primrose takes most of the hellebore's credit, in whichever bed it goes to.
+    primroses = offered(bo, primrose)
+    asked = worlds.secretly_either(
+      owner: ann,
+      outsiders: [gil],
+      () => ann.post_call(asking(bed_id, primroses, primrose)),
+      () => ann.post_call(asking(other_bed_id, primroses, primrose)),
+    )
+
+    bo.send(Server.requests.accept(asked.text_at(""), 1))
+    try_hard_writes(gil, bed_id, offered(ann, aster))
   })
 }
 
