@@ -89,7 +89,10 @@ Closings is jobs.Queue { name = "closings" }
 
 // Runs those jobs until the server stops. They call no other service, and only save.
 pub fn close_queued() {
-  Closings {}.run(database, :exact, _ => (), (edit db, edit tx, giver_id, _) => {
-    close_waiting(edit db, edit tx, giver_id)
-  })
+  Closings {}.run(
+    database,
+    :exact,
+    _ => (),
+    (edit db, edit tx, giver_id, _) => { close_waiting(edit db, edit tx, giver_id) },
+  )
 }

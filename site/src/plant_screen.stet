@@ -56,7 +56,9 @@ view BedRow(own: OwnBed, offer: Listing) {
       <div class="row-end">
         <Score months={credit.months_filled(offer.plant, own.bare).size}/>
         <AskButton own={own} offer={offer} on.ask={@is_asking = true}/>
-        if @is_asking { <AskDialog own={own} offer={offer} on.close={@is_asking = false}/> }
+        if @is_asking {
+          <AskDialog own={own} offer={offer} on.close={@is_asking = false}/>
+        }
       </div>
     } else {
       <p class="muted">{objection(offer.plant, own.bed)}</p>

@@ -98,6 +98,7 @@ view AcceptDialog(request: ShownRequest, on.close) {
   var suggested = min(request.wanted, request.offer.remaining)
 
   <dialog.Dialog aria-label="Accept this request" on.close={on.close()}>
+    // allow(unchecked-edit): The number is only a suggestion, and replaces nothing.
     <form on.submit={await Server.requests.accept(request.id, form)}>
       <h2>"Give {request.offer.plant.name} to {request.asker}"</h2>
       <p>"They asked for {request.wanted}, and you have {request.offer.remaining} left."</p>
