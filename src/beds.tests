@@ -34,6 +34,18 @@ test "a new member describes a bed, which nobody else sees" with test_tabs {
   })
 }
 
+test "the summary reads well, however many months are bare" with test_tabs {
+  play(() => {
+    ann = joined("ann")
+    for count in [0, 1, 11, 12] {
+      _ = ann.send(Server.beds.add(Bed { ..border, blooming: Month.all[..count] }))
+    }
+
+    expect ann.open_tab("/").texts(css(".year-summary .muted"))
+      == ["Bare all year", "Bare in Feb–Dec", "Bare in Dec", "No bare months!"]
+  })
+}
+
 test "editing a bed redraws its strip, and it can be deleted" with test_tabs {
   play(() => {
     ann = joined("ann")
