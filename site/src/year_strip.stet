@@ -84,7 +84,11 @@ pub view YearSummary(bed: Bed, accepted: [Plant]) {
   <div class="year-summary">
     <p><strong>"{12 - @bare.size}"</strong> " of 12 months in flower"</p>
     <p class="muted">
-      if @bare.is_empty() { "No bare months!" } else { "Bare in {months.describe(@bare)}" }
+      match @bare.size {
+        0 => "No bare months!"
+        12 => "Bare all year"
+        else => "Bare in {months.describe(@bare)}"
+      }
     </p>
   </div>
 }
