@@ -8,6 +8,12 @@ The brief is silent on these. Each says what the app does until the owner decide
 - **How many offers may one member have?** 500 that aren't withdrawn, counting those with no plants left. With no limit, one account could swamp every bed's screen, and then be too large to disable.
 - **May a giver accept for fewer plants than were asked for?** Yes, so that a request for three can still be met when two remain.
 - **May a member ask for a plant that fills no bare month?** Yes, if it suits the bed. It earns no credit, and is listed apart from the ranking.
+- **May two members have the same name?** Yes, so a stranger can join as "Admin" or as a known member, and be sent a giver's address. The alternatives are unique names, or invitation only.
+- **Should a member be limited in how often they ask or write?** They aren't. Asking and canceling 50 times mails the giver 100 times, until staff disable the asker or the giver turns mail off.
+- **May a giver change an offer's note after someone has asked?** Yes, and the asker isn't told, though the note may give the plant's height or habits. It could be fixed with the description instead.
+- **Should a giver see what a plant would fill now?** They see its credit when it was asked for, even if another plant has filled those months since. A live figure would tell them more about the bed. As it is, a second request for the same plant can hint that the first was lost.
+- **Should disabling a member end their other requests?** It doesn't, and the other person isn't told. So a giver can promise a last plant to someone who can't sign in, and a disabled giver's plant stays on a strip until its asker cancels.
+- **Should every message be mailed?** Only one that comes while nothing in its request is unread. So a giver who accepts without opening the asker's first message isn't mailed their later ones.
 
 ## Rules that must always hold
 

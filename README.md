@@ -19,10 +19,10 @@ Anyone can join, unless share/joining.stet says otherwise. Staff invite and disa
 **Proved for every mutation,** and checked again as each change is saved (src/rules.stet):
 - Only the giver accepts or declines a request, and only the asker marks it collected or lost.
 - An offer's count of promised plants is the sum of what its requests take. Plants only go back on offer when their request is canceled.
-- A member asks only in their own name, for their own bed, and for someone else's plant that suits its light and its soil.
+- A member asks only from their own account, for their own bed, and for someone else's plant that suits its light and its soil.
 - A request only moves forward, and is never erased. What was asked, when, and for what credit never changes. Only its two people move it, unless it closes because the offer was withdrawn.
-- Only its owner changes a bed. Only its giver edits an offer, though staff may withdraw it, and a withdrawn offer never comes back. A plant that's been asked for keeps its description.
-- Nobody adds an offer when they have 500 that aren't withdrawn.
+- Only its owner changes a bed. Only its giver edits an offer, though staff may withdraw it, and a withdrawn offer never comes back. A plant that's been asked for keeps its name, lights, soils, months and picture. The offer's note can still change.
+- Nobody adds an offer when they have 500 that aren't withdrawn. Counting them is only tested.
 - Nobody forges, rewrites or erases a message.
 
 A rule that allowed too much would be proved too, so src/state.tests breaks each one, and tries every move as the asker, the giver and an admin.
@@ -34,16 +34,16 @@ A rule that allowed too much would be proved too, so src/state.tests breaks each
 - Accepting succeeds exactly when the caller is the giver, the request is waiting, the offer stands, and the number is no more than was asked for and no more than remain. It grants that number.
 
 **Proved about privacy** (src/privacy.stet, src/access.stet):
-- How someone else's bed is described makes no difference to a bed's screen, the list of plants, a plant's screen, a list of requests, a thread or the top bar's counts. Nor does it to the reply to accepting or moving a request, even a refusal.
+- How someone else's bed is described makes no difference to a bed's screen, the list of plants, a plant's screen, a list of requests, a thread or the top bar's counts. Nor does it to the reply to accepting or moving a request, even a refusal. That leaves out what was saved with a request when it was made, such as the credit that its giver is shown. It also leaves out which plants were asked for or accepted in the bed, which is only tested.
 - Whether someone else's plant was lost makes no difference to a thread, or to the reply to accepting or moving a request. A list of requests has nobody else's, and never shows a giver one as lost.
-- The functions that open a bed, a request or its messages refuse anyone else. The compiler checks that a query has no other way into a bed or a message.
+- The functions that open a bed, a request or its messages refuse anyone else. The compiler checks that a query has no other way into a bed's description or a message. It doesn't check that of a request.
 - The other calls aren't covered, and nor is what a change goes on to save or mail. Those are tested, by playing a scene with and without a secret and comparing all that an outsider is sent. The outsiders include a giver who holds a request for the bed. Nothing checks how long a reply takes.
 
-**Where the proofs stop.** They take Stet's word for the store, and for who is signed in. They say nothing of a call that panics, as one would if a request's offer were missing, and they end at the server's reply.
+**Where the proofs stop.** They take Stet's word for the store, and for who is signed in. They say nothing of a call that panics, as one would if a request's offer were missing, and they end at the server's reply. A call that's proved to succeed can still be refused as it's saved, by a full store or by one of the checks below.
 
 **Checked on every change, but not proved:** no offer has more promised than its quantity, a plant still suits the bed when it's accepted, only staff set someone else's name, and no change closes more than 500 requests. A request's history has only its two people's messages, and never says that a plant was lost.
 
-**Only tested:** everything else, including all that the page shows, what a visitor may call, who sees email addresses, the shortlist of fewest plants, and the mail. So is the settling of requests when a bed is changed or deleted, or an offer is withdrawn. Three members play generated steps against a plain model of the club (src/model.tests), and every strip, ranking and list of requests is compared with it. Other tests have several members act at once, with screens that are out of date, lost replies and crashes.
+**Only tested:** everything else, including all that the page shows, what a visitor may call, who sees email addresses, the shortlist of fewest plants, and the mail. So is the settling of requests when a bed is changed or deleted, or an offer is withdrawn. Three members play generated steps against a plain model of the club (src/model.tests), and every strip, ranking and list of requests is compared with it. Other tests have several members act at once, with screens that are out of date, lost replies and crashes. Two scripts flood the built server with offers and with requests, and then clear up.
 
 `stet test` notes that no call to `requests.move` worked with `to` as accepted or closed. It's proved that none can.
 
