@@ -4,7 +4,8 @@ import server/scenarios { Checkpoint, checkpoint, kill, last_as_reply, set_peer,
 import ../share/garden { Plant }
 import ./account { joined }
 import ./main { play }
-import ./samples { aster, moving, offered, requested }
+import ./samples { aster, border, moving, offered, requested }
+import ./beds
 import ./messages
 import ./offers
 import ./requests
@@ -69,5 +70,40 @@ test "a member can turn the mail off" with test_tabs {
     gil.open_tab("/account").click("Email me when there's news of a request")
     gil.send(Server.requests.accept(requested(ann, offered(gil, aster), aster), 1))
     expect subjects(since, "ann").size == 1 and subjects(since, "gil").is_empty()
+  })
+}
+
+test "a giver who accepts from their list is mailed the next message, and another once they've looked"
+    with test_tabs {
+  play(() => {
+    (ann, gil, since) = (joined("ann"), joined("gil"), checkpoint())
+    (bed_id, asters) = (ann.send(Server.beds.add(border)), offered(gil, aster))
+    id = ann.send(Server.requests.ask(bed_id, asters, Seen.of(aster), 1, "Is it tall?"))
+    expect subjects(since, "gil") == ["ann asked for your Aster"]
+    tab = gil.open_tab("/offers")
+    tab.click("Accept: Aster for ann")
+    expect subjects(since, "ann") == ["gil accepted the request for Aster"]
+
+    for text in ["I'll come on Saturday", "At ten"] {
+      ann.send(Server.messages.send(id, text))
+      expect subjects(since, "gil")[1..] == ["ann wrote to you about Aster"]
+    }
+
+    tab.click("News: Aster for ann")
+    tab.click("My offers")
+    ann.send(Server.messages.send(id, "Or eleven"))
+    expect subjects(since, "gil")[1..] == List.filled(2, "ann wrote to you about Aster")
+  })
+}
+
+test "a message that follows an acceptance has a mail of its own, without its text" {
+  play(() => {
+    (ann, gil, since) = (joined("ann"), joined("gil"), checkpoint())
+    id = requested(ann, offered(gil, aster), aster)
+    gil.send(Server.requests.accept(id, 1))
+    gil.send(Server.messages.send(id, "I'm at 4 Mill Lane."))
+    expect subjects(since, "ann").sorted()
+      == ["gil accepted the request for Aster", "gil wrote to you about Aster"]
+    expect since.places_reached("Mill Lane").is_empty()
   })
 }
