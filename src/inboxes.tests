@@ -1,0 +1,141 @@
+// Plays generated steps against the server, and after each one compares every member's mail with
+// what NOTES.md says that they should have had. The model shares no logic with the server.
+import calls { Seen }
+import sim
+import server/scenarios { Checkpoint, TestClient, checkpoint, kill, last_as_reply, start, wait }
+import ../share/garden { Message }
+import ../share/status { Status }
+import ./account { joined }
+import ./beds
+import ./main { play }
+import ./messages
+import ./notices
+import ./requests
+import ./samples { aster, border, moving, offered }
+
+type Who = ann | bo | gil
+
+data Mail { from: Who, to: Who, subject: Text }
+
+// `told` are those who have been mailed about a message in it, and haven't opened it since.
+data Thread { id: Text, asker: Who, giver: Who, status: Status = :waiting, told: List<Who> = [] }
+
+fn Thread.other(self, who: Who) -> Who {
+  if who == @asker { @giver } else { @asker }
+}
+
+data Post {
+  clients: List<TestClient>,  // These two are in the order of `Who`.
+  offer_ids: List<Text>,
+  since: Checkpoint,
+  threads: List<Thread> = [],
+  mail_is_off: List<Who> = [],
+  expected: List<Mail> = [],
+}
+
+const secret: Message = "I'm at 4 Mill Lane."
+
+// Returns whether it's sent.
+fn Post.mail(edit self, from: Who, to: Who, subject: Str) -> ignorable Bool {
+  if @mail_is_off.has(to) { return false }
+  @expected.push(Mail { from, to, subject })
+  true
+}
+
+fn Post.ask(edit self, asker: Who, giver: Who, message: Message?) {
+  client = @clients[Int(asker)]
+  bed_id = client.send(Server.beds.add(border))
+  id = client.send(Server.requests.ask(bed_id, @offer_ids[Int(giver)], Seen.of(aster), 1, message))
+  @threads.push(Thread { id, asker, giver })
+  @mail(asker, giver, "{asker.name} asked for your Aster")
+}
+
+fn Post.write(edit self, at: Int, author: Who) {
+  reader = @threads[at].other(author)
+  @clients[Int(author)].send(Server.messages.send(@threads[at].id, secret))
+  if @threads[at].told.has(reader) { return }
+  if @mail(author, reader, "{author.name} wrote to you about Aster") {
+    @threads[at].told.push(reader)
+  }
+}
+
+// Makes the calls that the page would.
+fn Post.open(edit self, at: Int, reader: Who) {
+  (client, id) = (@clients[Int(reader)], @threads[at].id)
+  shown = client.send(Server.messages.thread(id))
+  if shown.request.is_unread {
+    client.send(Server.messages.mark_read(id, shown.entries.size))
+  }
+
+  @threads[at].told.retain(it => it != reader)
+}
+
+// The giver accepts a waiting request, and anyone who can cancels one.
+fn Post.move(edit self, at: Int, who: Who) {
+  thread = copy @threads[at]
+  if thread.status is not :waiting | :accepted { return }
+  to: Status = if who == thread.giver and thread.status == :waiting { :accepted } else { :canceled }
+  @clients[Int(who)].send(
+    if to == :accepted {
+      Server.requests.accept(thread.id, 1)
+    } else {
+      moving(thread.id, thread.status, to)
+    }
+  )
+  @threads[at].status = to
+  @mail(who, thread.other(who), "{who.name} {to.name} the request for Aster")
+}
+
+fn Post.switch_mail(edit self, who: Who) {
+  was_off = @mail_is_off.has(who)
+  @clients[Int(who)].send(Server.notices.set_wanted(was_off))
+  if was_off { @mail_is_off.retain(it => it != who) } else { @mail_is_off.push(who) }
+}
+
+type Step = ask | write | open | move | switch_mail | restart
+
+// Each step is by one of the two people in a recent request, so that steps often meet.
+fn Post.take(edit self, step: Step) {
+  at = @threads.size - 1 - Sim.below(2)
+  who = sim.one_of([@threads[at].asker, @threads[at].giver])
+  match step {
+    :ask => @ask(who, sim.one_of(Who.all.filter(it => it != who)), sim.one_of([none, some(secret)]))
+    :write => @write(at, who)
+    :open => @open(at, who)
+    :move => @move(at, who)
+    :switch_mail => @switch_mail(who)
+    :restart => {
+      kill()
+      start([])
+    }
+  }
+}
+
+fn Post.compare(self) {
+  wait(3s)
+  for who in Who.all {
+    received = @since.outgoing_calls("MAIL {who.name}@example.com")
+    expect received.map(call => Text(last_as_reply([call]).header("subject"))).sorted()
+      == @expected.filter(it => it.to == who).map(it => it.subject).sorted()
+  }
+}
+
+test "each member gets just the mail that they should" (steps: [Step; 20]) with scenarios {
+  set_time_limit(5m)
+  play(() => {
+    clients = Who.all.map(who => joined(who.name))
+    offer_ids = clients.map(client => offered(client, aster, 999))
+    var post = Post { clients, offer_ids, since: checkpoint() }
+    post.ask(:ann, :gil, secret)
+    post.ask(:bo, :gil, none)
+    for step in steps {
+      // A message after each step shows what that step did to the mail.
+      for next in [step, :write] {
+        post.take(next)
+        post.compare()
+      }
+    }
+
+    expect post.since.places_reached("Mill Lane").is_empty()
+  })
+}
