@@ -13,7 +13,6 @@ The brief is silent on these. Each says what the app does until the owner decide
 - **May a giver change an offer's note after someone has asked?** Yes, and the asker isn't told, though the note may give the plant's height or habits. It could be fixed with the description instead.
 - **Should a giver see what a plant would fill now?** They see its credit when it was asked for, even if another plant has filled those months since. A live figure would tell them more about the bed. As it is, a second request for the same plant can hint that the first was lost.
 - **Should disabling a member end their other requests?** It doesn't, and the other person isn't told. So a giver can promise a last plant to someone who can't sign in, and a disabled giver's plant stays on a strip until its asker cancels.
-- **Should every message be mailed?** Only one that comes while nothing in its request is unread. So a giver who accepts without opening the asker's first message isn't mailed their later ones.
 
 ## Rules that must always hold
 
@@ -40,6 +39,10 @@ The brief is silent on these. Each says what the app does until the owner decide
 - Once anyone has asked for a plant, its description can't change. So I get what I asked for, and no edit of a giver's redraws my strip.
 - A request never goes back a step, and none is erased. What was asked, when, and for what credit never changes.
 
+### Mail
+- No mail has the text of a message.
+- Nobody who has turned mail off is sent any about requests.
+
 ## Other rules that a user would notice
 - Of two plants that fill as many months, the one that was offered first is ranked first.
 - A bed's ranking leaves out its owner's offers, and those that are withdrawn or have none left.
@@ -52,5 +55,6 @@ The brief is silent on these. Each says what the app does until the owner decide
 - A bed can't be deleted while one of its requests is waiting, or is accepted and not yet collected.
 - Disabling a member withdraws their offers. Their other requests stand until the other person declines or cancels them.
 - A bed's screen names the fewest offers that would together fill all the months that any could, if that takes more than one.
-- Each person is mailed when the other moves a request, and when they write while nothing in it is unread. The mail never has the message, and can be turned off.
+- Each person is mailed when the other makes or moves a request. The message that goes with asking has no mail of its own.
+- Every other message is mailed, unless its reader was already mailed about a message in that request and hasn't opened the request since. Mail about a move doesn't count as that, and nor does mail that was dropped, as when they had mail turned off.
 - The counts in the top bar are of requests with something unread, and of waiting ones that the giver still has plants for.

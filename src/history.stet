@@ -4,11 +4,13 @@ import server/saved_state { Tx }
 import ./notices
 import ./state { Entry, Event, Request, State }
 
-// Adds to a request's history, and marks it as unread for whoever didn't make the entry.
-pub fn add(edit db: State, tx: Tx, id: Str, request: Request, event: Event) {
+// Adds to a request's history, and marks it as unread for whoever didn't make the entry. Returns
+// the entry's position.
+pub fn add(edit db: State, tx: Tx, id: Str, request: Request, event: Event) -> ignorable Int {
   position = db.history.count_under(id)
   db.history.insert((id, position), Private(id, Entry { author_id: tx.user_id, at: tx.now, event }))
   for reader in request.people_but(tx.user_id) { db.unread.put((reader, id), position) }
+  position
 }
 
 // This runs after every change, so no mutation can forget to record a move or to tell of it.
@@ -23,7 +25,7 @@ pub fn record_moves(before: State, edit after: State, edit tx: Tx) {
     // Only its asker may know that a plant was lost.
     if request.status == :lost { continue }
 
-    notices.queue(edit tx, id, request, request.status)
+    notices.tell_of_move(after, edit tx, id, request)
     if request.status != :waiting { add(edit after, tx, id, request, :moved(request.status)) }
   }
 }

@@ -111,6 +111,7 @@ fn Post.take(edit self, step: Step) {
   }
 }
 
+// This waits for the mail, so no restart comes while one is being sent, which could repeat it.
 fn Post.compare(self) {
   wait(3s)
   for who in Who.all {
@@ -128,6 +129,7 @@ test "each member gets just the mail that they should" (steps: [Step; 20]) with 
     var post = Post { clients, offer_ids, since: checkpoint() }
     post.ask(:ann, :gil, secret)
     post.ask(:bo, :gil, none)
+    post.compare()
     for step in steps {
       // A message after each step shows what that step did to the mail.
       for next in [step, :write] {

@@ -37,18 +37,13 @@ fn shown(db: State, user: User, entry: Entry) -> ShownEntry {
 
 export mutation send(user: User, edit db: State, edit tx: Tx, id: Text, text: Message) {
   request = access.request(db, user, id)
-
-  // One mail is enough until they've looked.
-  if not request.people_but(user.id).any(reader => db.unread.has((reader, id))) {
-    notices.queue(edit tx, id, request, none)
-  }
-
-  history.add(edit db, tx, id, request, :said(text))
+  position = history.add(edit db, tx, id, request, :said(text))
+  notices.tell_of_message(edit db, edit tx, id, request, position)
 }
 
 // `count` is how many entries the screen has shown, so one that has come since stays unread.
 export mutation mark_read(user: User, edit db: State, id: Text, count: Int) {
-  if db.unread.get((user.id, id)) is some(position) and position < count {
-    db.unread.remove((user.id, id))
-  }
+  key: (Text, Text) = (user.id, id)
+  if db.unread.get(key) is some(position) and position < count { db.unread.remove(key) }
+  if db.mailed.get(key) is some(position) and position < count { db.mailed.remove(key) }
 }

@@ -6,6 +6,7 @@ import smtp
 import server/backend { User }
 import server/jobs
 import server/mail
+import server/members { Members }
 import server/saved_state { Tx }
 import ../share/status { Status }
 import ./account
@@ -32,34 +33,71 @@ Notices is jobs.Queue {
   Value = Notice
 }
 
-// Queues a mail to each of the request's people, other than whoever is making this change.
-pub fn queue(edit tx: Tx, request_id: Str, request: Request, moved_to: Status?) {
+// Mails each of the request's people, other than whoever is making this change.
+pub fn tell_of_move(db: State, edit tx: Tx, request_id: Str, request: Request) {
   for reader_id in request.people_but(tx.user_id) {
-    notice = Notice { reader_id, author_id: tx.user_id, request_id, moved_to }
-    Notices {}.add(edit tx, reader_id, notice)
+    notice = Notice { reader_id, author_id: tx.user_id, request_id, moved_to: request.status }
+    _ = queue(db, edit tx, notice)
   }
 }
 
-// Sends the queued mail until the server stops.
-pub fn send_queued() { Notices {}.run_calls(database, :one_peer, send) }
+// One mail about a request's messages is enough, until its reader has opened the request.
+pub fn tell_of_message(
+  edit db: State,
+  edit tx: Tx,
+  request_id: Str,
+  request: Request,
+  position: Int,
+) {
+  for reader_id in request.people_but(tx.user_id) {
+    notice = Notice { reader_id, author_id: tx.user_id, request_id, moved_to: none }
+    if not db.mailed.has((reader_id, request_id)) and queue(db, edit tx, notice) {
+      db.mailed.put((reader_id, request_id), position)
+    }
+  }
+}
 
-fn send(job: jobs.Job<Notice>) {
+// Returns false if the mail is dropped.
+fn queue(db: State, edit tx: Tx, notice: Notice) -> Bool {
+  if address_of(db, tx.members, notice.reader_id) is none { return false }
+  Notices {}.add(edit tx, notice.reader_id, notice)
+  true
+}
+
+// Returns none for someone who isn't to be mailed.
+fn address_of(db: State, accounts: Members, user_id: Str) -> Text? {
+  member = try accounts.get(user_id)
+  if member.disabled or not wants_mail(db, user_id) { none } else { member.name }
+}
+
+// Sends the queued mail until the server stops.
+pub fn send_queued() { Notices {}.run(database, :one_peer, send, forget_if_unsent) }
+
+// Its reader may have turned mail off while a mail was waiting, and then hasn't been told.
+fn forget_if_unsent(edit db: State, edit _tx: Tx, notice: Notice, was_sent: Bool) {
+  if not was_sent and notice.moved_to is none {
+    db.mailed.remove((notice.reader_id, notice.request_id))
+  }
+}
+
+// Returns false if the mail is dropped.
+fn send(job: jobs.Job<Notice>) -> Bool {
   notice = job.value
-  reader = database.members().get(notice.reader_id) else return
-  if reader.disabled or not wants_mail(database.state(), reader.id) { return }
+  email = address_of(database.state(), database.members(), notice.reader_id) else return false
 
   address =
-    smtp.Address.parse_international(reader.name) else fail jobs.give_up(error.other("bad address"))
+    smtp.Address.parse_international(email) else fail jobs.give_up(error.other("bad address"))
   mailer = mail_settings.mailer()
   link: Href = "{mail_settings.site_url()}/threads/{notice.request_id}"
   message = smtp.Mail {
     sender: smtp.Mailbox { name: "Fill the Bare Months", address: mailer.sender },
     to: [smtp.Mailbox { name: "", address }],
-    subject: subject_of(database.state(), notice) else return,
+    subject: subject_of(database.state(), notice) else return false,
     text: "{link}\n\nOpen that link to see more, or to reply. You can stop these emails in your account.\n",
   }
 
   jobs.require_sent(mail.try_send_smtp(mailer.relay, job.idempotency_key, message))
+  true
 }
 
 fn subject_of(db: State, notice: Notice) -> Text? {

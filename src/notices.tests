@@ -107,3 +107,31 @@ test "a message that follows an acceptance has a mail of its own, without its te
     expect since.places_reached("Mill Lane").is_empty()
   })
 }
+
+test "a mail that was waiting when its reader turned mail off isn't sent, and doesn't hold up the next" {
+  play(() => {
+    (ann, gil) = (joined("ann"), joined("gil"))
+    (id, since) = (requested(ann, offered(gil, aster), aster), checkpoint())
+    set_peer("smtp", :down)
+    gil.send(Server.messages.send(id, "Saturday?"))
+    ann.send(Server.notices.set_wanted(false))
+    set_peer("smtp", :ok)
+    expect subjects(since, "ann").is_empty()
+    ann.send(Server.notices.set_wanted(true))
+    gil.send(Server.messages.send(id, "Or Sunday?"))
+    expect subjects(since, "ann") == ["gil wrote to you about Aster"]
+  })
+}
+
+test "a screen counts as opening a request if it showed the message that was mailed" {
+  (entries_shown, mails) = each((1, 1), (2, 2))
+  play(() => {
+    (ann, gil, since) = (joined("ann"), joined("gil"), checkpoint())
+    id = requested(ann, offered(gil, aster), aster)
+    gil.send(Server.requests.accept(id, 1))
+    for text in ["Saturday?", "Sorry, Sunday."] { gil.send(Server.messages.send(id, text)) }
+    ann.send(Server.messages.mark_read(id, entries_shown))
+    gil.send(Server.messages.send(id, "At ten."))
+    expect subjects(since, "ann").count(it => it == "gil wrote to you about Aster") == mails
+  })
+}

@@ -106,6 +106,9 @@ pub type State {
 
   // By user id and request id, the position of the newest entry, if they haven't read it.
   pub unread: store.Table<(Text, Text), Int> = store.Table(),
+
+  // Likewise, the position of a message that they were mailed about, until they open the request.
+  pub mailed: store.Table<(Text, Text), Int> = store.Table(),
   pub wants_mail: store.Table<Text, Bool> = store.Table(),  // by user id
 }
 
