@@ -1,0 +1,103 @@
+// What becomes of a member's requests while they're disabled.
+import test_tabs { css }
+import server/scenarios { becomes_true, kill, start, wait }
+import ./account { joined, signed_in }
+import ./beds { drawn_bare }
+import ./main { play }
+import ./offers
+import ./people { invited }
+import ./request_lists
+import ./requests
+import ./samples { asking, aster, border, offered, requested }
+
+with scenarios, test_tabs
+
+const notice = "bo is no longer a member."
+
+test "a giver can't accept a disabled member's request until they're enabled" {
+  play(() => {
+    (gil, (bo, bo_id), admin) = (joined("gil"), invited("bo"), signed_in("admin"))
+    asters = offered(gil, aster)
+    id = requested(bo, asters, aster)
+    tab = gil.open_tab("/offers")
+    expect tab.has_text(css(".nav-count"), "1") and not tab.is_visible(notice)
+
+    admin.send(Server.people.set_disabled(bo_id, true))
+    expect gil.send(Server.requests.accept(id, 1)) fails e and e.message == notice
+    kill()
+    start([])
+    for address in ["/offers", "/threads/{id}"] {
+      tab.visit(address)
+      expect tab.is_visible(notice) and tab.count(css(".nav-count")) == 0
+      expect tab.is_visible("Decline: Aster for bo") and not tab.is_visible("Accept: Aster for bo")
+    }
+
+    tab.visit("/offers")
+    expect tab.is_visible("1 of 1 left")
+    admin.send(Server.people.set_disabled(bo_id, false))
+    expect becomes_true(15s, () => not tab.is_visible(notice))
+    expect tab.has_text(css(".nav-count"), "1")
+    tab.click("Accept: Aster for bo")
+    expect tab.is_visible("0 of 1 left")
+  })
+}
+
+test "an Accept that arrives after its asker is disabled is refused" {
+  play(() => {
+    (gil, (bo, bo_id), admin) = (joined("gil"), invited("bo"), signed_in("admin"))
+    _ = requested(bo, offered(gil, aster), aster)
+    tab = gil.open_tab("/offers")
+    tab.set_network(:late_request(2s))
+    tab.click("Accept: Aster for bo")
+    admin.send(Server.people.set_disabled(bo_id, true))
+    wait(10s)
+    expect tab.is_visible(notice) and tab.is_visible("1 of 1 left")
+  })
+}
+
+test "a disabled giver's plant stays on the strip, and its asker is told and keeps their moves" {
+  (move, bare) = each(
+    ("Mark collected", "Jan Feb Mar Apr Nov Dec"),
+    ("Cancel request", "Jan Feb Mar Apr Sep Oct Nov Dec"),
+  )
+
+  play(() => {
+    (ann, (bo, bo_id)) = (joined("ann"), invited("bo"))
+    bed_id = ann.send(Server.beds.add(border))
+    id = ann.send(asking(bed_id, offered(bo, aster), aster))
+    bo.send(Server.requests.accept(id, 1))
+    signed_in("admin").send(Server.people.set_disabled(bo_id, true))
+    tab = ann.open_tab("/beds/{bed_id}")
+    expect drawn_bare(tab) == "Jan Feb Mar Apr Nov Dec"
+
+    addresses: List<Text> = ["/requests", "/threads/{id}", "/beds/{bed_id}"]
+    for address in addresses {
+      tab.visit(address)
+      expect tab.is_visible(notice)
+    }
+
+    tab.visit("/requests")
+    for label in ["{move}: Aster for Border", "Yes"] { tab.click(label) }
+    for address in addresses {
+      tab.visit(address)
+      expect not tab.is_visible(notice)
+    }
+
+    expect drawn_bare(tab) == bare
+  })
+}
+
+test "a giver is told that someone they've promised a plant has left, and can take it back" {
+  play(() => {
+    (gil, (bo, bo_id)) = (joined("gil"), invited("bo"))
+    id = requested(bo, offered(gil, aster), aster)
+    gil.send(Server.requests.accept(id, 1))
+    signed_in("admin").send(Server.people.set_disabled(bo_id, true))
+    tab = gil.open_tab("/offers")
+    expect tab.has_text(css(".answered"), notice)
+    tab.click("Messages: Aster for bo")
+    expect tab.is_visible(notice)
+    for label in ["Cancel request: Aster for bo", "Yes", "My offers"] { tab.click(label) }
+    expect tab.is_visible("1 of 1 left") and not tab.is_visible(notice)
+  })
+}
