@@ -4,11 +4,12 @@ import sim
 import server/scenarios { Reply, TestClient, kill, start }
 import ../share/garden { Bed, Plant }
 import ../share/status { Side }
-import ./account { joined }
+import ./account { joined, signed_in }
 import ./beds
 import ./main { play }
 import ./model { Club, ModelBed, ModelOffer, positions }
 import ./offers { Details }
+import ./people { id_of }
 import ./request_lists
 import ./requests
 import ./samples { asking, aster, border, cyclamen, daylily, hellebore, moving, offered, primrose }
@@ -29,8 +30,11 @@ const plants: List<Plant> = [
   Plant { ..aster, name: "Viola", soils: [:clay, :sand], months: [:october, :april, :october] },
 ]
 
+const names: List<Text> = ["ann", "bo", "gil"]
+
 // The model, and what the server calls the same things.
 data Game {
+  admin: TestClient,
   members: List<TestClient>,
   club: Club = Club {},
   bed_ids: List<Text> = [],
@@ -68,6 +72,17 @@ fn Game.move(edit self, member: Int, request: Int, to: Status) {
   _ = @send(member, call, is_allowed)
 }
 
+// One member is away at a time, so that the other two can still deal with each other.
+fn Game.disable_or_enable(edit self, leaver: Int) {
+  if @club.disabled.pop() is some(member) {
+    @admin.send(Server.people.set_disabled(id_of(@admin, names[member]), false))
+    @members[member] = signed_in(names[member])
+  } else {
+    @admin.send(Server.people.set_disabled(id_of(@admin, names[leaver]), true))
+    @club.disable(leaver)
+  }
+}
+
 // Picks a position below `count`. It's usually one that `makes_sense`, so that a game gets far.
 fn pick(count: Size, makes_sense: fn(Int) -> Bool) -> Int {
   likely = positions(count).filter(position => makes_sense(position))
@@ -95,6 +110,7 @@ type Step =
   | cancel
   | collect
   | lose
+  | disable_or_enable
   | restart
 
 fn Game.take(edit self, step: Step) {
@@ -103,7 +119,7 @@ fn Game.take(edit self, step: Step) {
   (saved_bed, saved_offer) = (copy @club.beds[bed], copy @club.offers[offer])
   (owner, giver) = (@usually(saved_bed.owner), @usually(saved_offer.giver))
   match step {
-    :add_bed => @add_bed(Sim.below(3), sim.one_of(descriptions))
+    :add_bed => @add_bed(sim.one_of(@club.present()), sim.one_of(descriptions))
     :change_bed => {
       description = sim.one_of(descriptions)
       is_allowed = @club.change_bed(owner, bed, description)
@@ -117,7 +133,7 @@ fn Game.take(edit self, step: Step) {
       is_allowed = @club.delete_bed(owner, bed)
       _ = @send(owner, Server.beds.delete(@bed_ids[bed], Seen.of(saved_bed.bed)), is_allowed)
     }
-    :add_offer => @add_offer(Sim.below(3), sim.one_of(plants), few())
+    :add_offer => @add_offer(sim.one_of(@club.present()), sim.one_of(plants), few())
     :change_offer => {
       was = Details { plant: saved_offer.plant, quantity: saved_offer.quantity }
       plant = if Sim.below(3) == 2 { sim.one_of(plants) } else { copy was.plant }
@@ -153,6 +169,7 @@ fn Game.take(edit self, step: Step) {
       request = @request_in(:collected)
       @move(@usually(@club.asker(request)), request, :lost)
     }
+    :disable_or_enable => @disable_or_enable(@usually(@club.asker(@request_in(:waiting))))
     :restart => {
       kill()
       start([])
@@ -192,13 +209,14 @@ fn Game.compare_lists(self, member: Int) {
     own_requests = positions(@request_ids.size)
       .filter(at => member == if side == :giver { @club.giver(at) } else { @club.asker(at) })
     expect client.send(Server.request_lists.mine(side))
-        .map(it => (it.id, it.status, it.granted, it.would_fill))
+        .map(it => (it.id, it.status, it.granted, it.would_fill, it.may_accept))
       == own_requests.map(
         at => (
           @request_ids[at],
           @club.status_shown_to(member, at),
           @club.requests[at].given,
           @club.requests[at].would_fill,
+          @club.may_accept(member, at),
         )
       )
   }
@@ -209,7 +227,7 @@ test "the strips, the rankings, the offers and the requests follow a plain model
 ) with scenarios {
   set_time_limit(5m)
   play(() => {
-    var game = Game { members: [joined("ann"), joined("bo"), joined("gil")] }
+    var game = Game { admin: signed_in("admin"), members: names.map(name => joined(name)) }
     for owner in [0, 0, 1] { game.add_bed(owner, border) }
     for position, giver in [2, 2, 0, 1, 2, 1] { game.add_offer(giver, plants[position], 4) }
 
@@ -222,7 +240,7 @@ test "the strips, the rankings, the offers and the requests follow a plain model
       // Other steps lead nowhere without these two, so they come more often.
       for next in [step, sim.one_of([Step.ask, :accept])] {
         game.take(next)
-        for member in 0..3 { game.compare_lists(member) }
+        for member in game.club.present() { game.compare_lists(member) }
       }
     }
   })

@@ -21,6 +21,7 @@ pub data Club {
   beds: List<ModelBed> = [],
   offers: List<ModelOffer> = [],
   requests: List<ModelRequest> = [],
+  disabled: List<Int> = [],
 }
 
 pub fn Club.asker(self, request: Int) -> Int { @beds[@requests[request].bed].owner }
@@ -70,10 +71,12 @@ pub fn Club.ranking(self, bed: Int) -> List<Int> {
   ranked
 }
 
+pub fn Club.present(self) -> List<Int> { positions(3).filter(member => not @disabled.has(member)) }
+
 pub fn positions(count: Size) -> List<Int> { List.filled_by(count, position => Int(position)) }
 
 fn Club.has_bed(self, member: Int, bed: Int) -> Bool {
-  @beds[bed].owner == member and not @beds[bed].is_deleted
+  @beds[bed].owner == member and not @beds[bed].is_deleted and not @disabled.has(member)
 }
 
 pub fn Club.change_bed(edit self, member: Int, bed: Int, description: Bed) -> Bool {
@@ -106,13 +109,18 @@ pub fn Club.change_offer(edit self, member: Int, offer: Int, plant: Plant, quant
 }
 
 pub fn Club.withdraw(edit self, member: Int, offer: Int) -> Bool {
-  if member != @offers[offer].giver { return false }
+  if member != @offers[offer].giver or @disabled.has(member) { return false }
   @offers[offer].is_withdrawn = true
   for edit request in @requests {
     if request.offer == offer and request.status == :waiting { request.status = :closed }
   }
 
   true
+}
+
+pub fn Club.disable(edit self, member: Int) {
+  for offer in 0..@offers.size { _ = @withdraw(member, offer) }
+  @disabled.push(member)
 }
 
 pub fn Club.ask(edit self, member: Int, bed: Int, offer: Int, wanted: Int) -> Bool {
@@ -123,9 +131,13 @@ pub fn Club.ask(edit self, member: Int, bed: Int, offer: Int, wanted: Int) -> Bo
   true
 }
 
+pub fn Club.may_accept(self, member: Int, at: Int) -> Bool {
+  member == @giver(at) and @requests[at].status == :waiting and not @disabled.has(@asker(at))
+}
+
 pub fn Club.accept(edit self, member: Int, at: Int, count: Int) -> Bool {
   request = @requests[at]
-  if member != @giver(at) or request.status != :waiting { return false }
+  if not @may_accept(member, at) { return false }
   if count > min(request.wanted, @left(request.offer)) { return false }
   @requests[at] = ModelRequest { ..request, status: :accepted, given: count }
   true
@@ -140,7 +152,7 @@ pub fn Club.move(edit self, member: Int, at: Int, to: Status) -> Bool {
     else => false
   }
 
-  if not is_allowed { return false }
+  if not is_allowed or @disabled.has(member) { return false }
   @requests[at].status = to
   if to == :canceled { @requests[at].given = 0 }
   true

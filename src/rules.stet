@@ -1,5 +1,6 @@
 // What every change has to obey. state.stet gives each rule its name, and has it checked.
 // They are `inline` so that the prover can follow them through a loop that edits rows.
+import server/members { Members }
 import server/private_rows
 import ../share/credit
 import ../share/garden { Plant }
@@ -77,6 +78,14 @@ pub inline fn only_giver_answers(before: State, after: State, user_id: Str) -> B
     is_answer = request.status is :accepted | :declined and old_request?.status != request.status
     takes_more = request.granted > (old_request?.granted else 0)
     request.giver_id == user_id or not (is_answer or takes_more)
+  })
+}
+
+pub inline fn askers_are_members(before: State, after: State, accounts: Members) -> Bool {
+  after.requests.all_changes(before.requests, (_, old_request, new_request) => {
+    request = new_request else return true
+    is_accepted_now = request.status == :accepted and old_request?.status != :accepted
+    not (is_accepted_now and accounts.get(request.asker_id)?.disabled == true)
   })
 }
 

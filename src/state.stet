@@ -189,6 +189,12 @@ pub State is saved_state.Stored {
     )
     proved require giver_answers
 
+    askers_are_members = tx.keeps_rule(
+      "no request is accepted while its asker is disabled",
+      rules.askers_are_members(before, after, tx.members),
+    )
+    proved require askers_are_members
+
     forward =
       tx.keeps_rule("a request only moves forward", rules.requests_move_forward(before, after))
     proved require forward

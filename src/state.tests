@@ -147,6 +147,24 @@ test "only the giver accepts or declines a request" {
   expect broken_rule("ann", db => force_status(edit db, :declined)) == rule
 }
 
+test "no request is accepted while its asker is disabled" {
+  var before = sample_state(), tx = saved_state.fake_tx("gil", Moment.epoch())
+  asker_id = copy members.add_account(edit tx, "bo@example.com", members.no_password(), database).id
+  before.beds.put("border", bed_of(asker_id))
+  before.requests.put("first", Request { ..anns_request, asker_id })
+  is_disabled = each(false, true)
+  if is_disabled {
+    members.disable(edit tx, asker_id, members.allowed_by_app(), database)
+  }
+
+  var after = copy before
+  after.requests.put("first", Request { ..anns_request, asker_id, status: :accepted, granted: 2 })
+  after.offers.put("asters", Offer { ..asters, promised: 2 })
+  saved_state.run_rules(before, after, edit tx)
+  expect tx.broken_rule.map(rule => "{rule.text()}")
+    == if is_disabled { some("no request is accepted while its asker is disabled") } else { none }
+}
+
 test "an offer's count matches its requests" {
   expect broken_rule("gil", db => force_accept(edit db, promised: each(0, 1, 3)))
     == "an offer's count matches its requests"
