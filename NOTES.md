@@ -12,7 +12,6 @@ The brief is silent on these. Each says what the app does until the owner decide
 - **Should a member be limited in how often they ask or write?** They aren't. Asking and canceling 50 times mails the giver 100 times, until staff disable the asker or the giver turns mail off.
 - **May a giver change an offer's note after someone has asked?** Yes, and the asker isn't told, though the note may give the plant's height or habits. It could be fixed with the description instead.
 - **Should a giver see what a plant would fill now?** They see its credit when it was asked for, even if another plant has filled those months since. A live figure would tell them more about the bed. As it is, a second request for the same plant can hint that the first was lost.
-- **Should disabling a member end their other requests?** It doesn't, and the other person isn't told. So a giver can promise a last plant to someone who can't sign in, and a disabled giver's plant stays on a strip until its asker cancels.
 
 ## Rules that must always hold
 
@@ -33,6 +32,7 @@ The brief is silent on these. Each says what the app does until the owner decide
 ### Requests
 - Only the giver can accept or decline a request.
 - A request is never accepted for more plants than remain, or for more than were asked for.
+- No request is accepted while its asker is disabled.
 - The plants that remain are those offered, less those that were accepted and not canceled.
 - Plants only go back on offer when their request is canceled.
 - Nobody asks in my name, for someone else's bed, or for their own plant.
@@ -53,8 +53,9 @@ The brief is silent on these. Each says what the app does until the owner decide
 - Withdrawing an offer is final. It closes the waiting requests, and the accepted ones stand. If over 500 are waiting, the rest close just afterwards, and can't be accepted meanwhile.
 - Changing a bed's light or soil cancels its waiting requests for plants that no longer suit it.
 - A bed can't be deleted while one of its requests is waiting, or is accepted and not yet collected.
-- Disabling a member withdraws their offers. Their other requests stand until the other person declines or cancels them.
+- Disabling a member withdraws their offers. Their other requests stand, and the other person keeps every move but accepting.
+- Wherever the other person sees a disabled member's waiting or accepted request, including under a bed's strip, it says "Bo is no longer a member." A settled one doesn't. Enabling the member lifts that, and their waiting requests can be accepted again.
 - A bed's screen names the fewest offers that would together fill all the months that any could, if that takes more than one.
 - Each person is mailed when the other makes or moves a request. The message that goes with asking has no mail of its own.
 - Every other message is mailed, unless its reader was already mailed about a message in that request and hasn't opened the request since. Mail about a move doesn't count as that, and nor does mail that was dropped, as when they had mail turned off.
-- The counts in the top bar are of requests with something unread, and of waiting ones that the giver still has plants for.
+- The counts in the top bar are of requests with something unread, and of waiting ones that the giver still has plants for, unless the asker is disabled.

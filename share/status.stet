@@ -25,3 +25,6 @@ claim every status: Status {
 
 // The two people in a request.
 pub type Side = giver | asker
+
+// What one of them is told while the other is disabled.
+pub fn has_left_notice(name: Str) -> Text { "{name} is no longer a member." }

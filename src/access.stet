@@ -124,8 +124,14 @@ pub fn request_to_accept(db: State, user: User, id: Str) -> Request {
   found
 }
 
-pub fn may_accept(user: User, found: Request) -> Bool {
-  found.giver_id == user.id and found.status == :waiting
+pub fn may_accept(db: State, user: User, found: Request) -> Bool {
+  found.giver_id == user.id and found.status == :waiting and not db.disabled.has(found.asker_id)
+}
+
+// A member is only told that someone is disabled while the two have something to settle.
+pub fn other_has_left(db: State, user: User, found: Request) -> Bool {
+  other_id = if found.giver_id == user.id { found.asker_id } else { found.giver_id }
+  found.status.is_open() and db.disabled.has(other_id)
 }
 
 pub fn side(user: User, found: Request) -> Side {

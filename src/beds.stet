@@ -21,6 +21,7 @@ pub data Planting {
   offer_id: Text,
   plant: Plant,
   giver: Text,
+  giver_has_left: Bool,
   status: Status,
 }
 
@@ -64,6 +65,7 @@ fn plantings_in(db: State, user: User, bed_id: Str) -> List<Planting> {
       offer_id: request.offer_id,
       plant: exchange.offer_of(db, request).plant,
       giver: account.name_of(db, request.giver_id),
+      giver_has_left: access.other_has_left(db, user, request),
       status: request.status,
     })
 }

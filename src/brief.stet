@@ -2,6 +2,7 @@
 // exports follow them. This is never run. It doesn't use the indexes, or the helpers that pick rows
 // by their status, so that a slip in those can't change it too.
 import server/backend { User }
+import server/members { Members }
 import ../share/credit
 import ../share/garden { Bed, Plant }
 import ../share/months { Month }
@@ -82,10 +83,11 @@ pub spec fn may_ask(
     }
 }
 
-pub spec fn may_accept(db: State, user: User, id: Str, quantity: Int) -> Bool {
+pub spec fn may_accept(db: State, accounts: Members, user: User, id: Str, quantity: Int) -> Bool {
   db.requests.row(id) is some(request)
     and request.giver_id == user.id
     and request.status == :waiting
+    and accounts.get(request.asker_id)?.disabled != true
     and quantity <= request.wanted
     and has_left(db, request.offer_id, quantity)
 }

@@ -184,6 +184,10 @@ fn Game.compare_bed(self, bed: Int) {
     == @club.requests
       .filter(it => it.bed == bed and it.status is :accepted | :collected)
       .map(it => @club.offers[it.offer].plant)
+  expect screen.own.plantings.filter(it => it.giver_has_left).map(it => it.request_id)
+    == positions(@request_ids.size)
+      .filter(at => @club.requests[at].bed == bed and @club.is_told_of_leaver(@club.asker(at), at))
+      .map(at => @request_ids[at])
   expect screen.ranked.map(row => (row.offer.id, row.fills))
     == @club.ranking(bed).map(offer => (@offer_ids[offer], @club.fills(bed, offer)))
   expect screen.unsuited.map(it => it.id)
@@ -209,7 +213,7 @@ fn Game.compare_lists(self, member: Int) {
     own_requests = positions(@request_ids.size)
       .filter(at => member == if side == :giver { @club.giver(at) } else { @club.asker(at) })
     expect client.send(Server.request_lists.mine(side))
-        .map(it => (it.id, it.status, it.granted, it.would_fill, it.may_accept))
+        .map(it => (it.id, it.status, it.granted, it.would_fill, it.may_accept, it.other_has_left))
       == own_requests.map(
         at => (
           @request_ids[at],
@@ -217,6 +221,7 @@ fn Game.compare_lists(self, member: Int) {
           @club.requests[at].given,
           @club.requests[at].would_fill,
           @club.may_accept(member, at),
+          @club.is_told_of_leaver(member, at),
         )
       )
   }

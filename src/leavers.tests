@@ -1,12 +1,12 @@
 // What becomes of a member's requests while they're disabled.
+import tasks
 import test_tabs { css }
 import server/scenarios { becomes_true, kill, start, wait }
 import ./account { joined, signed_in }
 import ./beds { drawn_bare }
 import ./main { play }
-import ./offers
+import ./messages
 import ./people { invited }
-import ./request_lists
 import ./requests
 import ./samples { asking, aster, border, offered, requested }
 
@@ -99,5 +99,24 @@ test "a giver is told that someone they've promised a plant has left, and can ta
     expect tab.is_visible(notice)
     for label in ["Cancel request: Aster for bo", "Yes", "My offers"] { tab.click(label) }
     expect tab.is_visible("1 of 1 left") and not tab.is_visible(notice)
+  })
+}
+
+test "of an acceptance and the disabling of its asker that arrive together, the first decides" {
+  play(() => {
+    (gil, (bo, bo_id), admin) = (joined("gil"), invited("bo"), signed_in("admin"))
+    id = requested(bo, offered(gil, aster), aster)
+    racing = [
+      gil.new_call(Server.requests.accept(id, 1)),
+      admin.new_call(Server.people.set_disabled(bo_id, true)),
+    ]
+
+    simulate(only: [], () => {
+      statuses = tasks.map_index(2, i => racing[i].send().status())
+      shown = gil.send(Server.messages.thread(id)).request
+      expect (statuses == [200, 200] and shown.status == :accepted)
+        or (statuses == [400, 200] and shown.status == :waiting)
+      expect shown.other_has_left
+    })
   })
 }

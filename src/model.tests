@@ -158,6 +158,11 @@ pub fn Club.move(edit self, member: Int, at: Int, to: Status) -> Bool {
   true
 }
 
+pub fn Club.is_told_of_leaver(self, member: Int, at: Int) -> Bool {
+  @requests[at].status is :waiting | :accepted
+    and [@asker(at), @giver(at)].any(person => person != member and @disabled.has(person))
+}
+
 pub fn Club.status_shown_to(self, member: Int, at: Int) -> Status {
   status = @requests[at].status
   if status == :lost and member != @asker(at) { :collected } else { status }

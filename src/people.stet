@@ -7,6 +7,7 @@
 import server/backend { After, Staff, Tx }
 import server/members
 import server/password_reset
+import server/rules
 import ./account
 import ./account { UserName }
 import ./account_mail
@@ -73,6 +74,7 @@ Invitation is backend.Change {
 export mutation withdraw(staff: Staff, edit db: State, edit tx: Tx, id: Text) {
   members.withdraw_invitation(edit tx, id, members.as_staff(staff), database)
   db.names.remove(id)
+  db.disabled.remove(id)
 }
 
 export mutation set_role(staff: Staff, edit _db: State, edit tx: Tx, id: Text, role: Role) {
@@ -95,4 +97,18 @@ export mutation set_disabled(
   } else {
     members.enable(edit tx, id, members.as_staff(staff), database)
   }
+
+  copy_standing(edit db, id, is_disabled)
+}
+
+// An earlier release may have disabled or enabled someone without keeping `db.disabled`.
+pub fn copy_standings() {
+  database.change(rules.no_caller(), (db, tx) => {
+    for member in tx.members.list().items { copy_standing(edit db, member.id, member.disabled) }
+  })
+}
+
+fn copy_standing(edit db: State, id: Str, is_disabled: Bool) {
+  if db.disabled.has(id) == is_disabled { return }
+  if is_disabled { db.disabled.insert(id, ()) } else { db.disabled.remove(id) }
 }

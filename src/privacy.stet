@@ -2,7 +2,7 @@
 // the data, which differ only in a secret. Nothing runs this code.
 import calls { CallError, Seen }
 import error
-import server/backend { User }
+import server/backend { Tx, User }
 import server/private_rows { Private }
 import ../share/garden { Bed, Quantity }
 import ../share/status { Side, Status }
@@ -21,6 +21,7 @@ pub type Call = request(RequestCall) | requests(Side) | to_do | bed(Text) | offe
 pub fn bed_is_hidden(
   db: State,
   user: User,
+  tx: Tx,
   call: Call,
   bed_id: Text,
   description: Bed,
@@ -34,7 +35,7 @@ pub fn bed_is_hidden(
   // allow(lost-edit): This copy is only compared.
   other.beds.put(bed_id, Private(stored.owner, SavedBed { description }))
   match call {
-    :request(about_one) => agree_on_request(db, other, user, about_one)
+    :request(about_one) => agree_on_request(db, other, user, tx, about_one)
     :requests(side) => agree(db, other, it => request_lists.mine(user, it, side))
     :to_do => agree(db, other, it => request_lists.to_do(user, it))
     :bed(id) => agree(db, other, it => beds.one(user, it, id))
@@ -45,8 +46,13 @@ pub fn bed_is_hidden(
 
 // Whether or not someone else has lost a plant, the user gets the same reply. A proof can't compare
 // two walks of the changed table, so `request_lists.mine` has a claim of its own instead.
-pub fn loss_is_hidden(db: State, user: User, call: RequestCall, request_id: Text) -> ProofOnly<Bool>
-    fails nothing {
+pub fn loss_is_hidden(
+  db: State,
+  user: User,
+  tx: Tx,
+  call: RequestCall,
+  request_id: Text,
+) -> ProofOnly<Bool> fails nothing {
   claim result
 
   request = db.requests.get(request_id) else return proof_only(true)
@@ -55,13 +61,24 @@ pub fn loss_is_hidden(db: State, user: User, call: RequestCall, request_id: Text
 
   // allow(lost-edit): This copy is only compared.
   other.requests.put(request_id, Request { ..request, status: :lost })
-  agree_on_request(db, other, user, call)
+  agree_on_request(db, other, user, tx, call)
 }
 
-fn agree_on_request(db: State, other: State, user: User, call: RequestCall) -> ProofOnly<Bool> {
+fn agree_on_request(
+  db: State,
+  other: State,
+  user: User,
+  tx: Tx,
+  call: RequestCall,
+) -> ProofOnly<Bool> {
   match call {
     :thread(id) => agree(db, other, it => messages.thread(user, it, id))
-    :accept(id, quantity) => agree(db, other, it => requests.accept(user, edit it, id, quantity))
+    :accept(id, quantity) => agree(db, other, it => {
+      var same_tx = copy tx
+
+      // allow(lost-edit): Only the reply is compared.
+      requests.accept(user, edit it, edit same_tx, id, quantity)
+    })
     :move(id, seen, to) => agree(db, other, it => requests.move(user, edit it, id, seen, to))
   }
 }

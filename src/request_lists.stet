@@ -20,6 +20,7 @@ pub data ShownRequest {
   status: Status,
   side: Side,  // the user's
   is_unread: Bool,
+  other_has_left: Bool,
   may_accept: Bool,
   moves: List<Status>,  // what else the user may mark it as
   bed: BedLink?,        // none for the giver, or if the bed has been deleted
@@ -37,7 +38,8 @@ pub fn shown(db: State, user: User, id: Str, request: Request) -> ShownRequest {
     status: request.status,
     side: access.side(user, request),
     is_unread: db.unread.has((user.id, id)),
-    may_accept: access.may_accept(user, request),
+    other_has_left: access.other_has_left(db, user, request),
+    may_accept: access.may_accept(db, user, request),
     moves: access.moves(user, request),
     bed: access.find_bed(db, user, request.bed_id)
       .map(bed => BedLink { id: request.bed_id, name: bed.name }),
@@ -65,6 +67,6 @@ export query to_do(user: User, db: State) -> ToDo {
 fn count_to_do(db: State, user: User, side: Side) -> Int {
   access.requests(db, user, side).count(((id, request)) => {
     db.unread.has((user.id, id))
-      or (access.may_accept(user, request) and exchange.offer_of(db, request).is_available())
+      or (access.may_accept(db, user, request) and exchange.offer_of(db, request).is_available())
   })
 }

@@ -3,8 +3,9 @@ import calls { Seen }
 import server/backend { Tx, User }
 import ../share/credit
 import ../share/garden { Message, Plant, Quantity }
-import ../share/status { Status }
+import ../share/status { has_left_notice, Status }
 import ./access
+import ./account
 import ./beds
 import ./brief
 import ./exchange
@@ -59,13 +60,18 @@ export mutation ask(
 }
 
 // This needs no `Seen`, since nothing about a request changes while it's waiting.
-export mutation accept(user: User, edit db: State, id: Text, quantity: Quantity = 1) {
-  claim succeeds == brief.may_accept(old db, user, id, quantity)
+export mutation accept(user: User, edit db: State, edit tx: Tx, id: Text, quantity: Quantity = 1) {
+  claim succeeds == brief.may_accept(old db, old tx.members, user, id, quantity)
   claim if succeeds {
     db.requests.row(id) is some(saved) and saved.status == :accepted and saved.granted == quantity
   }
 
-  exchange.accept(edit db, id, access.request_to_accept(db, user, id), quantity)
+  request = access.request_to_accept(db, user, id)
+  if request.status == :waiting and tx.members.get(request.asker_id)?.disabled == true {
+    fail calls.invalid(has_left_notice(account.name_of(db, request.asker_id)))
+  }
+
+  exchange.accept(edit db, id, request, quantity)
 }
 
 export mutation move(user: User, edit db: State, id: Text, seen: Seen<Status>, to: Status) {

@@ -97,6 +97,9 @@ pub data Entry { author_id: Text, at: Moment, event: Event }
 pub type State {
   // By user id. Show these to others, and not email addresses.
   pub names: store.Table<Text, UserName> = store.Table(),
+
+  // The ids of the accounts that are disabled, since a query can't read the accounts themselves.
+  pub disabled: store.Table<Text, ()> = store.Table(),
   pub beds: store.Table<Text, Private<SavedBed>, store.InMemory, BedIndexes> = store.Table(),
   pub offers: store.Table<Text, Offer, store.InMemory, OfferIndexes> = store.Table(),
   pub requests: store.Table<Text, Request, store.InMemory, RequestIndexes> = store.Table(),

@@ -9,7 +9,7 @@ import ./bed_forms { EditBedDialog }
 import ./layout { Shell }
 import ./month_bar { MonthBar }
 import ./plant_parts { PlantTitle }
-import ./request_parts { StatusBadge }
+import ./request_parts { HasLeft, StatusBadge }
 import ./suggestions { Suggestions }
 import ./year_strip { YearStrip, YearSummary }
 
@@ -39,6 +39,7 @@ view Plantings(own: OwnBed) {
       <li class="year-columns" class.not-yet={planting.status == :waiting}>
         <PlantTitle plant={planting.plant} href="/threads/{planting.request_id}">
           "From {planting.giver}"
+          if planting.giver_has_left { <HasLeft name={planting.giver}/> }
         </PlantTitle>
         <MonthBar plant={planting.plant}/>
         <div class="row">

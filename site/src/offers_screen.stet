@@ -9,7 +9,7 @@ import ../../src/request_lists { ShownRequest }
 import ./layout { Shell }
 import ./month_bar { MonthBar }
 import ./plant_parts { PlantTitle, Tolerances }
-import ./request_parts { RequestButtons, StatusBadge, ThreadLink, amount, benefit }
+import ./request_parts { HasLeft, RequestButtons, StatusBadge, ThreadLink, amount, benefit }
 
 view OffersScreen() at "/offers" in Shell {
   live my_offers = await Server.offers.mine()
@@ -49,6 +49,7 @@ view Waiting(requests: [ShownRequest]) {
             "{request.asker} would like {amount(request)}, {benefit(request)} · "
             "{request.offer.remaining} left · "
             <RelativeTime at={request.asked_at} is_past={true}/>
+            if request.other_has_left { <HasLeft name={request.asker}/> }
           </PlantTitle>
           <span class="row">
             <RequestButtons request={request}/><ThreadLink request={request}/>
@@ -91,7 +92,10 @@ view OfferCard(offer: OwnOffer, requests: [ShownRequest]) {
       <ul class="list answered">
         for request in @answered {
           <li>
-            <div>"{request.asker} · {amount(request)}"</div>
+            <div>
+              "{request.asker} · {amount(request)}"
+              if request.other_has_left { <HasLeft name={request.asker}/> }
+            </div>
             <StatusBadge status={request.status}/>
             <ThreadLink request={request}/>
           </li>

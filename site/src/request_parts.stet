@@ -2,7 +2,7 @@
 import calls
 import icons { Icon }
 import widgets/dialog
-import ../../share/status { Status }
+import ../../share/status { has_left_notice, Status }
 import ../../src/request_lists { ShownRequest }
 import ../../src/requests
 import ./layout { Field }
@@ -22,6 +22,8 @@ pub view StatusBadge(status: Status) {
 
   <span class="badge {tone}">{label}</span>
 }
+
+pub view HasLeft(name: Str) { <span class="has-left">{has_left_notice(name)}</span> }
 
 pub view ThreadLink(request: ShownRequest) {
   <a

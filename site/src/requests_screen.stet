@@ -4,7 +4,7 @@ import widgets/relative_time { RelativeTime }
 import ../../src/request_lists { ShownRequest }
 import ./layout { Shell }
 import ./plant_parts { PlantTitle }
-import ./request_parts { RequestButtons, StatusBadge, ThreadLink, amount }
+import ./request_parts { HasLeft, RequestButtons, StatusBadge, ThreadLink, amount }
 
 view RequestsScreen() at "/requests" in Shell {
   live sent = await Server.request_lists.mine(:asker)
@@ -38,6 +38,7 @@ view Group(title: Str, requests: [ShownRequest]) {
             if request.bed is some(bed) { " for " <a href="/beds/{bed.id}">{bed.name}</a> }
             " · "
             <RelativeTime at={request.asked_at} is_past={true}/>
+            if request.other_has_left { <HasLeft name={request.offer.giver}/> }
           </PlantTitle>
           <span class="row">
             if not request.status.is_open() { <StatusBadge status={request.status}/> }

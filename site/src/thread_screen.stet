@@ -1,6 +1,6 @@
 // One request, where its two people arrange the handover.
 import locale
-import ../../share/status { Status }
+import ../../share/status { has_left_notice, Status }
 import ../../src/messages { ShownEntry }
 import ../../src/request_lists { ShownRequest }
 import ./layout { Shell }
@@ -36,6 +36,7 @@ view ThreadScreen(id: Text) at "/threads/{id}" in Shell {
         </li>
         for i, entry in @thread.entries key i { <EntryRow entry={entry}/> }
       </ol>
+      if @request.other_has_left { <p class="alert warning">{has_left_notice(@other)}</p> }
       <MessageForm id={id} other={@other}/>
     </div>
   </div>

@@ -1,0 +1,1 @@
+.has-left { display: block; color: var(--warning); font-size: 0.875rem; font-weight: 600 }
