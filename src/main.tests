@@ -10,7 +10,7 @@ import ./samples { aster, offered, requested }
 pub fn play(scene: fn()) { scenarios.run(main, settings: scene_settings(), scene) }
 
 // Put any settings that the server needs here, as in "LIMIT=5".
-fn scene_settings() -> List<Text> {
+pub fn scene_settings() -> List<Text> {
   [
     "ADMIN_EMAIL=admin@example.com",
     "ADMIN_PASSWORD=a-password",
