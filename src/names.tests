@@ -6,6 +6,39 @@ import ./account { joined, mailed_code, signed_in }
 import ./main { play, scene_settings }
 import ./people { id_of }
 
+type Disguise = capital | unseen(Unseen)
+
+type Unseen = Int where 0 <= it < 14
+
+const unseen: List<Text> = [
+  " ", "\t", "\n", "\u{0}", "\u{A0}", "\u{AD}", "\u{200B}", "\u{200F}", "\u{2800}", "\u{3164}",
+  "\u{FE0F}", "\u{FEFF}", "\u{FFFC}", "\u{E0041}",
+]
+
+test "capitals, spaces and invisible characters don't make a new name, wherever they are" (
+  disguises: List<(u8, Disguise)>,
+) {
+  for name in ["Ann Lee", "Zoë Strauß", "Οδυσσέας", "김민준"] {
+    var letters = List<Text>()
+    for c in unicode.nfd(name).chars { letters.push("{c}") }
+    for (place, disguise) in disguises {
+      match disguise {
+        :capital => letters[place % letters.size] = unicode.upper(letters[place % letters.size])
+        :unseen(which) => letters.insert(place % (letters.size + 1), unseen[which])
+      }
+    }
+
+    expect key(letters.join("")) == key(name)
+  }
+}
+
+test "anything that shows does make a new name" {
+  different = [
+    "Ann Lee", "Ann Lee B", "Ann Lee 2", "Ann-Lee", "Ann Lée", "Anne Lee", "李安", "李明",
+  ]
+  expect Set.of(different.map(name => key(name))).size == different.size
+}
+
 const refusal = "That name is taken. Add a surname or an initial."
 
 // `user` is what comes before the @ in their address.

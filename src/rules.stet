@@ -5,11 +5,31 @@ import server/private_rows
 import ../share/credit
 import ../share/garden { Plant }
 import ../share/status { Status }
+import ./names
 import ./roles { Role }
 import ./state { max_closed_at_once, max_standing_offers, Offer, Request, State }
 
 pub inline fn only_own_name(before: State, after: State, user_id: Str, role: Int) -> Bool {
   role >= Role.staff.rank() or after.names.all_changes(before.names, (id, _, _) => id == user_id)
+}
+
+// Members who already share a name keep it. The next rule covers the one that admins share.
+pub inline fn new_names_are_free(before: State, after: State) -> Bool {
+  after.names.all_new_values(
+    before.names,
+    name => names.key(name),
+    key => key == names.key(names.reserved) or after.names.count_by(it => it.compared, key) <= 1,
+  )
+}
+
+// Nobody else is an admin in the very change that gives them their first name.
+pub inline fn admin_is_reserved(before: State, after: State, user_id: Str, role: Int) -> Bool {
+  after.names.all_changes(before.names, (id, old_name, new_name) => {
+    name = new_name else return true
+    if names.key(name) != names.key(names.reserved) { return true }
+    previous = old_name else return id == user_id and role >= Role.admin.rank()
+    names.key(previous) == names.key(name)
+  })
 }
 
 pub inline fn only_own_beds(before: State, after: State, user_id: Str) -> Bool {

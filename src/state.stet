@@ -7,12 +7,21 @@ import server/store
 import ../share/garden { Bed, Message, Note, Plant, Quantity }
 import ../share/status { Status }
 import ./history
+import ./names
 import ./roles { Role }
 import ./rules
 
 // A form shows the message that follows each `where`.
 pub type UserName = Text
   where not it.is_blank() and it.char_count() <= 100, "Enter a name of up to 100 characters."
+
+// It isn't unique, since admins share a name, and so may members who joined before that was
+// refused.
+pub data NameIndexes { compared: store.Index<Text> }
+
+pub NameIndexes is store.Indexes<Text, UserName> {
+  fn add_keys(edit self, _id: Text, name: UserName) { @compared.add(names.key(name)) }
+}
 
 pub data SavedBed { description: Bed }
 
@@ -96,7 +105,7 @@ pub data Entry { author_id: Text, at: Moment, event: Event }
 
 pub type State {
   // By user id. Show these to others, and not email addresses.
-  pub names: store.Table<Text, UserName> = store.Table(),
+  pub names: store.Table<Text, UserName, store.InMemory, NameIndexes> = store.Table(),
 
   // The ids of the accounts that are disabled, since a query can't read the accounts themselves.
   pub disabled: store.Table<Text, ()> = store.Table(),
@@ -147,6 +156,17 @@ pub State is saved_state.Stored {
     tx.guard_rule(
       "only staff can set someone else's name",
       rules.only_own_name(before, after, user_id, tx.role),
+    )
+
+    free_names = tx.keeps_rule(
+      "nobody is given a name that someone else has",
+      rules.new_names_are_free(before, after),
+    )
+    proved require free_names
+
+    tx.guard_rule(
+      "only an admin from the settings is named Admin",
+      rules.admin_is_reserved(before, after, user_id, tx.role),
     )
 
     own_beds =

@@ -53,6 +53,27 @@ test "only staff can set someone else's name" {
   expect is_allowed("bo", Role.staff.rank(), db => db.names.put("ann", "Ann"))
 }
 
+test "nobody is given a name that someone else has, but those who share one keep it" {
+  var before = sample_state()
+  for id in ["ann", "other ann"] { before.names.insert(id, "Ann") }
+  before.names.insert("bo", "Bo")
+  expect broken_rule_from(before, "ann", db => db.names.put("ann", each("ANN", "Ann L"))) is none
+  taker = each("bo", "cy")
+  expect broken_rule_from(before, taker, db => db.names.put(taker, "a n n"))
+    == "nobody is given a name that someone else has"
+}
+
+test "only an admin from the settings is named Admin" {
+  (rule, admin) = ("only an admin from the settings is named Admin", Role.admin.rank())
+  var before = sample_state()
+  before.names.insert("first", "Admin")
+  before.names.insert("bo", "Bo")
+  expect broken_rule_from(before, "second", admin, db => db.names.put("second", "Admin")) is none
+  expect broken_rule("cy", db => db.names.put("cy", "ad min")) == rule
+  expect broken_rule_from(before, "bo", admin, db => db.names.put(each("bo", "cy"), "Admin"))
+    == rule
+}
+
 test "only its owner changes a bed" {
   expect is_allowed("ann", db => db.beds.remove("border"))
   expect not is_allowed("bo", Role.admin.rank(), db => db.beds.remove("border"))
