@@ -8,7 +8,6 @@ The brief is silent on these. Each says what the app does until the owner decide
 - **How many offers may one member have?** 500 that aren't withdrawn, counting those with no plants left. With no limit, one account could swamp every bed's screen, and then be too large to disable.
 - **May a giver accept for fewer plants than were asked for?** Yes, so that a request for three can still be met when two remain.
 - **May a member ask for a plant that fills no bare month?** Yes, if it suits the bed. It earns no credit, and is listed apart from the ranking.
-- **May two members have the same name?** Yes, so a stranger can join as "Admin" or as a known member, and be sent a giver's address. The alternatives are unique names, or invitation only.
 - **Should a member be limited in how often they ask or write?** They aren't. Asking and canceling 50 times mails the giver 100 times, until staff disable the asker or the giver turns mail off.
 - **May a giver change an offer's note after someone has asked?** Yes, and the asker isn't told, though the note may give the plant's height or habits. It could be fixed with the description instead.
 - **Should a giver see what a plant would fill now?** They see its credit when it was asked for, even if another plant has filled those months since. A live figure would tell them more about the bed. As it is, a second request for the same plant can hint that the first was lost.
@@ -22,6 +21,10 @@ The brief is silent on these. Each says what the app does until the owner decide
 - Only the giver and the asker see a request, and what they write to each other about it.
 - Only its giver changes an offer. Staff may withdraw one, and do nothing else to it.
 - Only staff see email addresses. They invite and disable members, and admins give out roles.
+
+### Names
+- Nobody joins or is invited under a name that someone else has. Names are compared without regard to capitals, spaces or invisible characters.
+- "Admin" is always taken, and is only given to the admins that the server's settings add.
 
 ### The strip and the ranking
 - A month is bare when neither the bed nor any of its accepted plants flowers in it. A request that's still waiting fills nothing.
@@ -44,6 +47,9 @@ The brief is silent on these. Each says what the app does until the owner decide
 - Nobody who has turned mail off is sent any about requests.
 
 ## Other rules that a user would notice
+- Invited and disabled members hold their names. Withdrawing an invitation frees its name, and so does sending it again under another.
+- Members who already share a name keep it, and so does anyone who was already named "Admin". An invitation can always be sent again under its own name.
+- A name that's taken is refused at both steps of joining, and the first step doesn't hold it. So a visitor can tell whether a name is taken, though not by which address.
 - Of two plants that fill as many months, the one that was offered first is ranked first.
 - A bed's ranking leaves out its owner's offers, and those that are withdrawn or have none left.
 - A bed has at most one waiting request for each offer.

@@ -13,7 +13,9 @@ It's written in Stet. Its tests and `stet run --watch` need Node 22.15 or later.
     stet accept         # records the saved types, after they change
     stet release        # writes a release of the server, with the page in it, to out/
 
-Anyone can join, unless share/joining.stet says otherwise. Staff invite and disable members, and can withdraw an offer. Admins also give roles, and can demote or disable each other.
+Anyone can join, unless share/joining.stet says otherwise, but not under a name that's taken. Letters that merely look alike aren't caught, so "Аnn" with a Cyrillic А can join beside "Ann". Nor is a name that's typed backwards and turned round by a text direction mark.
+
+Staff invite and disable members, and can withdraw an offer. Admins also give roles, and can demote or disable each other.
 
 ## What's proved, and what's only tested
 **Proved for every mutation,** and checked again as each change is saved (src/rules.stet):

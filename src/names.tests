@@ -5,6 +5,7 @@ import server/scenarios { TestClient, anonymous, checkpoint, kill, start }
 import ./account { joined, mailed_code, signed_in }
 import ./main { play, scene_settings }
 import ./people { id_of }
+import ./state { State }
 
 type Disguise = capital | unseen(Unseen)
 
@@ -68,7 +69,9 @@ test "nobody joins under a member's name or as Admin, at either step" with scena
     code = code_for("mal")
     for name in ["ann lee", " ANN  LEE ", "AnnLee", "Ann Lee\u{200B}", "admin"] {
       for given in [none, some(code)] {
-        expect anonymous().send(joining(name, "mal", given)) fails e and e.message == refusal
+        expect anonymous().send(joining(name, "mal", given)) fails e
+          and e.message == refusal
+          and e.field == "name"
       }
     }
 
@@ -126,6 +129,13 @@ test "an invitation that's sent again under another name needs that one, and fre
     admin.send(inviting("Cy", "cyril"))
     expect everyone(admin) == ["Admin", "ann", "Cy B", "Cy"]
   })
+}
+
+test "an invitation from when names could be shared can still be sent again" {
+  var db = State {}
+  for id in ["first", "second"] { db.names.insert(id, "Cy") }
+  expect account.give_name(edit db, "second", "Cy") succeeds
+  expect account.give_name(edit db, "third", "Cy") fails _
 }
 
 test "of two people who take a name at the same moment, just one gets it" with scenarios {
