@@ -1,13 +1,16 @@
 import calls { Seen }
 import test_tabs
-import server/scenarios { Checkpoint, checkpoint, kill, last_as_reply, set_peer, start, wait }
+import server/scenarios {
+  Checkpoint, checkpoint, kill, last_as_reply, move_clock, set_peer, start, wait,
+}
 import ../share/garden { Plant }
-import ./account { joined }
+import ./account { joined, signed_in }
 import ./main { play }
 import ./samples { aster, border, moving, offered, requested }
 import ./beds
 import ./messages
 import ./offers
+import ./request_lists
 import ./requests
 
 with scenarios
@@ -133,5 +136,52 @@ test "a screen counts as opening a request if it showed the message that was mai
     ann.send(Server.messages.mark_read(id, entries_shown))
     gil.send(Server.messages.send(id, "At ten."))
     expect subjects(since, "ann").count(it => it == "gil wrote to you about Aster") == mails
+  })
+}
+
+test "one member sends another at most 20 mails in a day, and the rest are dropped" {
+  play(() => {
+    (ann, bo, gil, since) = (joined("ann"), joined("bo"), joined("gil"), checkpoint())
+    asters = offered(gil, aster)
+    for _ in 0..50 {
+      ann.send(moving(requested(ann, asters, aster), :waiting, :canceled))
+    }
+
+    expect subjects(since, "gil").size == 20
+
+    kill()
+    start([])
+    id = requested(ann, asters, aster)
+    expect gil.send(Server.request_lists.mine(:giver)).last()?.id == id
+    _ = requested(bo, asters, aster)
+    expect subjects(since, "gil")[20..] == ["bo asked for your Aster"]
+    gil.send(Server.requests.accept(id, 1))
+    expect subjects(since, "ann") == ["gil accepted the request for Aster"]
+
+    // This is half a minute before midnight, and then just after it.
+    move_clock(Duration.from_ms(86_400_000 - checkpoint().at % 86_400_000) - 30s)
+    ann.send(Server.messages.send(id, "I can't come after all."))
+    expect subjects(since, "gil").size == 21
+    wait(15s)
+    ann.send(moving(id, :accepted, :canceled))
+    expect subjects(since, "gil")[21..] == ["ann canceled the request for Aster"]
+  })
+}
+
+test "the requests that a job closes count against whoever withdrew their offer" {
+  set_time_limit(5m)
+  is_by_staff = each(false, true)
+  play(() => {
+    (ann, gil, admin) = (joined("ann"), joined("gil"), signed_in("admin"))
+    (asters, other_id) = (offered(gil, aster), requested(ann, offered(gil, aster), aster))
+    for _ in 0..501 { _ = requested(ann, asters, aster) }
+    wait(1m)
+    since = checkpoint()
+    (if is_by_staff { admin } else { gil }).send(Server.offers.withdraw(asters, Seen.of(aster)))
+    expect subjects(since, "ann") == List.filled(20, "Aster is no longer on offer")
+    expect subjects(since, "gil").size == if is_by_staff { 20 } else { 0 }
+
+    gil.send(Server.requests.accept(other_id, 1))
+    expect subjects(since, "ann").size == if is_by_staff { 21 } else { 20 }
   })
 }
