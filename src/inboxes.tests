@@ -2,7 +2,9 @@
 // what NOTES.md says that they should have had. The model shares no logic with the server.
 import calls { Seen }
 import sim
-import server/scenarios { Checkpoint, TestClient, checkpoint, kill, last_as_reply, start, wait }
+import server/scenarios {
+  Checkpoint, TestClient, checkpoint, kill, last_as_reply, move_clock, start, wait,
+}
 import ../share/garden { Message }
 import ../share/status { Status }
 import ./account { joined }
@@ -10,12 +12,13 @@ import ./beds
 import ./main { play }
 import ./messages
 import ./notices
+import ./offers
 import ./requests
 import ./samples { aster, border, moving, offered }
 
 type Who = ann | bo | gil
 
-data Mail { from: Who, to: Who, subject: Text }
+data Mail { from: Who, to: Who, day: Int, subject: Text }
 
 // `told` are those who have been mailed about a message in it, and haven't opened it since.
 data Thread { id: Text, asker: Who, giver: Who, status: Status = :waiting, told: List<Who> = [] }
@@ -37,8 +40,10 @@ const secret: Message = "I'm at 4 Mill Lane."
 
 // Returns whether it's sent.
 fn Post.mail(edit self, from: Who, to: Who, subject: Str) -> ignorable Bool {
-  if @mail_is_off.has(to) { return false }
-  @expected.push(Mail { from, to, subject })
+  day = checkpoint().at / 86_400_000
+  sent_today = @expected.count(it => (it.from, it.to, it.day) == (from, to, day))
+  if @mail_is_off.has(to) or sent_today == 20 { return false }
+  @expected.push(Mail { from, to, day, subject })
   true
 }
 
@@ -86,13 +91,34 @@ fn Post.move(edit self, at: Int, who: Who) {
   @mail(who, thread.other(who), "{who.name} {to.name} the request for Aster")
 }
 
+// The giver then offers the plant again.
+fn Post.withdraw(edit self, giver: Who) {
+  client = @clients[Int(giver)]
+  client.send(Server.offers.withdraw(@offer_ids[Int(giver)], Seen.of(aster)))
+  @offer_ids[Int(giver)] = offered(client, aster, 999)
+  for at in 0..@threads.size {
+    if @threads[at].giver == giver and @threads[at].status == :waiting {
+      @threads[at].status = :closed
+      @mail(giver, @threads[at].asker, "Aster is no longer on offer")
+    }
+  }
+}
+
+// Two or three of these reach the limit.
+fn Post.pester(edit self, asker: Who, giver: Who) {
+  for _ in 0..4 {
+    @ask(asker, giver, none)
+    @move(@threads.size - 1, asker)
+  }
+}
+
 fn Post.switch_mail(edit self, who: Who) {
   was_off = @mail_is_off.has(who)
   @clients[Int(who)].send(Server.notices.set_wanted(was_off))
   if was_off { @mail_is_off.retain(it => it != who) } else { @mail_is_off.push(who) }
 }
 
-type Step = ask | write | open | move | switch_mail | restart
+type Step = ask | write | open | move | withdraw | pester | switch_mail | let_hours_pass | restart
 
 // Each step is by one of the two people in a recent request, so that steps often meet.
 fn Post.take(edit self, step: Step) {
@@ -103,7 +129,10 @@ fn Post.take(edit self, step: Step) {
     :write => @write(at, who)
     :open => @open(at, who)
     :move => @move(at, who)
+    :withdraw => @withdraw(@threads[at].giver)
+    :pester => @pester(who, @threads[at].other(who))
     :switch_mail => @switch_mail(who)
+    :let_hours_pass => move_clock(9h)
     :restart => {
       kill()
       start([])
@@ -127,6 +156,7 @@ test "each member gets just the mail that they should" (steps: [Step; 20]) with 
     clients = Who.all.map(who => joined(who.name))
     offer_ids = clients.map(client => offered(client, aster, 999))
     var post = Post { clients, offer_ids, since: checkpoint() }
+    for _ in 0..2 { post.pester(:ann, :gil) }
     post.ask(:ann, :gil, secret)
     post.ask(:bo, :gil, none)
     post.compare()
