@@ -8,7 +8,6 @@ The brief is silent on these. Each says what the app does until the owner decide
 - **How many offers may one member have?** 500 that aren't withdrawn, counting those with no plants left. With no limit, one account could swamp every bed's screen, and then be too large to disable.
 - **May a giver accept for fewer plants than were asked for?** Yes, so that a request for three can still be met when two remain.
 - **May a member ask for a plant that fills no bare month?** Yes, if it suits the bed. It earns no credit, and is listed apart from the ranking.
-- **Should a member be limited in how often they ask or write?** They aren't. Asking and canceling 50 times mails the giver 100 times, until staff disable the asker or the giver turns mail off.
 - **May a giver change an offer's note after someone has asked?** Yes, and the asker isn't told, though the note may give the plant's height or habits. It could be fixed with the description instead.
 - **Should a giver see what a plant would fill now?** They see its credit when it was asked for, even if another plant has filled those months since. A live figure would tell them more about the bed. As it is, a second request for the same plant can hint that the first was lost.
 
@@ -45,6 +44,7 @@ The brief is silent on these. Each says what the app does until the owner decide
 ### Mail
 - No mail has the text of a message.
 - Nobody who has turned mail off is sent any about requests.
+- What one member does sends any one other member at most 20 mails about requests in a calendar day, by UTC.
 
 ## Other rules that a user would notice
 - Invited and disabled members hold their names. Withdrawing an invitation frees its name, and so does sending it again under another.
@@ -64,4 +64,6 @@ The brief is silent on these. Each says what the app does until the owner decide
 - A bed's screen names the fewest offers that would together fill all the months that any could, if that takes more than one.
 - Each person is mailed when the other makes or moves a request. The message that goes with asking has no mail of its own.
 - Every other message is mailed, unless its reader was already mailed about a message in that request and hasn't opened the request since. Mail about a move doesn't count as that, and nor does mail that was dropped, as when they had mail turned off.
+- Mail over the day's limit is dropped, and isn't sent later, even if it's about a message. The action still succeeds and shows in the app. A mail counts on the day of the action, even if the relay is down until the next.
+- Mail that an offer has gone counts against whoever withdrew it or disabled its giver. They aren't mailed about it themselves.
 - The counts in the top bar are of requests with something unread, and of waiting ones that the giver still has plants for, unless the asker is disabled.

@@ -60,7 +60,10 @@ pub fn withdraw(edit db: State, edit tx: Tx, giver_id: Str, offer_ids: [Text]) {
   claim identical(db.history, old db.history)
 
   for id in offer_ids {
-    _ = db.offers.update(id, offer => { offer.is_withdrawn = true })
+    _ = db.offers.update(id, offer => {
+      if not offer.is_withdrawn { offer.withdrawn_by = tx.user_id }
+      offer.is_withdrawn = true
+    })
   }
 
   close_waiting(edit db, edit tx, giver_id)

@@ -25,7 +25,7 @@ pub fn record_moves(before: State, edit after: State, edit tx: Tx) {
     // Only its asker may know that a plant was lost.
     if request.status == :lost { continue }
 
-    notices.tell_of_move(after, edit tx, id, request)
+    notices.tell_of_move(edit after, edit tx, id, request)
     if request.status != :waiting { add(edit after, tx, id, request, :moved(request.status)) }
   }
 }

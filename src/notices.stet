@@ -3,6 +3,7 @@
 import error
 import json { Json }
 import smtp
+import time
 import server/backend { User }
 import server/jobs
 import server/mail
@@ -10,6 +11,7 @@ import server/members { Members }
 import server/saved_state { Tx }
 import ../share/status { Status }
 import ./account
+import ./exchange
 import ./mail_settings
 import ./state { database, Request, State }
 
@@ -33,11 +35,21 @@ Notices is jobs.Queue {
   Value = Notice
 }
 
-// Mails each of the request's people, other than whoever is making this change.
-pub fn tell_of_move(db: State, edit tx: Tx, request_id: Str, request: Request) {
-  for reader_id in request.people_but(tx.user_id) {
-    notice = Notice { reader_id, author_id: tx.user_id, request_id, moved_to: request.status }
-    _ = queue(db, edit tx, notice)
+// From any one member to any other.
+const max_mails_a_day = 20
+
+// Mails each of the request's people, other than whoever moved it. A request that a job closes was
+// moved by whoever withdrew its offer.
+pub fn tell_of_move(edit db: State, edit tx: Tx, request_id: Str, request: Request) {
+  author_id = if request.status == :closed {
+    exchange.offer_of(db, request).withdrawn_by
+  } else {
+    tx.user_id
+  }
+
+  for reader_id in request.people_but(author_id) {
+    notice = Notice { reader_id, author_id, request_id, moved_to: request.status }
+    _ = queue(edit db, edit tx, notice)
   }
 }
 
@@ -51,15 +63,19 @@ pub fn tell_of_message(
 ) {
   for reader_id in request.people_but(tx.user_id) {
     notice = Notice { reader_id, author_id: tx.user_id, request_id, moved_to: none }
-    if not db.mailed.has((reader_id, request_id)) and queue(db, edit tx, notice) {
+    if not db.mailed.has((reader_id, request_id)) and queue(edit db, edit tx, notice) {
       db.mailed.put((reader_id, request_id), position)
     }
   }
 }
 
 // Returns false if the mail is dropped.
-fn queue(db: State, edit tx: Tx, notice: Notice) -> Bool {
+fn queue(edit db: State, edit tx: Tx, notice: Notice) -> Bool {
   if address_of(db, tx.members, notice.reader_id) is none { return false }
+  key = (notice.author_id, notice.reader_id, time.date(tx.now))
+  count = db.mail_counts.get(key) else 0
+  if count >= max_mails_a_day { return false }
+  db.mail_counts.put(key, count + 1)
   Notices {}.add(edit tx, notice.reader_id, notice)
   true
 }

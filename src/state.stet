@@ -1,5 +1,6 @@
 // What the server saves, and the rules that it follows. Rows are held in memory, and each change is
 // synced to a log on disk before the reply is sent.
+import time
 import server/members
 import server/private_rows { Private }
 import server/saved_state
@@ -39,6 +40,7 @@ pub data Offer {
   quantity: Quantity,
   promised: Size = 0,
   is_withdrawn: Bool = false,
+  withdrawn_by: Text = "",  // the giver's id or staff's, unless an earlier release withdrew it
 } where promised <= quantity
 
 pub fn Offer.remaining(self) -> Int { @quantity - @promised }
@@ -122,6 +124,9 @@ pub type State {
   // Likewise, the position of a message that they were mailed about, until they open the request.
   pub mailed: store.Table<(Text, Text), Int> = store.Table(),
   pub wants_mail: store.Table<Text, Bool> = store.Table(),  // by user id
+
+  // By whose doing it was, who it went to and the day in UTC, how much mail has been queued.
+  pub mail_counts: store.Table<(Text, Text, time.Date), Int> = store.Table(),
 }
 
 pub State is store.Tables
