@@ -100,7 +100,8 @@ test "every screen leaves out the months that an accepted plant has filled"
     tab.click("Ask for Hellebore for Border")
     expect tab.is_visible("If gil accepts, it fills Jan in “Border”.")
     tab.click("Send request")
-    expect gil.open_tab("/offers").has_text(css(".waiting"), "to fill 1 bare month · 1 left")
+    expect gil.open_tab("/offers")
+      .has_text(css(".waiting"), "filled 1 bare month when they asked · 1 left")
   })
 }
 

@@ -92,7 +92,10 @@ test "a giver shares out three plants among members who want more" with test_tab
     (asters, _) = (offered(gil, aster, 3), offered(gil, primrose))
     for name in ["ann", "bo", "cy"] { _ = requested(joined(name), asters, aster, 2) }
     tab = gil.open_tab("/offers")
-    expect tab.has_text(css(".waiting"), "ann would like 2 plants, to fill 2 bare months")
+    expect tab.has_text(
+      css(".waiting"),
+      "ann would like 2 plants, which would have filled 2 bare months when they asked",
+    )
 
     for label in ["Accept: Aster for ann", "Accept request", "Accept: Aster for bo"] {
       tab.click(label)
@@ -108,6 +111,26 @@ test "a giver shares out three plants among members who want more" with test_tab
       == ["ann · 2 plants", "bo · 1 of 2 plants", "cy · 2 plants"]
     expect tab.texts(css(".answered .badge")) == ["To collect", "To collect", "Declined"]
     expect not tab.is_visible("Waiting for your answer")
+  })
+}
+
+test "a giver sees the credit from the time of asking, in words that say so, even if it was none"
+    with test_tabs {
+  play(() => {
+    (ann, bo, gil) = (joined("ann"), joined("bo"), joined("gil"))
+    bed_id = ann.send(Server.beds.add(border))
+    earlier = ann.send(asking(bed_id, offered(gil, aster), aster))
+    bo.send(Server.requests.accept(ann.send(asking(bed_id, offered(bo, aster), aster)), 1))
+    later = ann.send(asking(bed_id, offered(gil, aster), aster))
+
+    tab = gil.open_tab("/offers")
+    for (id, credit) in [(earlier, "2 bare months"), (later, "no bare months")] {
+      words = "which would have filled {credit} when they asked"
+      tab.visit("/offers")
+      expect tab.has_text(css(".waiting"), "ann would like 1 plant, {words}")
+      tab.visit("/threads/{id}")
+      expect tab.texts(css(".entries p")) == ["ann asked for 1, {words}."]
+    }
   })
 }
 

@@ -121,10 +121,16 @@ view AcceptDialog(request: ShownRequest, on.close) {
   </dialog.Dialog>
 }
 
-// Tells a giver what their plant would mean to the asker.
+// What the plant would mean to the asker. Its giver can't see the bed, so they're told that the
+// figure is from the time of asking.
 pub fn benefit(request: ShownRequest) -> Text {
-  if request.would_fill == 0 { return "for months that are already in flower" }
-  "to fill {request.would_fill.with_noun("bare month", "bare months")}"
+  credit = request.would_fill.with_noun("bare month", "bare months")
+  match (request.side, request.would_fill) {
+    (:giver, 0) => "which would have filled no bare months when they asked"
+    (:giver, _) => "which would have filled {credit} when they asked"
+    (:asker, 0) => "for months that are already in flower"
+    (:asker, _) => "to fill {credit}"
+  }
 }
 
 // Such as "3 plants", or "2 of 3 plants" if the giver accepted for fewer.
