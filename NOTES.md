@@ -1,20 +1,12 @@
 # Notes
 
 ## Open questions
-The brief is silent on these. Each says what the app does until the owner decides otherwise.
-
-- **Who belongs to the club?** Anyone with an email address can join. To go by invitation only, change share/joining.stet.
-- **Does an accepted plant still count if its bed's light or soil is changed, so that it no longer suits?** Yes. It stays on the strip with a warning, until its owner says that it's gone.
-- **How many offers may one member have?** 500 that aren't withdrawn, counting those with no plants left. With no limit, one account could swamp every bed's screen, and then be too large to disable.
-- **May a giver accept for fewer plants than were asked for?** Yes, so that a request for three can still be met when two remain.
-- **May a member ask for a plant that fills no bare month?** Yes, if it suits the bed. It earns no credit, and is listed apart from the ranking.
-- **May a giver change an offer's note after someone has asked?** Yes, and the asker isn't told, though the note may give the plant's height or habits. It could be fixed with the description instead.
-- **Should a giver see what a plant would fill now?** They see its credit when it was asked for, even if another plant has filled those months since. A live figure would tell them more about the bed. As it is, a second request for the same plant can hint that the first was lost.
+None.
 
 ## Rules that must always hold
 
 ### Who may see and do what
-- A visitor sees only the screens for signing in and joining.
+- A visitor sees only the screens for signing in and joining. Anyone with an email address may join.
 - A member sees every offer and its giver's name. They describe their own beds, offer their own plants, and ask for other people's.
 - Nobody else sees or changes my beds, not even staff. All that a giver learns of one is that their plant suits it, and how many bare months it would have filled when I asked.
 - Only the giver and the asker see a request, and what they write to each other about it.
@@ -28,7 +20,7 @@ The brief is silent on these. Each says what the app does until the owner decide
 ### The strip and the ranking
 - A month is bare when neither the bed nor any of its accepted plants flowers in it. A request that's still waiting fills nothing.
 - A plant earns credit only for bare months, and for each of them once.
-- A plant is ranked for a bed, or asked for, only if it suits both the light and the soil.
+- A plant is ranked for a bed, asked for or accepted only if it suits both the light and the soil.
 - A plant that fills more bare months is never ranked below one that fills fewer.
 
 ### Requests
@@ -50,8 +42,14 @@ The brief is silent on these. Each says what the app does until the owner decide
 - Invited and disabled members hold their names. Withdrawing an invitation frees its name, and so does sending it again under another.
 - Members who already share a name keep it, and so does anyone who was already named "Admin". An invitation can always be sent again under its own name.
 - A name that's taken is refused at both steps of joining, and the first step doesn't hold it. So a visitor can tell whether a name is taken, though not by which address.
+- A member may have 500 offers that aren't withdrawn, counting those with no plants left.
+- A giver may change an offer's note at any time until they withdraw it, since collection times change. Those who have asked aren't told.
 - Of two plants that fill as many months, the one that was offered first is ranked first.
 - A bed's ranking leaves out its owner's offers, and those that are withdrawn or have none left.
+- A member may ask for a plant that suits their bed and fills nothing. It earns no credit, and is listed apart from the ranking.
+- A giver sees a request's credit from the time of asking, and never a live figure. The words say so, as in "3 bare months when they asked", also when it was none.
+- A giver may accept for fewer plants than were asked for.
+- An accepted plant still counts after its bed stops suiting it. It stays on the strip with a warning, until its request is canceled or it's marked lost.
 - A bed has at most one waiting request for each offer.
 - Waiting requests reserve nothing. They go on waiting when the last plant goes, since it may come back.
 - Either person can cancel an accepted request until the asker marks it collected. The plants go back on offer, and their months leave the strip.
