@@ -8,6 +8,7 @@ import server/backend { User }
 import server/jobs
 import server/mail
 import server/members { Members }
+import server/private_rows
 import server/saved_state { Tx }
 import ../share/status { Status }
 import ./account
@@ -82,6 +83,8 @@ fn queue(edit db: State, edit tx: Tx, notice: Notice) -> Bool {
 
 // Returns none for someone who isn't to be mailed.
 fn address_of(db: State, accounts: Members, user_id: Str) -> Text? {
+  claim if db.wants_mail.row(user_id) == false { result is none }
+
   member = try accounts.get(user_id)
   if member.disabled or not wants_mail(db, user_id) { none } else { member.name }
 }
@@ -98,6 +101,12 @@ fn forget_if_unsent(edit db: State, edit _tx: Tx, notice: Notice, was_sent: Bool
 
 // Returns false if the mail is dropped.
 fn send(job: jobs.Job<Notice>) -> Bool {
+  // It can't read a message, and it asks whether the mail is still wanted as it sends it.
+  claim never uses private_rows.read_as
+  claim before mail.try_send_smtp(_, _, _) {
+    last address_of(_, _, job.value.reader_id) returned some(_)
+  }
+
   notice = job.value
   email = address_of(database.state(), database.members(), notice.reader_id) else return false
 
