@@ -2,7 +2,7 @@
 
 A gardening club's plant exchange. Members describe their flower beds and offer their spare plants. Each bed is drawn as a year strip, above the offers that suit it, ranked by the bare months that they'd fill. When a giver accepts a request, the plant joins the strip and the ranking changes. The two then arrange the handover in private messages, and are mailed when there's news.
 
-[SPEC.md](SPEC.md) is the brief, and [NOTES.md](NOTES.md) has the rules and the open questions.
+[SPEC.md](SPEC.md) is the brief, and [NOTES.md](NOTES.md) has the rules.
 
 ## Starting it
 It's written in Stet. Its tests and `stet run --watch` need Node 22.15 or later.
@@ -13,19 +13,21 @@ It's written in Stet. Its tests and `stet run --watch` need Node 22.15 or later.
     stet accept         # records the saved types, after they change
     stet release        # writes a release of the server, with the page in it, to out/
 
-Anyone can join, unless share/joining.stet says otherwise, but not under a name that's taken. Letters that merely look alike aren't caught, so "Аnn" with a Cyrillic А can join beside "Ann". Nor is a name that's typed backwards and turned round by a text direction mark.
+Anyone can join, unless share/joining.stet says otherwise, but not under a name that's taken. Letters that merely look alike aren't caught, so "Аnn" with a Cyrillic А can join beside "Ann". Nor is a name that's typed backwards and turned round by a text direction mark. Capitals are paired by Unicode's default rules, which don't pair the Turkish ı with I.
 
 Staff invite and disable members, and can withdraw an offer. Admins also give roles, and can demote or disable each other.
 
 ## What's proved, and what's only tested
 **Proved for every mutation,** and checked again as each change is saved (src/rules.stet):
 - Only the giver accepts or declines a request, and only the asker marks it collected or lost.
+- No request is accepted while its asker's account is disabled.
 - An offer's count of promised plants is the sum of what its requests take. Plants only go back on offer when their request is canceled.
 - A member asks only from their own account, for their own bed, and for someone else's plant that suits its light and its soil.
 - A request only moves forward, and is never erased. What was asked, when, and for what credit never changes. Only its two people move it, unless it closes because the offer was withdrawn.
 - Only its owner changes a bed. Only its giver edits an offer, though staff may withdraw it, and a withdrawn offer never comes back. A plant that's been asked for keeps its name, lights, soils, months and picture. The offer's note can still change.
 - Nobody adds an offer when they have 500 that aren't withdrawn. Counting them is only tested.
 - Nobody forges, rewrites or erases a message.
+- Nobody is given a name that someone else has, apart from "Admin", which is checked below. Which names count as the same is only tested, and so is that a free name is allowed.
 
 A rule that allowed too much would be proved too, so src/state.tests breaks each one, and tries every move as the asker, the giver and an admin.
 
@@ -33,7 +35,7 @@ A rule that allowed too much would be proved too, so src/state.tests breaks each
 - A bed's screen opens for its owner, and nobody else. A month is bare just when neither the bed nor any plant that's been accepted or collected for that bed flowers in it. That holds of each bed in the list of beds too, though it's only tested that the list has them all.
 - Its ranking has every offer that suits both the light and the soil, is someone else's, isn't withdrawn and has plants left. It has each once, and no other. Each earns credit for just the bare months in which it flowers. Those with more come first, and ties go by id. That an older offer has a lower id is only tested.
 - Asking succeeds exactly when the bed is the member's, the offer would be in its ranking, the plant is still as they saw it, enough remain, and that bed isn't already waiting for it. The credit that's saved with the request is only tested.
-- Accepting succeeds exactly when the caller is the giver, the request is waiting, the offer stands, and the number is no more than was asked for and no more than remain. It grants that number.
+- Accepting succeeds exactly when the caller is the giver, the request is waiting, its asker isn't disabled, the offer stands, and the number is no more than was asked for and no more than remain. It grants that number.
 
 **Proved about privacy** (src/privacy.stet, src/access.stet):
 - How someone else's bed is described makes no difference to a bed's screen, the list of plants, a plant's screen, a list of requests, a thread or the top bar's counts. Nor does it to the reply to accepting or moving a request, even a refusal. That leaves out what was saved with a request when it was made, such as the credit that its giver is shown. It also leaves out which plants were asked for or accepted in the bed, which is only tested.
@@ -41,11 +43,13 @@ A rule that allowed too much would be proved too, so src/state.tests breaks each
 - The functions that open a bed, a request or its messages refuse anyone else. The compiler checks that a query has no other way into a bed's description or a message. It doesn't check that of a request.
 - The other calls aren't covered, and nor is what a change goes on to save or mail. Those are tested, by playing a scene with and without a secret and comparing all that an outsider is sent. The outsiders include a giver who holds a request for the bed. Nothing checks how long a reply takes.
 
-**Where the proofs stop.** They take Stet's word for the store, and for who is signed in. They say nothing of a call that panics, as one would if a request's offer were missing, and they end at the server's reply. A call that's proved to succeed can still be refused as it's saved, by a full store or by one of the checks below.
+**Proved of mail about requests** (src/notices.stet): just before it sends one, the sender has found that its reader hasn't turned mail off. The compiler checks that it can't open a saved message. Which mail is queued, and the limit of 20 a day, are only tested.
 
-**Checked on every change, but not proved:** no offer has more promised than its quantity, a plant still suits the bed when it's accepted, only staff set someone else's name, and no change closes more than 500 requests. A request's history has only its two people's messages, and never says that a plant was lost.
+**Where the proofs stop.** They take Stet's word for the store, and for who is signed in or disabled. They say nothing of a call that panics, as one would if a request's offer were missing, and they end at the server's reply. A call that's proved to succeed can still be refused as it's saved, by a full store or by one of the checks below.
 
-**Only tested:** everything else, including all that the page shows, what a visitor may call, who sees email addresses, the shortlist of fewest plants, and the mail. So is the settling of requests when a bed is changed or deleted, or an offer is withdrawn. Three members play generated steps against a plain model of the club (src/model.tests), and every strip, ranking and list of requests is compared with it. Other tests have several members act at once, with screens that are out of date, lost replies and crashes. Two scripts flood the built server with offers and with requests, and then clear up.
+**Checked on every change, but not proved:** no offer has more promised than its quantity, a plant still suits the bed when it's accepted, only staff set someone else's name, only an admin from the settings is given the name "Admin", and no change closes more than 500 requests. A request's history has only its two people's messages, and never says that a plant was lost.
+
+**Only tested:** everything else, including all that the page shows, what a visitor may call, who sees email addresses, the shortlist of fewest plants, and who is shown as no longer a member. So is the settling of requests when a bed is changed or deleted, or an offer is withdrawn. Three members play generated steps against a plain model of the club (src/model.tests), and every strip, ranking and list of requests is compared with it. Every member's mail is compared with a second model (src/inboxes.tests). Other tests have several members act at once, with screens that are out of date, lost replies and crashes. Two scripts flood the built server with offers and with requests, and then clear up.
 
 `stet test` notes that no call to `requests.move` worked with `to` as accepted or closed. It's proved that none can.
 
@@ -68,4 +72,4 @@ For a hosting service, run `stet release --verify --target x86_64-linux-gnu` and
 - STET_BEHIND_PROXY=https says that a proxy in front of it handles TLS. With no proxy, as on a local network, set it to `none`. Passwords and cookies then travel unencrypted.
 - DATA is the folder that it saves in, which has to be on a disk that lasts. After the first start, set DATA_THERE=1, so that it won't start empty if that disk is missing. Back it up with `out/backup --from FOLDER --to NEW_FOLDER`, and never with cp.
 - ADMIN_EMAIL and ADMIN_PASSWORD add an admin. Use an address that's yours, since its mail can reset the password. If no admin can sign in, a new address adds another.
-- SMTP is the mail relay's HOST:PORT, and SMTP_LOGIN is user:password@HOST if it needs a login. MAIL_FROM is the sender's address, and SITE_URL is where a mail's links lead. The server starts without these, but nobody can join until they're set. To print the mail instead, set SMTP=log.
+- SMTP is the mail relay's HOST:PORT, and SMTP_LOGIN is user:password@HOST if it needs a login. MAIL_FROM is the sender's address, and SITE_URL is where a mail's links lead. The server starts without these, but nobody can join until they're set. To print the mail instead, set SMTP=log. A mail can arrive twice if the server is killed while sending it, and the repeat isn't counted toward the day's limit.

@@ -102,7 +102,8 @@ export mutation set_disabled(
   copy_standing(edit db, id, is_disabled)
 }
 
-// An earlier release may have disabled or enabled someone without keeping `db.disabled`.
+// Runs at each start, since an earlier release may have disabled or enabled someone without keeping
+// `db.disabled`.
 pub fn copy_standings() {
   database.change(rules.no_caller(), (db, tx) => {
     for member in tx.members.list().items { copy_standing(edit db, member.id, member.disabled) }
