@@ -7,6 +7,8 @@ import ./state { Entry, Event, Request, State }
 // Adds to a request's history, and marks it as unread for whoever didn't make the entry. Returns
 // the entry's position.
 pub fn add(edit db: State, tx: Tx, id: Str, request: Request, event: Event) -> ignorable Int {
+  claim db.history.has_same_origin(old db.history) and only_adds_entries(old db, db, tx.user_id)
+
   position = db.history.count_under(id)
   db.history.insert((id, position), Private(id, Entry { author_id: tx.user_id, at: tx.now, event }))
   for reader in request.people_but(tx.user_id) { db.unread.put((reader, id), position) }
@@ -30,7 +32,7 @@ pub fn record_moves(before: State, edit after: State, edit tx: Tx) {
   }
 }
 
-spec fn only_adds_entries(before: State, after: State, author_id: Str) -> Bool {
+pub spec fn only_adds_entries(before: State, after: State, author_id: Str) -> Bool {
   every key: (Text, Int) {
     if before.history.row(key) is some(entry) {
       identical(after.history.row(key), some(entry))

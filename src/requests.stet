@@ -31,6 +31,9 @@ export mutation ask(
       and (saved.offer_id, saved.wanted, saved.status) == (offer_id, quantity, :waiting)
   }
 
+  // The proof that nobody forges or rewrites a message rests on this.
+  claim history.only_adds_entries(old db, db, tx.user_id)
+
   own = beds.own_bed(db, user, bed_id)
   offer = access.offer_to_ask_for(db, user, offer_id)
   seen.check_unchanged(offer.plant)
