@@ -1,14 +1,14 @@
 # Notes
 
 ## Open questions
-None.
+- Which month is "the earliest" that isn't bare? The ticket's case 4 names December of December to February, so it can't be counted from January. For now it's the first in the order that the app writes the ticked months, as in "Apr, Nov–Feb", where a run over New Year stays in one piece. So of February and December alone, it's February.
 
 ## Rules that must always hold
 
 ### Who may see and do what
 - A visitor sees only the screens for signing in and joining. Anyone with an email address may join.
 - A member sees every offer and its giver's name. They describe their own beds, offer their own plants, and ask for other people's.
-- Nobody else sees or changes my beds, not even staff. All that a giver learns of one is that their plant suits it, and how many bare months it would have filled when I asked.
+- Nobody else sees or changes my beds, not even staff. All that a giver learns of one is that their plant suits it, and how many bare months it would have filled when I asked. The only exception is a wanted notice, which shows every member my name, the bed's light and soil, the months that I chose and my note.
 - Only the giver and the asker see a request, and what they write to each other about it.
 - Only its giver changes an offer. Staff may withdraw one, and do nothing else to it.
 - Only staff see email addresses. They invite and disable members, and admins give out roles.
@@ -33,10 +33,19 @@ None.
 - Once anyone has asked for a plant, its description can't change. So I get what I asked for, and no edit of a giver's redraws my strip.
 - A request never goes back a step, and none is erased. What was asked, when, and for what credit never changes.
 
+### Wanted notices
+- A notice only ever has months that its poster chose and that are bare in its bed. A month leaves as soon as it stops being bare, and never returns by itself.
+- Nothing that others are sent about a notice depends on the bed's name, or on a month that its poster didn't choose.
+- Only a bed's owner posts a notice for it, and only they change it. A bed has at most one, and a member at most 20.
+- A notice comes down when its poster or staff take it down, when it has no months left, when its bed is deleted or changes light or soil, or when its poster is disabled. Nothing else takes it down, and nothing restores it.
+- Notices reserve nothing, and make no difference to the ranking, credit, requests or the top bar's counts.
+
 ### Mail
 - No mail has the text of a message.
-- Nobody who has turned mail off is sent any about requests.
-- What one member does sends any one other member at most 20 mails about requests in a calendar day, by UTC.
+- Nobody who has turned mail off is sent any about requests or wanted notices.
+- What one member does sends any one other member at most 20 mails about requests in a calendar day, by UTC, and at most 5 about wanted notices. Neither uses up the other.
+- A member is mailed only once that an offer matches their notices, and never about their own action.
+- An action succeeds however many notices match.
 
 ## Other rules that a user would notice
 - Invited and disabled members hold their names. Withdrawing an invitation frees its name, and so does sending it again under another.
@@ -65,3 +74,12 @@ None.
 - Mail over the day's limit is dropped, and isn't sent later, even if it's about a message. The action still succeeds and shows in the app. A mail counts on the day of the action, even if the relay is down until the next.
 - Mail that an offer has gone counts against whoever withdrew it or disabled its giver. They aren't mailed about it themselves.
 - The counts in the top bar are of requests with something unread, and of waiting ones that the giver still has plants for, unless the asker is disabled.
+- A notice has one or more months, and a note of up to 200 characters, which may be empty. Its form starts with the bare months that no offer in the bed's ranking fills.
+- A notice's form keeps what's ticked while it's open, even if a month stops being bare. Saving that month is refused, and the last save that isn't refused stands.
+- The Wanted screen has every notice, newest first, and a change keeps its place. It draws 50 at a time.
+- Each notice suggests up to three plants from the guide that suit it and flower in its months: most of those months first, then alphabetically. Choosing one fills in an ordinary offer.
+- An offer matches a notice if it isn't the poster's, isn't withdrawn, has plants left, suits both the light and the soil, and flowers in one of the notice's months. A viewer is shown their own offers that match, with most months first.
+- A poster is mailed when an offer starts to match one of their notices, by being added, being edited or getting plants back. Posting or changing a notice sends none, and nor does an edit to an offer that matched it already. Nobody is mailed that staff took their notice down.
+- That mail names the giver, and counts against whoever acted, who may be an asker that canceled. It names the plant as it was then, and is still sent if the offer or the notice goes while the relay is down.
+- If that mail is dropped, because of the limit, because mail was off or because it was their own action, it isn't sent later and doesn't count as the once. So they're mailed if the offer stops matching and starts again.
+- If over 1,000 notices are up, the older ones are matched just after the action, as they are by then.
