@@ -49,3 +49,18 @@ expect describe([:december]) == "Dec"
 expect describe([:july, :may, :june, :may, :october]) == "May–Jul, Oct"
 expect describe([:january, :february, :april, :november, :december]) == "Apr, Nov–Feb"
 expect describe(Month.all.filter(month => month != :june)) == "Jul–May"
+
+// A month's place in the order that `describe` writes `months`. If a run goes on past December, the
+// year starts where that ends.
+pub fn place_among(month: Month, months: [Month]) -> Int {
+  first_gap = Month.all.find_where(it => not months.has(it)) else 0
+  if months.has(:december) and Int(month) < first_gap { Int(month) + 12 } else { Int(month) }
+}
+
+test "the first place goes to the month that's written first" (months: Months) {
+  first = months.min_by(month => place_among(month, months)) else return
+  is_all_year = Month.all.all(month => months.has(month))
+  expect if is_all_year { first == :january } else { describe(months).starts_with(first.short) }
+}
+
+expect place_among(:december, [:january, :december]) < place_among(:january, [:january, :december])
