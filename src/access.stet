@@ -7,7 +7,7 @@ import server/store
 import ../share/garden { Bed }
 import ../share/status { Side, Status }
 import ./roles { Role }
-import ./state { Entry, Offer, Request, State }
+import ./state { Entry, Offer, Request, State, WantedNotice }
 
 // ## Beds
 
@@ -91,6 +91,44 @@ pub fn offer_to_withdraw(db: State, user: User, id: Str) -> Offer {
 pub fn offer_to_ask_for(db: State, user: User, id: Str) -> Offer {
   found = offer(db, user, id)
   if found.giver_id == user.id { fail calls.forbidden("You can't ask for your own plant.") }
+  found
+}
+
+// ## Wanted notices
+
+// Every member may see every notice. This gives the newest first, without their beds' ids.
+pub fn wanted_notices(db: State, _user: User) -> List<WantedNotice> {
+  db.wanted.all_by(it => it.id).reversed().values()
+}
+
+pub fn is_poster(user: User, notice: WantedNotice) -> Bool { notice.poster_id == user.id }
+
+pub fn may_take_down(user: User, notice: WantedNotice) -> Bool {
+  is_poster(user, notice) or user.role >= Role.staff.rank()
+}
+
+pub fn notice_for_bed(db: State, user: User, bed_id: Str) -> WantedNotice? {
+  notice = try db.wanted.get(bed_id)
+  if is_poster(user, notice) { notice } else { none }
+}
+
+// This and the next two give the notice's bed id too.
+fn wanted_notice(db: State, id: Str) -> (Text, WantedNotice) {
+  db.wanted.find(it => it.id, id) else fail calls.not_found("That notice has come down.")
+}
+
+pub fn notice_to_change(db: State, user: User, id: Str) -> (Text, WantedNotice) {
+  found = wanted_notice(db, id)
+  if not is_poster(user, found.1) { fail calls.forbidden("Only its poster can change a notice.") }
+  found
+}
+
+pub fn notice_to_take_down(db: State, user: User, id: Str) -> (Text, WantedNotice) {
+  found = wanted_notice(db, id)
+  if not may_take_down(user, found.1) {
+    fail calls.forbidden("Only its poster or staff can take a notice down.")
+  }
+
   found
 }
 

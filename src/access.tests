@@ -3,14 +3,17 @@ import server/access_test { Customer }
 import server/scenarios { TestClient, anonymous, served_routes }
 import server/two_worlds
 import ../share/garden { Bed, Plant }
+import ../share/months { Month }
 import ../share/status { Status }
+import ../share/wants { Wish }
 import ./account { joined, signed_in }
 import ./main { play }
 import ./people { invited }
-import ./samples { asking, aster, border, hellebore, moving, offered, primrose, requested }
+import ./samples { asking, aster, border, hellebore, moving, offered, posted, primrose, requested }
 import ./beds
 import ./requests
 import ./messages
+import ./wanted
 
 // This fails if a user can see or change what's another's, or use what's only for staff. It finds
 // each export by itself. The list has what members are meant to share.
@@ -23,6 +26,7 @@ test "each route keeps users apart" with scenarios {
     :shared("/_calls/offers/available"),
     :shared("/_calls/offers/one"),
     :shared_input("/_calls/requests/ask", "offer_id"),
+    :shared("/_calls/wanted/board"),
   ])
 }
 
@@ -66,6 +70,14 @@ fn try_hard_writes(outsider: TestClient, hidden_bed_id: Str, asters: Str) {
   _ = outsider.post_call(Server.beds.delete(hidden_bed_id, Seen.of(border)))
   _ = outsider.post_call(asking(hidden_bed_id, asters, aster))
   _ = requested(outsider, asters, aster)
+  (_, notice_id) = posted(outsider)
+  for month in Month.all {
+    _ = outsider.post_call(Server.wanted.post(hidden_bed_id, Wish { months: [month] }))
+  }
+
+  for id in [notice_id, Text(hidden_bed_id)] {
+    _ = outsider.post_call(Server.wanted.change(id, Wish { months: [:october] }))
+  }
 }
 
 test "nobody else can tell what a member's bed is like" with scenarios {
@@ -222,6 +234,10 @@ fn set_up_users(name: Str) -> Customer {
     bed_id = asker.send(Server.beds.add(border))
     _ = asker.send(Server.requests.ask(bed_id, offer_id, Seen.of(plant), 1, "For {name}"))
   }
+
+  (wish, bare_bed) = (Wish { months: Month.all, note: "For {name}'s gate" }, Bed { name: "Plot" })
+  for poster in [copy user, copy leaver] { _ = posted(poster, wish, bare_bed) }
+  user.send(Server.wanted.take_down(posted(user, wish, bare_bed).1, Seen.of(wish.note)))
 
   user.send(Server.beds.delete(user.send(Server.beds.add(border)), Seen.of(border)))
   Customer {

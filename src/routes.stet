@@ -13,6 +13,7 @@ import ./request_lists
 import ./requests
 import ./reset
 import ./state { database }
+import ./wanted
 
 pub fn config() -> http.Config {
   http.Config {
@@ -31,6 +32,7 @@ pub fn add(edit router: backend.Router) {
   request_lists.add_routes(edit router)
   requests.add_routes(edit router)
   reset.add_routes(edit router)
+  wanted.add_routes(edit router)
   backend.add_sign_out(edit router, database)
   router.background(() => account_mail.send_codes(database))
   router.background(() => account_mail.send_links(database))

@@ -4,9 +4,11 @@ import server/scenarios { TestClient }
 import ../share/garden { Bed, Plant, Quantity }
 import ../share/months { Month }
 import ../share/status { Status }
+import ../share/wants { Wish }
 import ./offers { Details }
 import ./requests
 import ./beds
+import ./wanted
 
 // It's bare from September to April.
 pub const border = Bed {
@@ -50,4 +52,20 @@ pub fn requested(asker: TestClient, offer_id: Str, plant: Plant, quantity: Quant
 
 pub fn moving(id: Str, from: Status, to: Status) -> ExportCall<()> {
   Server.requests.move(id, Seen.of(from), to)
+}
+
+// It's bare from September to February.
+pub const back_door = Bed {
+  name: "Back door",
+  light: :part_shade,
+  soil: :clay,
+  blooming: [:march, :april, :may, :june, :july, :august],
+}
+
+pub const midwinter = Wish { months: [:january, :november, :december] }
+
+// Posts a notice for a new bed, and returns the ids of the bed and the notice.
+pub fn posted(poster: TestClient, wish: Wish = midwinter, bed: Bed = back_door) -> (Text, Text) {
+  bed_id = poster.send(Server.beds.add(bed))
+  (bed_id, poster.send(Server.wanted.post(bed_id, wish)))
 }

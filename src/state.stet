@@ -7,6 +7,7 @@ import server/saved_state
 import server/store
 import ../share/garden { Bed, Message, Note, Plant, Quantity }
 import ../share/status { Status }
+import ../share/wants { Want, WantedNote }
 import ./history
 import ./names
 import ./roles { Role }
@@ -105,6 +106,21 @@ pub type Event = said(Message) | moved(Status)
 
 pub data Entry { author_id: Text, at: Moment, event: Event }
 
+// A notice has its own copy of its bed's light and soil, so that showing it never opens the bed.
+// Other members know it by `id`, which sorts after those of earlier notices.
+pub data WantedNotice { id: Text, poster_id: Text, want: Want, note: WantedNote }
+
+pub const max_wanted_notices = 20
+
+pub data WantedIndexes { id: store.Index<Text>, poster: store.Index<Text> }
+
+pub WantedIndexes is store.Indexes<Text, WantedNotice> {
+  fn add_keys(edit self, _bed_id: Text, notice: WantedNotice) {
+    @id.add_unique(notice.id)
+    @poster.add(notice.poster_id)
+  }
+}
+
 pub type State {
   // By user id. Show these to others, and not email addresses.
   pub names: store.Table<Text, UserName, store.InMemory, NameIndexes> = store.Table(),
@@ -114,6 +130,9 @@ pub type State {
   pub beds: store.Table<Text, Private<SavedBed>, store.InMemory, BedIndexes> = store.Table(),
   pub offers: store.Table<Text, Offer, store.InMemory, OfferIndexes> = store.Table(),
   pub requests: store.Table<Text, Request, store.InMemory, RequestIndexes> = store.Table(),
+
+  // By bed id, so a bed has at most one.
+  pub wanted: store.Table<Text, WantedNotice, store.InMemory, WantedIndexes> = store.Table(),
 
   // By request id and position. An entry's owner is its request.
   pub history: store.Table<(Text, Int), Private<Entry>> = store.Table(),
