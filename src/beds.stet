@@ -14,6 +14,7 @@ import ./offers { Listing }
 import ./ranking { Ranked }
 import ./shortlist
 import ./state { SavedBed, State }
+import ./wanted
 
 // A plant that's in a bed, or has been asked for.
 pub data Planting {
@@ -137,6 +138,7 @@ export mutation update(user: User, edit db: State, id: Text, change: Edit<Bed>) 
   bed = change.over(access.bed(db, user, id))
   db.beds.put(id, Private(user.id, SavedBed { description: bed }))
   cancel_unsuited_requests(edit db, user, id, bed)
+  wanted.follow_bed(edit db, id, bed)
   bed
 }
 
@@ -156,4 +158,5 @@ export mutation delete(user: User, edit db: State, id: Text, seen: Seen<Bed>) {
   }
 
   db.beds.remove(id)
+  db.wanted.remove(id)
 }

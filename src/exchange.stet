@@ -6,6 +6,7 @@ import server/saved_state { Tx }
 import ../share/garden { Quantity }
 import ../share/status { Status }
 import ./state { database, max_closed_at_once, Offer, Request, State }
+import ./wanted
 
 pub fn offer_of(db: State, request: Request) -> Offer {
   db.offers.get(request.offer_id) else panic("a request's offer is never removed")
@@ -42,6 +43,7 @@ pub fn accept(edit db: State, id: Str, request: Request, quantity: Quantity) {
   check_enough_left(offer, quantity)
   db.offers.put(request.offer_id, Offer { ..offer, promised: offer.promised + quantity })
   db.requests.put(id, Request { ..request, status: :accepted, granted: quantity })
+  wanted.drop_months(edit db, request.bed_id, offer.plant.months)
 }
 
 // Makes any move but accepting. The plants of a canceled request go back on offer.

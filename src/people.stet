@@ -16,6 +16,7 @@ import ./names
 import ./roles
 import ./roles { Role }
 import ./state { database, State }
+import ./wanted
 
 // If the role went to whoever joined first, a stranger could take over a new server. If no admin
 // can sign in, a new ADMIN_EMAIL adds another, who can then disable the old ones.
@@ -84,7 +85,7 @@ export mutation set_role(staff: Staff, edit _db: State, edit tx: Tx, id: Text, r
 }
 
 // For someone who has left. They're signed out and can't sign in, and their rows stay. Their
-// offers are withdrawn, since nobody could answer a request for one.
+// offers are withdrawn, since nobody could answer a request for one, and their notices come down.
 export mutation set_disabled(
   staff: Staff,
   edit db: State,
@@ -95,6 +96,7 @@ export mutation set_disabled(
   if is_disabled {
     members.disable(edit tx, id, members.as_staff(staff), database)
     exchange.withdraw(edit db, edit tx, id, db.offers.all_with_key(it => it.standing, id).keys())
+    wanted.take_down_all(edit db, id)
   } else {
     members.enable(edit tx, id, members.as_staff(staff), database)
   }

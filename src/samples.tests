@@ -1,7 +1,7 @@
 // The bed and the plants that the tests use. Each plant's comment says what it does for the border.
 import calls { ExportCall, Seen }
 import server/scenarios { TestClient }
-import ../share/garden { Bed, Plant, Quantity }
+import ../share/garden { Bed, Plant, Quantity, Soil }
 import ../share/months { Month }
 import ../share/status { Status }
 import ../share/wants { Wish }
@@ -68,4 +68,25 @@ pub const midwinter = Wish { months: [:january, :november, :december] }
 pub fn posted(poster: TestClient, wish: Wish = midwinter, bed: Bed = back_door) -> (Text, Text) {
   bed_id = poster.send(Server.beds.add(bed))
   (bed_id, poster.send(Server.wanted.post(bed_id, wish)))
+}
+
+fn shady(name: Str, soils: [Soil], months: [Month]) -> Plant {
+  Plant { name, lights: [:part_shade, :shade], soils, months }
+}
+
+// These flower and grow as the app's guide says.
+pub const mahonia = shady("Mahonia", Soil.all, [:january, :february, :november, :december])
+pub const snowdrop = shady("Snowdrop", Soil.all, [:january, :february])
+
+pub const christmas_rose =
+  shady("Christmas rose", [:clay, :loam, :chalk], [:january, :february, :december])
+
+pub const lenten_rose = shady("Lenten rose", [:clay, :loam, :chalk], [:february, :march, :april])
+pub const autumn_aster = Plant { ..aster, soils: Soil.all, months: [:august, :september, :october] }
+
+pub const winter_heath = Plant {
+  name: "Winter heath",
+  lights: [:sun, :part_shade],
+  soils: [:loam, :sand, :chalk],
+  months: [:january, :february, :march, :april, :december],
 }

@@ -1,7 +1,7 @@
 // Wanted notices, by which a member tells the club what months a bed still needs.
 import calls { Seen }
 import server/backend { Tx, User }
-import ../share/garden { Light, Soil }
+import ../share/garden { Bed }
 import ../share/months { Month, place_among }
 import ../share/wants { Want, WantedMonths, Wish }
 import ./access
@@ -72,4 +72,32 @@ export mutation take_down(user: User, edit db: State, id: Text, seen: Seen<Text>
   (bed_id, notice) = access.notice_to_take_down(db, user, id)
   seen.check_unchanged(notice.note)
   db.wanted.remove(bed_id)
+}
+
+// ## Keeping notices true
+// None of these can fail, so a giver's reply says nothing of a notice.
+
+// Takes months that are now in flower out of a bed's notice, which comes down if none are left.
+pub fn drop_months(edit db: State, bed_id: Str, in_flower: [Month]) {
+  var notice = db.wanted.get(bed_id) else return
+  left = notice.want.months.filter(month => not in_flower.has(month))
+  if left.is_empty() { return db.wanted.remove(bed_id) }
+  notice.want.months = left
+  db.wanted.put(bed_id, notice)
+}
+
+// `bed` is how the bed is now described.
+pub fn follow_bed(edit db: State, bed_id: Str, bed: Bed) {
+  notice = db.wanted.get(bed_id) else return
+  if notice.want.light != bed.light or notice.want.soil != bed.soil {
+    db.wanted.remove(bed_id)
+  } else {
+    drop_months(edit db, bed_id, bed.blooming)
+  }
+}
+
+pub fn take_down_all(edit db: State, poster_id: Str) {
+  for bed_id in db.wanted.all_with_key(it => it.poster, poster_id).keys() {
+    db.wanted.remove(bed_id)
+  }
 }
