@@ -14,7 +14,7 @@ import ./offers { Listing }
 import ./ranking { Ranked }
 import ./shortlist
 import ./state { SavedBed, State }
-import ./wanted
+import ./wanted { ShownNotice }
 
 // A plant that's in a bed, or has been asked for.
 pub data Planting {
@@ -34,12 +34,13 @@ pub data OwnBed {
   bare: List<Month>,
 }
 
-// These come in one reply, so that the strip and the ranking always agree.
+// These come in one reply, so that the strip, the ranking and the notice always agree.
 pub data BedWithOffers {
   own: OwnBed,
   ranked: List<Ranked>,
   shortlist: List<Ranked>,  // the fewest of those that fill all the months that they can
   unsuited: List<Listing>,
+  notice: ShownNotice?,
 }
 
 fn plantings_in(db: State, user: User, bed_id: Str) -> List<Planting> {
@@ -125,7 +126,8 @@ export query one(user: User, db: State, id: Text) -> BedWithOffers {
   ranked = ranking.rank(own.bed, own.accepted, listings)
   unsuited = listings.filter(offer => not credit.suits(offer.plant, own.bed))
   fewest = shortlist.fewest(ranked.map(row => row.fills)).map(position => ranked[position])
-  BedWithOffers { own, ranked, shortlist: fewest, unsuited }
+  notice = access.notice_for_bed(db, user, id).map(it => wanted.shown(db, user, it))
+  BedWithOffers { own, ranked, shortlist: fewest, unsuited, notice }
 }
 
 export mutation add(user: User, edit db: State, edit tx: Tx, bed: Bed) -> Text {

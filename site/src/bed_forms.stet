@@ -5,6 +5,7 @@ import widgets/dialog
 import ../../share/credit
 import ../../share/garden { Bed, Light, Soil }
 import ../../share/months { Month }
+import ../../share/wants { Want }
 import ../../src/beds { OwnBed }
 import ./choices { Choice, Choices }
 import ./layout { Field }
@@ -32,7 +33,8 @@ pub view NewBedDialog(on.close) {
   </dialog.Dialog>
 }
 
-pub view EditBedDialog(own: OwnBed, on.close) {
+// `want` is what the bed's notice asks for, if it has one.
+pub view EditBedDialog(own: OwnBed, want: Want?, on.close) {
   var draft = Draft.of(own.bed)
 
   <dialog.Dialog class="roomy" aria-label="Edit this bed" on.close={on.close()}>
@@ -54,12 +56,36 @@ pub view EditBedDialog(own: OwnBed, on.close) {
           </p>
         }
       }
+      if want is some(wanted) {
+        <NoticeWarning want={wanted} bed={@draft.value() else own.bed}/>
+      }
       <footer>
         <button type="button" on.click={on.close()}>"Cancel"</button>
         <button class="primary">"Save"</button>
       </footer>
     </form>
   </dialog.Dialog>
+}
+
+// Says what saving `bed` would do to its notice.
+view NoticeWarning(want: Want, bed: Bed) {
+  live in_flower = want.months.filter(month => bed.blooming.has(month))
+
+  if (bed.light, bed.soil) != (want.light, want.soil) {
+    <p class="alert warning">"Saving a new light or soil takes your wanted notice down."</p>
+  } else if @in_flower.size == want.months.size {
+    <p class="alert warning">
+      "Your wanted notice would have no months left, so saving takes it down."
+    </p>
+  } else if not @in_flower.is_empty() {
+    <p class="alert warning">
+      "Saving takes {months.describe(@in_flower)} off your wanted notice."
+    </p>
+  } else {
+    <p class="muted">
+      "Your wanted notice comes down if you change the light or the soil, or tick all of its months."
+    </p>
+  }
 }
 
 view BedFields(edit bed: Draft<Bed>) {

@@ -5,7 +5,9 @@ import router
 import widgets/dialog
 import ../../share/credit
 import ../../src/beds { OwnBed }
+import ../../src/wanted { ShownNotice }
 import ./bed_forms { EditBedDialog }
+import ./bed_notice { BedNotice }
 import ./layout { Shell }
 import ./month_bar { MonthBar }
 import ./plant_parts { PlantTitle }
@@ -21,7 +23,7 @@ view BedScreen(id: Text) at "/beds/{id}" in Shell {
     @found.ranked.filter(row => @previewed_ids.has(row.offer.id)).map(row => row.offer.plant)
 
   <title>{@own.bed.name}</title>
-  <BedHeader own={@own}/>
+  <BedHeader own={@own} notice={@found.notice}/>
   <div class="year-head year-columns">
     <YearSummary bed={@own.bed} accepted={@own.accepted}/>
     <YearStrip bed={@own.bed} accepted={@own.accepted} preview={@preview}/>
@@ -30,6 +32,7 @@ view BedScreen(id: Text) at "/beds/{id}" in Shell {
     }
   </div>
   if not @own.plantings.is_empty() { <Plantings own={@own}/> }
+  <BedNotice found={@found}/>
   <Suggestions found={@found} on.preview={@previewed_ids = value}/>
 }
 
@@ -53,7 +56,7 @@ view Plantings(own: OwnBed) {
   </ul>
 }
 
-view BedHeader(own: OwnBed) {
+view BedHeader(own: OwnBed, notice: ShownNotice?) {
   live decision = calls.deciding_on(own.bed)
   var is_editing = false
 
@@ -68,6 +71,7 @@ view BedHeader(own: OwnBed) {
       on.click={
         if await dialog.confirm(
           "Delete {own.bed.name}?",
+          if notice is none { "" } else { "Its wanted notice comes down too." },
           accept: "Delete it",
           is_destructive: true,
         ) {
@@ -80,6 +84,6 @@ view BedHeader(own: OwnBed) {
     </button>
   </header>
   if @is_editing {
-    <EditBedDialog own={own} on.close={@is_editing = false}/>
+    <EditBedDialog own={own} want={copy notice?.want} on.close={@is_editing = false}/>
   }
 }
