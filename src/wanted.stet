@@ -7,6 +7,7 @@ import ../share/wants { Want, WantedMonths, Wish }
 import ./access
 import ./account
 import ./beds { OwnBed }
+import ./offers { Listing }
 import ./state { max_wanted_notices, State, WantedNotice }
 
 // A notice as every member sees it.
@@ -30,9 +31,19 @@ pub fn shown(db: State, user: User, notice: WantedNotice) -> ShownNotice {
   }
 }
 
-// Gives the newest first.
-export query board(user: User, db: State) -> List<ShownNotice> {
-  access.wanted_notices(db, user).map(notice => shown(db, user, notice))
+// The page pairs these up for the notices that it draws, since there can be 500 offers for each.
+pub data Board {
+  notices: List<ShownNotice>,  // newest first
+  own_offers: List<Listing>,   // those that aren't withdrawn and have plants left
+}
+
+export query board(user: User, db: State) -> Board {
+  Board {
+    notices: access.wanted_notices(db, user).map(notice => shown(db, user, notice)),
+    own_offers: access.own_offers(db, user)
+      .filter(((_, offer)) => offer.is_available())
+      .map(((id, offer)) => offers.listing(db, id, offer)),
+  }
 }
 
 // Refuses a month that isn't bare.

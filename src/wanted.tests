@@ -12,7 +12,8 @@ with scenarios
 
 // Each notice on the board, such as "ann: Nov–Jan".
 pub fn board_of(viewer: TestClient) -> List<Text> {
-  viewer.send(Server.wanted.board()).map(it => "{it.poster}: {months.describe(it.want.months)}")
+  viewer.send(Server.wanted.board()).notices
+    .map(it => "{it.poster}: {months.describe(it.want.months)}")
 }
 
 test "members see every notice, newest first, and a change keeps its place" {
@@ -26,7 +27,7 @@ test "members see every notice, newest first, and a change keeps its place" {
     }))
 
     expect board_of(bo) == ["bo: Oct", "ann: Dec–Jan"]
-    expect bo.send(Server.wanted.board())[1] == ShownNotice {
+    expect bo.send(Server.wanted.board()).notices[1] == ShownNotice {
       id,
       poster: "ann",
       want: Want { light: :part_shade, soil: :clay, months: [:january, :december] },

@@ -1,12 +1,17 @@
-import test_tabs { BrowserTab, css }
+import calls { Seen }
+import test_tabs { BrowserTab, css, open_tab }
 import server/scenarios
 import ../share/months { Month }
-import ./account { joined }
+import ../share/garden { Bed, Plant }
+import ../share/wants { Wish }
+import ./account { joined, signed_in }
+import ./offers
 import ./beds
 import ./main { play }
 import ./requests
 import ./samples {
-  asking, autumn_aster, back_door, christmas_rose, mahonia, offered, posted, winter_heath,
+  asking, autumn_aster, back_door, christmas_rose, lenten_rose, mahonia, midwinter, snowdrop,
+  offered, posted, winter_heath,
 }
 import ./wanted { board_of }
 
@@ -113,5 +118,89 @@ test "a bed's form warns of what saving would do to its notice" {
     tab.click("Edit bed")
     tab.click("Sand")
     expect not tab.has_text(css("dialog"), "wanted notice")
+  })
+}
+
+test "the board shows a notice, and a plant that it suggests fills in an offer" {
+  play(() => {
+    (ann, bo) = (joined("ann"), joined("bo"))
+    tab = bo.open_tab("/")
+    tab.click("Wanted")
+    expect tab.is_visible("Nothing is wanted just now")
+
+    _ = posted(ann, Wish { ..midwinter, note: "Can collect on Sundays" })
+    tab.reload()
+    expect tab.texts(css(".notice hgroup > *")) == ["ann", "Part shade · Clay"]
+    expect tab.texts(css(".notice .bright")) == ["Jan", "Nov", "Dec"]
+    expect tab.attribute(css(".month-bar"), "aria-label") == "Wanted for Nov–Jan"
+    expect tab.is_visible("Can collect on Sundays") and not tab.screen().contains("Back door")
+    expect tab.count(css(".gap")) == 0 and tab.count(css(".notice button")) == 0
+    expect tab.texts(css(".from-guide a")) == ["Mahonia", "Christmas rose", "Winter jasmine"]
+
+    // What was typed in an earlier form doesn't come back over the choice.
+    tab.click("Offer Winter jasmine")
+    tab.type("Plant", "Jasminum")
+    for label in ["May", "Wanted", "Offer Mahonia"] { tab.click(label) }
+    expect tab.value("Plant") == "Mahonia" and ticked(tab) == "Nov–Feb"
+    tab.click("Offer it")
+    expect ann.send(Server.offers.available()).map(it => it.plant)
+      == [Plant { ..mahonia, color: :yellow, shape: :spike }]
+
+    tab.click("Offer a plant")
+    expect tab.value("Plant") == "" and ticked(tab) == ""
+  })
+}
+
+test "a notice may suggest nothing, and a visitor is refused the board" {
+  play(() => {
+    ann = joined("ann")
+    _ = posted(ann, Wish { months: [:october] }, Bed { ..back_door, light: :shade })
+    tab = ann.open_tab("/wanted")
+    expect tab.count(css(".notice")) == 1 and tab.count(css(".from-guide")) == 0
+
+    visitor = open_tab("/wanted", browser: "another")
+    expect visitor.is_visible("Sign in") and visitor.count(css(".notice")) == 0
+  })
+}
+
+test "a notice shows each viewer which of their own offers match, and for how many months" {
+  play(() => {
+    (ann, bo, gil) = (joined("ann"), joined("bo"), joined("gil"))
+    _ = posted(ann)
+    for plant in [lenten_rose, winter_heath, snowdrop, mahonia] { _ = offered(bo, plant) }
+    _ = offered(ann, mahonia)
+    gil.send(Server.offers.withdraw(offered(gil, mahonia), Seen.of(mahonia)))
+    roses = offered(gil, christmas_rose)
+    gil.send(
+      Server.requests.accept(
+        bo.send(asking(bo.send(Server.beds.add(back_door)), roses, christmas_rose)),
+        1,
+      )
+    )
+
+    expect bo.open_tab("/wanted").texts(css(".own-matches li"))
+      == ["Your Mahonia matches for 3 months", "Your Snowdrop matches for 1 month"]
+    for viewer in [ann, gil] {
+      tab = viewer.open_tab("/wanted")
+      expect tab.count(css(".notice")) == 1 and tab.count(css(".own-matches li")) == 0
+    }
+  })
+}
+
+test "the board has the newest first, 50 at a time, and staff can take one down" {
+  play(() => {
+    for (name, count) in [("ann", 20), ("bo", 20), ("gil", 11)] {
+      poster = joined(name)
+      for _ in 0..count { _ = posted(poster) }
+    }
+
+    _ = posted(joined("cy"))
+    tab = signed_in("admin").open_tab("/wanted")
+    expect tab.texts(css(".notice h2"))[..2] == ["cy", "gil"] and tab.count(css(".notice")) == 50
+    tab.click("Show more")
+    expect tab.count(css(".notice")) == 52 and not tab.is_visible("Show more")
+
+    for label in ["Take down cy's notice for Nov–Jan", "Take it down"] { tab.click(label) }
+    expect tab.count(css(".notice")) == 51 and tab.texts(css(".notice h2"))[0] == "gil"
   })
 }

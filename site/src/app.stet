@@ -13,6 +13,7 @@ import ./plants_screen
 import ./requests_screen
 import ./reset_screens
 import ./thread_screen
+import ./wanted_screen
 import ./welcome { Welcome }
 
 const config = site.Config {}

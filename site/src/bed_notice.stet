@@ -82,9 +82,7 @@ view NoticeDialog(found: BedWithOffers, on.close) {
             checked={edit @draft.months}
           >
             {month.short}
-            <small>
-              if found.own.bare.has(month) { "bare" } else { "in flower" }
-            </small>
+            if found.own.bare.has(month) { <small>"bare"</small> }
           </Choice>
         }
       </Choices>

@@ -16,13 +16,17 @@ nav a { position: relative }
   text-align: center;
 }
 
-/* As the window narrows, the bar drops the member's name, and then the app's. */
-@media (width < 74rem) {
+/* As the window narrows, the bar drops the member's name, then the app's, and then the links' icons. */
+@media (width < 78rem) {
   .member-name { display: none }
 }
 
-@media (48rem < width < 64rem) {
+@media (48rem < width < 70rem) {
   .brand span { display: none }
+}
+
+@media (48rem < width < 58rem) {
+  nav :global(svg) { display: none }
 }
 
 /* On a phone, the links are along the bottom, and a count sits on its icon. */

@@ -40,6 +40,7 @@ pub view Shell(children: view()) in Layout {
       <nav>
         <NavLink href="/" section="beds"><Icon name={icons.fence}/>"My beds"</NavLink>
         <NavLink href="/plants" section="plants"><Icon name={icons.flower}/>"All plants"</NavLink>
+        <NavLink href="/wanted" section="wanted"><Icon name={icons.megaphone}/>"Wanted"</NavLink>
         <NavLink href="/offers" section="offers" count={@to_do.as_giver}>
           <Icon name={icons.sprout}/>"My offers"
         </NavLink>

@@ -4,15 +4,19 @@ import router
 import ../../src/offers { Details }
 import ./layout { Field, Shell }
 import ./plant_fields { PlantFields }
+import ./plant_guide
 
-view NewOfferScreen() at "/offers/new" in Shell {
-  var draft = Draft<Details>.blank()
+// `plant` names one from the guide to start with.
+view NewOfferScreen(plant: Text = "") at "/offers/new" in Shell {
+  var draft = Draft<Details>.blank().preset((edit details) => {
+    if plant_guide.named(plant) is some(known) { details.plant.set(known) }
+  })
 
   <title>"Offer a plant"</title>
   <form
     class="card long-form"
     edits={edit @draft}
-    key={1}
+    key={plant}
     on.submit={
       _ = await Server.offers.add(form)
       form.reset()

@@ -3,9 +3,20 @@
 import text_search
 import ../../share/garden { Color, Light, Plant, Shape, Soil }
 import ../../share/months { Month }
+import ../../share/wants { Want, months_met }
 
 pub fn search(typed: Str) -> List<Plant> {
   guide.filter(plant => text_search.contains(plant.name, typed.trim()))
+}
+
+pub fn named(name: Str) -> Plant? { guide.first_where(plant => plant.name == name) }
+
+// The three that flower in most of the wanted months.
+pub fn best_for(want: Want) -> List<Plant> {
+  var fitting = guide.filter(plant => not months_met(plant, want).is_empty())
+  fitting.sort_by(plant => (-months_met(plant, want).size, plant.name.lower_ascii()))
+  fitting.truncate(3)
+  fitting
 }
 
 const any_soil: List<Soil> = [:clay, :loam, :sand, :chalk]
