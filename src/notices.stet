@@ -82,7 +82,7 @@ fn queue(edit db: State, edit tx: Tx, notice: Notice) -> Bool {
 }
 
 // Returns none for someone who isn't to be mailed.
-fn address_of(db: State, accounts: Members, user_id: Str) -> Text? {
+pub fn address_of(db: State, accounts: Members, user_id: Str) -> Text? {
   claim if db.wants_mail.row(user_id) == false { result is none }
 
   member = try accounts.get(user_id)
@@ -109,20 +109,25 @@ fn send(job: jobs.Job<Notice>) -> Bool {
 
   notice = job.value
   email = address_of(database.state(), database.members(), notice.reader_id) else return false
+  subject = subject_of(database.state(), notice) else return false
+  link: Href = "{mail_settings.site_url()}/threads/{notice.request_id}"
+  deliver(email, subject, link, "to see more, or to reply", job.idempotency_key)
+  true
+}
 
+// `purpose` says what the link is for. Call this in a job's handler.
+pub fn deliver(email: Str, subject: Str, link: Href, purpose: Str, idempotency_key: Str) {
   address =
     smtp.Address.parse_international(email) else fail jobs.give_up(error.other("bad address"))
   mailer = mail_settings.mailer()
-  link: Href = "{mail_settings.site_url()}/threads/{notice.request_id}"
   message = smtp.Mail {
     sender: smtp.Mailbox { name: "Fill the Bare Months", address: mailer.sender },
     to: [smtp.Mailbox { name: "", address }],
-    subject: subject_of(database.state(), notice) else return false,
-    text: "{link}\n\nOpen that link to see more, or to reply. You can stop these emails in your account.\n",
+    subject,
+    text: "{link}\n\nOpen that link {purpose}. You can stop these emails in your account.\n",
   }
 
-  jobs.require_sent(mail.try_send_smtp(mailer.relay, job.idempotency_key, message))
-  true
+  jobs.require_sent(mail.try_send_smtp(mailer.relay, idempotency_key, message))
 }
 
 fn subject_of(db: State, notice: Notice) -> Text? {

@@ -16,7 +16,7 @@ import ./requests
 with scenarios
 
 // Gives the mail time to arrive, and returns its subjects.
-fn subjects(since: Checkpoint, name: Str) -> List<Text> {
+pub fn subjects(since: Checkpoint, name: Str) -> List<Text> {
   wait(20s)
   since.outgoing_calls("MAIL {name}@example.com")
     .map(call => Text(last_as_reply([call]).header("subject")))
@@ -70,7 +70,8 @@ test "mail outlasts an outage and a restart, and a plant's name can't add a reci
 test "a member can turn the mail off" with test_tabs {
   play(() => {
     (ann, gil, since) = (joined("ann"), joined("gil"), checkpoint())
-    gil.open_tab("/account").click("Email me when there's news of a request")
+    gil.open_tab("/account")
+      .click("Email me when there's news of a request, or a plant for my wanted notice")
     gil.send(Server.requests.accept(requested(ann, offered(gil, aster), aster), 1))
     expect subjects(since, "ann").size == 1 and subjects(since, "gil").is_empty()
   })

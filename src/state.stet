@@ -9,6 +9,7 @@ import ../share/garden { Bed, Message, Note, Plant, Quantity }
 import ../share/status { Status }
 import ../share/wants { Want, WantedNote }
 import ./history
+import ./matches
 import ./names
 import ./roles { Role }
 import ./rules
@@ -146,6 +147,12 @@ pub type State {
 
   // By whose doing it was, who it went to and the day in UTC, how much mail has been queued.
   pub mail_counts: store.Table<(Text, Text, time.Date), Int> = store.Table(),
+
+  // The same for mail about wanted notices, which has a limit of its own.
+  pub match_counts: store.Table<(Text, Text, time.Date), Int> = store.Table(),
+
+  // By user id and offer id, each offer that they've been mailed about for a wanted notice.
+  pub matches_mailed: store.Table<(Text, Text), ()> = store.Table(),
 }
 
 pub State is store.Tables
@@ -170,6 +177,7 @@ pub State is saved_state.Stored {
 
   fn add_to_change(before: State, edit after: State, edit tx: saved_state.Tx) {
     history.record_moves(before, edit after, edit tx)
+    matches.tell_posters(before, edit after, edit tx)
   }
 
   // This runs after every change, whichever mutation, job or sign-up made it. If a rule is broken,

@@ -20,7 +20,7 @@ view AccountScreen() at "/account" in Shell {
       checked={@wants_mail}
       on.change={await Server.notices.set_wanted(checked)}
     />
-    "Email me when there's news of a request"
+    "Email me when there's news of a request, or a plant for my wanted notice"
   </label>
   <form
     class="card short-form"
