@@ -21,15 +21,53 @@ data Arrival {
   at: Moment,
   was: Plant?,
   plant: Plant,
+  older_than: Text? = none,  // the id of the last notice that it was tried against
 }
+
+Arrival is Json { is_saved = true }
 
 // This runs after every change, so no mutation can forget to tell of a match.
 pub fn tell_posters(before: State, edit after: State, edit tx: Tx) {
-  for arrival in arrivals(before, after, tx) {
-    for notice in after.wanted.all().values() {
-      if starts_to_match(arrival, notice) { queue(edit after, edit tx, arrival, notice.poster_id) }
+  for arrival in arrivals(before, after, tx) { match_notices(edit after, edit tx, arrival) }
+}
+
+// Any number of members may have notices up, and the store limits the size of a change.
+const max_matched_at_once = 1_000
+
+// If there are too many notices for one change, this leaves the rest to a job. It goes from the
+// newest back, so it never reaches one that was posted after the offer arrived.
+fn match_notices(edit db: State, edit tx: Tx, arrival: Arrival) {
+  batch = db.wanted
+    .all_by(it => it.id)
+    .before(arrival.older_than)
+    .reversed()
+    .limit(max_matched_at_once + 1)
+    .values()
+  for at, notice in batch {
+    if at == max_matched_at_once {
+      rest = Arrival { ..arrival, older_than: batch[at - 1].id }
+      return Arrivals {}.add(edit tx, arrival.author_id, rest)
     }
+
+    if starts_to_match(arrival, notice) { queue(edit db, edit tx, arrival, notice.poster_id) }
   }
+}
+
+data Arrivals {}
+
+Arrivals is jobs.Queue {
+  name = "arrivals"
+  Value = Arrival
+}
+
+// Runs those jobs until the server stops. They call no other service, and only save.
+pub fn match_queued() {
+  Arrivals {}.run(
+    database,
+    :exact,
+    _ => (),
+    (edit db, edit tx, arrival, _) => { match_notices(edit db, edit tx, arrival) },
+  )
 }
 
 fn arrivals(before: State, after: State, tx: Tx) -> List<Arrival> {

@@ -204,3 +204,32 @@ test "offers that arrive together keep to the limit" {
     })
   })
 }
+
+test "with too many notices for one change, each poster is still mailed once, even after a crash" {
+  set_time_limit(5m)
+  play(() => {
+    (ann, bo, cy, gil) = (joined("ann"), joined("bo"), joined("cy"), joined("gil"))
+
+    // From the newest back, Gil's are the 1st and the 1,002nd, Cy's is the 1,000th, and Ann's is
+    // next.
+    _ = (posted(gil), posted(ann), posted(cy))
+    for member in 0..50 {
+      poster = joined("member{member}")
+      for _ in 0..(if member == 0 { 18 } else { 20 }) {
+        _ = posted(poster, Wish { months: [:october] })
+      }
+    }
+
+    _ = posted(gil)
+    set_peer("smtp", :down, optional: true)
+    for _ in 0..6 { _ = offered(bo, mahonia) }
+    kill()
+    set_peer("smtp", :ok)
+    since = checkpoint()
+    start([])
+    for name in ["ann", "cy", "gil"] { expect subjects(since, name) == List.filled(5, bos_mahonia) }
+    _ = offered(ann, snowdrop)
+    expect subjects(since, "gil")[5..] == ["ann is offering Snowdrop for your wanted notice"]
+    expect since.outgoing_calls("MAIL").size == 17
+  })
+}
