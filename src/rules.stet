@@ -4,10 +4,13 @@ import server/members { Members }
 import server/private_rows
 import ../share/credit
 import ../share/garden { Plant }
+import ../share/months { Month }
 import ../share/status { Status }
 import ./names
 import ./roles { Role }
-import ./state { max_closed_at_once, max_standing_offers, Offer, Request, State }
+import ./state {
+  max_closed_at_once, max_standing_offers, max_wanted_notices, Offer, Request, State, WantedNotice,
+}
 
 pub inline fn only_own_name(before: State, after: State, user_id: Str, role: Int) -> Bool {
   role >= Role.staff.rank() or after.names.all_changes(before.names, (id, _, _) => id == user_id)
@@ -197,4 +200,104 @@ pub inline fn requests_name_giver(before: State, after: State) -> Bool {
     request => (request.offer_id, request.giver_id),
     ((offer_id, giver_id)) => after.offers.get(offer_id)?.giver_id == giver_id,
   )
+}
+
+// ## Wanted notices
+
+// A notice can stop being true by a change to itself, to its bed or to a request for that bed. A
+// plant that's been asked for can't change.
+pub inline fn notices_are_true(before: State, after: State) -> Bool {
+  after.wanted.all_changes(before.wanted, (bed_id, old_notice, new_notice) => {
+    notice = new_notice else return true
+    (fits_bed(after, bed_id, notice) or is_cut_from(notice, old_notice))
+      and notice.want.months.all(month => {
+        old_notice?.want.months.has(month) == true or not is_planted(after, bed_id, notice, month)
+      })
+  })
+    and after.beds.all_changes(before.beds, (bed_id, _, _) => {
+      fits_bed(after, bed_id, after.wanted.get(bed_id) else return true)
+    })
+    and after.requests.all_changes(before.requests, (_, old_request, new_request) => {
+      request = new_request else return true
+      if not request.status.is_on_strip() or old_request?.status.is_on_strip() == true {
+        return true
+      }
+
+      notice = after.wanted.get(request.bed_id) else return true
+      notice.want.months.all(month => not fills(after, request, month))
+    })
+}
+
+// The bed is its poster's, has its light and soil, and blooms in none of its months.
+fn fits_bed(db: State, bed_id: Str, notice: WantedNotice) -> Bool {
+  stored = db.beds.get(bed_id) else return false
+  bed = (stored.read(private_rows.read_as(notice.poster_id)) else return false).description
+  (bed.light, bed.soil) == (notice.want.light, notice.want.soil)
+    and notice.want.months.all(month => not bed.blooming.has(month))
+}
+
+fn is_planted(db: State, bed_id: Str, notice: WantedNotice, month: Month) -> Bool {
+  db.requests
+    .all_with_key(it => it.bed, bed_id)
+    .to_list()
+    .any(((_, request)) => request.asker_id == notice.poster_id and fills(db, request, month))
+}
+
+fn fills(db: State, request: Request, month: Month) -> Bool {
+  request.status.is_on_strip() and db.offers.get(request.offer_id)?.plant.months.has(month) == true
+}
+
+// It's the same notice, though it may have lost months.
+fn is_cut_from(notice: WantedNotice, old_notice: WantedNotice?) -> Bool {
+  was = old_notice else return false
+  (notice.id, notice.poster_id, notice.note, notice.want.light, notice.want.soil)
+      == (was.id, was.poster_id, was.note, was.want.light, was.want.soil)
+    and notice.want.months.all(month => was.want.months.has(month))
+}
+
+// Staff may remove it. Otherwise, all that anyone else does to a notice is to fill its months.
+pub inline fn only_own_notices(before: State, after: State, user_id: Str, role: Int) -> Bool {
+  after.wanted.all_changes(before.wanted, (bed_id, old_notice, new_notice) => {
+    was = old_notice else return new_notice?.poster_id == user_id
+    if new_notice is some(notice) {
+      if was.poster_id == user_id {
+        return (notice.id, notice.poster_id) == (was.id, was.poster_id)
+      }
+
+      if not is_cut_from(notice, old_notice) { return false }
+    } else if was.poster_id == user_id or role >= Role.staff.rank() {
+      return true
+    }
+
+    was.want.months.all(month => {
+      new_notice?.want.months.has(month) == true or is_just_filled(before, after, bed_id, month)
+    })
+  })
+}
+
+// This change accepts a plant for the bed that flowers in that month.
+inline fn is_just_filled(before: State, after: State, bed_id: Str, month: Month) -> Bool {
+  not after.requests.all_changes(before.requests, (_, _, new_request) => {
+    request = new_request else return true
+    not (request.bed_id == bed_id and request.status == :accepted and fills(after, request, month))
+  })
+}
+
+pub inline fn notices_are_limited(before: State, after: State) -> Bool {
+  after.wanted.all_new_values(
+    before.wanted,
+    notice => notice.poster_id,
+    poster_id => after.wanted.count_by(it => it.poster, poster_id) <= max_wanted_notices,
+  )
+}
+
+pub fn posters_are_members(before: State, after: State) -> Bool {
+  after.wanted.all_new_values(
+    before.wanted,
+    notice => notice.poster_id,
+    id => not after.disabled.has(id),
+  )
+    and after.disabled.all_changes(before.disabled, (id, _, now) => {
+      now is none or after.wanted.count_by(it => it.poster, id) == 0
+    })
 }

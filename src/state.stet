@@ -278,6 +278,24 @@ pub State is saved_state.Stored {
       "a history has only its two people's messages, and the moves that both may know of",
       rules.history_is_private(before, after, user_id),
     )
+
+    own_notices = tx.keeps_rule(
+      "only its poster changes a notice, though staff may take it down",
+      rules.only_own_notices(before, after, user_id, tx.role),
+    )
+    proved require own_notices
+
+    true_notices = tx.keeps_rule(
+      "a notice has its bed's light and soil, and only its bare months",
+      rules.notices_are_true(before, after),
+    )
+    proved require true_notices
+
+    few_notices =
+      tx.keeps_rule("nobody has too many notices up", rules.notices_are_limited(before, after))
+    proved require few_notices
+
+    tx.guard_rule("a disabled member has no notice up", rules.posters_are_members(before, after))
   }
 
   // A release also tests these on the rows that it starts with.

@@ -1,5 +1,6 @@
 // These tests break each rule on purpose. The mutations never do, so nothing else would notice if
 // a rule were weakened or removed.
+import ../share/months { Month }
 import ./samples { aster, border }
 
 const asters = Offer { giver_id: "gil", plant: aster, note: "", quantity: 3 }
@@ -336,4 +337,119 @@ test "nobody brings back an offer that was withdrawn" {
   })
 
   expect restoring == "only its giver changes an offer, though staff may withdraw it"
+}
+
+// Gil's asters would fill October, and not November.
+fn notice_for(months: [Month]) -> WantedNotice {
+  WantedNotice {
+    id: "1",
+    poster_id: "ann",
+    want: Want { light: :sun, soil: :clay, months },
+    note: "",
+  }
+}
+
+fn sample_wanting(months: [Month]) -> State {
+  var sample = sample_state()
+  sample.wanted.insert("border", notice_for(months))
+  sample
+}
+
+const own_notices_rule = "only its poster changes a notice, though staff may take it down"
+const true_notices_rule = "a notice has its bed's light and soil, and only its bare months"
+
+test "only its poster posts or changes a notice, and only they or staff take it down" {
+  (before, admin) = (sample_wanting([:october, :november]), Role.admin.rank())
+  notice = notice_for([:october, :november])
+  changed = each(
+    WantedNotice { ..notice, note: "Please" },
+    notice_for([:october]),
+    notice_for([:october, :november, :december]),
+  )
+
+  expect broken_rule_from(before, "ann", db => db.wanted.put("border", changed)) is none
+  expect broken_rule_from(before, "bo", admin, db => db.wanted.put("border", changed))
+    == own_notices_rule
+  expect broken_rule("bo", admin, db => db.wanted.put("border", notice)) == own_notices_rule
+  for moved in [WantedNotice { ..notice, id: "2" }, WantedNotice { ..notice, poster_id: "bo" }] {
+    expect broken_rule_from(before, "ann", db => db.wanted.put("border", moved)) == own_notices_rule
+  }
+
+  expect broken_rule_from(before, "ann", db => db.wanted.remove("border")) is none
+  expect broken_rule_from(before, "bo", Role.staff.rank(), db => db.wanted.remove("border")) is none
+  expect broken_rule_from(before, "bo", db => db.wanted.remove("border")) == own_notices_rule
+}
+
+// Gil accepts, and leaves the notice as `after` has it.
+fn broken_by_accepting(months: [Month], after: WantedNotice?) -> Text? {
+  broken_rule_from(sample_wanting(months), "gil", db => {
+    force_accept(edit db, promised: 2)
+    if after is some(notice) { db.wanted.put("border", notice) } else { db.wanted.remove("border") }
+  })
+}
+
+test "accepting takes just the plant's months off a notice" {
+  expect broken_by_accepting([:october, :november], notice_for([:november])) is none
+  expect broken_by_accepting([:october], none) is none
+  expect broken_by_accepting([:october], notice_for([:october])) == true_notices_rule
+  overreach = each(
+    none,
+    some(notice_for([:november, :december])),
+    some(WantedNotice { ..notice_for([:november]), note: "Sorted" }),
+  )
+
+  expect broken_by_accepting([:october, :november], overreach) == own_notices_rule
+}
+
+test "a notice is only saved for its poster's bed, with its light and soil and its bare months" {
+  notice = notice_for([:november])
+  before = sample_with(each(:accepted, :collected))
+  expect broken_rule_from(before, "ann", db => db.wanted.put("border", notice)) is none
+  untrue = each(
+    notice_for([:november, :may]),
+    notice_for([:november, :october]),
+    WantedNotice { ..notice, want: Want { ..notice.want, light: :shade } },
+    WantedNotice { ..notice, want: Want { ..notice.want, soil: :sand } },
+    WantedNotice { ..notice, poster_id: "bo" },
+  )
+
+  expect broken_rule_from(before, untrue.poster_id, db => db.wanted.put("border", untrue))
+    == true_notices_rule
+  expect broken_rule("ann", db => db.wanted.put("nowhere", notice)) == true_notices_rule
+}
+
+test "a bed can't change or go and leave its notice untrue" {
+  before = sample_wanting([:november])
+  description = each(
+    Bed { ..border, light: :shade },
+    Bed { ..border, soil: :sand },
+    Bed { ..border, blooming: [:november] },
+  )
+  expect broken_rule_from(before, "ann", db => db.beds.put("border", Private("ann", SavedBed {
+    description,
+  }))) == true_notices_rule
+
+  expect broken_rule_from(before, "ann", db => db.beds.remove("border")) == true_notices_rule
+}
+
+test "nobody has too many notices up" {
+  (count, expected) = each((20, none), (21, some("nobody has too many notices up")))
+  broken = broken_rule("ann", db => {
+    for i in 0..count {
+      db.beds.insert("{i}", bed_of("ann"))
+      db.wanted.insert("{i}", WantedNotice { ..notice_for([:november]), id: "{i}" })
+    }
+  })
+
+  expect broken == expected
+}
+
+test "a disabled member has no notice up" {
+  rule = "a disabled member has no notice up"
+  expect broken_rule_from(sample_wanting([:november]), "bo", db => db.disabled.insert("ann", ()))
+    == rule
+  var before = sample_state()
+  before.disabled.insert("ann", ())
+  expect broken_rule_from(before, "ann", db => db.wanted.put("border", notice_for([:november])))
+    == rule
 }
