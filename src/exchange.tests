@@ -1,18 +1,24 @@
 // Plays generated steps against the server, and compares it with model.tests after each one.
 import calls { Edit, ExportCall, Seen }
 import sim
-import server/scenarios { Reply, TestClient, kill, start }
+import server/scenarios {
+  Checkpoint, Reply, TestClient, checkpoint, kill, last_as_reply, move_clock, start, wait,
+}
 import ../share/garden { Bed, Plant }
+import ../share/months { Month }
 import ../share/status { Side }
+import ../share/wants { Want, Wish }
 import ./account { joined, signed_in }
 import ./beds
 import ./main { play }
-import ./model { Club, ModelBed, ModelOffer, positions }
+import ./model { Club, ModelBed, positions }
+import ./notices
 import ./offers { Details }
 import ./people { id_of }
 import ./request_lists
 import ./requests
 import ./samples { asking, aster, border, cyclamen, daylily, hellebore, moving, offered, primrose }
+import ./wanted
 
 const descriptions: List<Bed> = [
   border,
@@ -40,6 +46,7 @@ data Game {
   bed_ids: List<Text> = [],
   offer_ids: List<Text> = [],
   request_ids: List<Text> = [],
+  notice_ids: List<Text> = [],
 }
 
 // Sends a call, which has to work just if the model allowed it.
@@ -56,7 +63,7 @@ fn Game.add_bed(edit self, owner: Int, bed: Bed) {
 
 fn Game.add_offer(edit self, giver: Int, plant: Plant, quantity: Quantity) {
   @offer_ids.push(offered(@members[giver], plant, quantity))
-  @club.offers.push(ModelOffer { giver, plant, quantity })
+  @club.add_offer(giver, plant, quantity)
 }
 
 fn Game.ask(edit self, member: Int, bed: Int, offer: Int, wanted: Quantity) {
@@ -188,6 +195,7 @@ fn Game.compare_bed(self, bed: Int) {
     == positions(@request_ids.size)
       .filter(at => @club.requests[at].bed == bed and @club.is_told_of_leaver(@club.asker(at), at))
       .map(at => @request_ids[at])
+  expect screen.notice?.id == @club.notice_of(bed).map(at => @notice_ids[at])
   expect screen.ranked.map(row => (row.offer.id, row.fills))
     == @club.ranking(bed).map(offer => (@offer_ids[offer], @club.fills(bed, offer)))
   expect screen.unsuited.map(it => it.id)
@@ -247,6 +255,135 @@ test "the strips, the rankings, the offers and the requests follow a plain model
         game.take(next)
         for member in game.club.present() { game.compare_lists(member) }
       }
+    }
+  })
+}
+
+// ## Wanted notices
+
+// Its months are usually bare, and one may come twice.
+fn Game.wish_for(self, bed: Int) -> Wish {
+  months = List.filled_by(
+    1 + Sim.below(4),
+    _ => Month.all[pick(12, at => @club.bare(bed).has(Month.all[at]))],
+  )
+  Wish { months, note: sim.one_of(["", "Sundays"]) }
+}
+
+fn Game.post(edit self, member: Int, bed: Int, wish: Wish) {
+  is_allowed = @club.post(member, bed, wish.months, wish.note)
+  reply = @send(member, Server.wanted.post(@bed_ids[bed], wish), is_allowed)
+  if is_allowed { @notice_ids.push(reply.text_at("")) }
+}
+
+type NoticeStep = post | change | take_down | staff_take_down | many_offers | switch_mail | next_day
+
+fn Game.take_notice_step(edit self, step: NoticeStep) {
+  at = pick(@notice_ids.size, notice => @club.notices[notice].is_up)
+  (notice, poster) = (copy @club.notices[at], @usually(@club.poster(at)))
+  taking_down = Server.wanted.take_down(@notice_ids[at], Seen.of(notice.note))
+  anyone = sim.one_of(@club.present())
+  match step {
+    :post => {
+      bed = pick(@bed_ids.size, it => @club.notice_of(it) is none and not @club.beds[it].is_deleted)
+      @post(@usually(@club.beds[bed].owner), bed, @wish_for(bed))
+    }
+    :change => {
+      wish = @wish_for(notice.bed)
+      is_allowed = @club.change_notice(poster, at, wish.months, wish.note)
+      _ = @send(poster, Server.wanted.change(@notice_ids[at], wish), is_allowed)
+    }
+    :take_down => {
+      is_allowed = @club.take_down(poster, at)
+      _ = @send(poster, taking_down, is_allowed)
+    }
+    :staff_take_down => {
+      is_allowed = @club.take_down(none, at)
+      expect @admin.post_call(taking_down).status() == if is_allowed { 200 } else { 404 }
+    }
+    :many_offers => for _ in 0..4 { @add_offer(anyone, sim.one_of([aster, hellebore]), 1) }
+    :switch_mail => {
+      was_off = @club.mail_is_off.has(anyone)
+      @members[anyone].send(Server.notices.set_wanted(was_off))
+      @club.mail_is_off.retain(it => it != anyone)
+      if not was_off { @club.mail_is_off.push(anyone) }
+    }
+    :next_day => {
+      move_clock(24h)
+      @club.day += 1
+    }
+  }
+}
+
+fn Game.compare_board(self, member: Int) {
+  board = @members[member].send(Server.wanted.board())
+  expect board.notices.map(it => (it.id, it.poster, it.want, it.note, it.may_take_down))
+    == @club.board().map(at => {
+      (notice, poster) = (@club.notices[at], @club.poster(at))
+      bed = @club.beds[notice.bed].bed
+      want = Want {
+        light: bed.light,
+        soil: bed.soil,
+        months: Month.all.filter(it => notice.months.has(it)),
+      }
+
+      (@notice_ids[at], names[poster], want, notice.note, poster == member)
+    })
+
+  expect board.own_offers.map(it => it.id)
+    == positions(@offer_ids.size)
+      .filter(
+        at => @club.offers[at].giver == member
+          and not @club.offers[at].is_withdrawn
+          and @club.left(at) > 0
+      )
+      .map(at => @offer_ids[at])
+}
+
+// This waits for the mail, so no restart comes while one is being sent, which could repeat it.
+fn Game.compare_mail(self, since: Checkpoint) {
+  wait(3s)
+  for member, name in names {
+    received = since.outgoing_calls("MAIL {name}@example.com")
+      .map(call => last_as_reply([call]))
+      .filter(mail => mail.contains("/plants/"))
+      .map(mail => "{mail.body.lines()[0]} {mail.header("subject")}")
+    expected = @club.mail.filter(it => it.to == member).map(it => {
+      giver = names[@club.offers[it.offer].giver]
+      "https://app.example/plants/{@offer_ids[it.offer]} {giver} is offering {it.plant_name} for your wanted notice"
+    })
+
+    expect received.sorted() == expected.sorted()
+  }
+}
+
+test "the notices and their mail follow the model, and change nothing else in it" (
+  steps: [(NoticeStep, Step); 12],
+) with scenarios {
+  set_time_limit(5m)
+  play(() => {
+    var game = Game { admin: signed_in("admin"), members: names.map(name => joined(name)) }
+    since = checkpoint()
+    for owner in [0, 0, 1, 1, 2] { game.add_bed(owner, border) }
+
+    // Each has one plant, so that it runs out and comes back.
+    for position, giver in [2, 2, 0, 1, 2, 1] { game.add_offer(giver, plants[position], 1) }
+    for bed in 0..4 {
+      owner = game.club.beds[bed].owner
+      for offer in [0, 1, 4] { game.ask(owner, bed, offer, 1) }
+      game.post(owner, bed, Wish { months: [:october, sim.one_of(game.club.bare(bed))] })
+    }
+
+    for (notice_step, step) in steps {
+      game.take_notice_step(notice_step)
+      game.compare_mail(since)
+      for next in [step, sim.one_of([Step.accept, :cancel, :change_offer])] {
+        game.take(next)
+        game.compare_mail(since)
+        for member in game.club.present() { game.compare_board(member) }
+      }
+
+      for member in game.club.present() { game.compare_lists(member) }
     }
   })
 }

@@ -17,11 +17,21 @@ pub data ModelRequest {
   given: Int = 0,
 }
 
+// `bed_was` is its bed when it was posted.
+pub data ModelNotice { bed: Int, bed_was: Bed, months: List<Month>, note: Text, is_up: Bool = true }
+
+// A mail about a wanted notice, by whose doing it was.
+pub data ModelMail { from: Int, to: Int, offer: Int, plant_name: Text, day: Int }
+
 pub data Club {
   beds: List<ModelBed> = [],
   offers: List<ModelOffer> = [],
   requests: List<ModelRequest> = [],
   disabled: List<Int> = [],
+  notices: List<ModelNotice> = [],
+  mail: List<ModelMail> = [],
+  mail_is_off: List<Int> = [],
+  day: Int = 0,
 }
 
 pub fn Club.asker(self, request: Int) -> Int { @beds[@requests[request].bed].owner }
@@ -89,6 +99,7 @@ pub fn Club.change_bed(edit self, member: Int, bed: Int, description: Bed) -> Bo
     }
   }
 
+  @tidy_notices()
   true
 }
 
@@ -96,7 +107,14 @@ pub fn Club.delete_bed(edit self, member: Int, bed: Int) -> Bool {
   is_settled = not @requests.any(it => it.bed == bed and it.status is :waiting | :accepted)
   if not (@has_bed(member, bed) and is_settled) { return false }
   @beds[bed].is_deleted = true
+  @tidy_notices()
   true
+}
+
+pub fn Club.add_offer(edit self, giver: Int, plant: Plant, quantity: Int) {
+  matched = @matches()
+  @offers.push(ModelOffer { giver, plant, quantity })
+  @mail_new_matches(giver, matched)
 }
 
 pub fn Club.change_offer(edit self, member: Int, offer: Int, plant: Plant, quantity: Int) -> Bool {
@@ -104,7 +122,9 @@ pub fn Club.change_offer(edit self, member: Int, offer: Int, plant: Plant, quant
   if member != saved.giver or saved.is_withdrawn { return false }
   if @left(offer) + quantity - saved.quantity < 0 { return false }
   if plant != saved.plant and @requests.any(it => it.offer == offer) { return false }
+  matched = @matches()
   @offers[offer] = ModelOffer { giver: member, plant, quantity }
+  @mail_new_matches(member, matched)
   true
 }
 
@@ -121,6 +141,7 @@ pub fn Club.withdraw(edit self, member: Int, offer: Int) -> Bool {
 pub fn Club.disable(edit self, member: Int) {
   for offer in 0..@offers.size { _ = @withdraw(member, offer) }
   @disabled.push(member)
+  @tidy_notices()
 }
 
 pub fn Club.ask(edit self, member: Int, bed: Int, offer: Int, wanted: Int) -> Bool {
@@ -140,6 +161,7 @@ pub fn Club.accept(edit self, member: Int, at: Int, count: Int) -> Bool {
   if not @may_accept(member, at) { return false }
   if count > min(request.wanted, @left(request.offer)) { return false }
   @requests[at] = ModelRequest { ..request, status: :accepted, given: count }
+  @tidy_notices()
   true
 }
 
@@ -153,8 +175,10 @@ pub fn Club.move(edit self, member: Int, at: Int, to: Status) -> Bool {
   }
 
   if not is_allowed or @disabled.has(member) { return false }
+  matched = @matches()
   @requests[at].status = to
   if to == :canceled { @requests[at].given = 0 }
+  @mail_new_matches(member, matched)
   true
 }
 
@@ -166,4 +190,76 @@ pub fn Club.is_told_of_leaver(self, member: Int, at: Int) -> Bool {
 pub fn Club.status_shown_to(self, member: Int, at: Int) -> Status {
   status = @requests[at].status
   if status == :lost and member != @asker(at) { :collected } else { status }
+}
+
+// ## Wanted notices
+
+pub fn Club.poster(self, notice: Int) -> Int { @beds[@notices[notice].bed].owner }
+
+pub fn Club.board(self) -> List<Int> {
+  positions(@notices.size).filter(notice => @notices[notice].is_up).reversed()
+}
+
+pub fn Club.notice_of(self, bed: Int) -> Int? {
+  @board().first_where(at => @notices[at].bed == bed)
+}
+
+pub fn Club.post(edit self, member: Int, bed: Int, months: [Month], note: Str) -> Bool {
+  if not @has_bed(member, bed) or @notice_of(bed) is not none { return false }
+  if @board().count(notice => @poster(notice) == member) == 20 { return false }
+  if months.any(month => not @bare(bed).has(month)) { return false }
+  @notices.push(ModelNotice { bed, bed_was: @beds[bed].bed, months, note })
+  true
+}
+
+pub fn Club.change_notice(edit self, member: Int, at: Int, months: [Month], note: Str) -> Bool {
+  notice = @notices[at]
+  if member != @poster(at) or not notice.is_up { return false }
+  if months.any(month => not @bare(notice.bed).has(month)) { return false }
+  @notices[at] = ModelNotice { ..notice, months, note }
+  true
+}
+
+// `member` is none for staff.
+pub fn Club.take_down(edit self, member: Int?, at: Int) -> Bool {
+  if (member else @poster(at)) != @poster(at) or not @notices[at].is_up { return false }
+  @notices[at].is_up = false
+  true
+}
+
+fn Club.tidy_notices(edit self) {
+  for at in @board() {
+    notice = copy @notices[at]
+    (now, was) = (@beds[notice.bed].bed, notice.bed_was)
+    months = notice.months.filter(month => @bare(notice.bed).has(month))
+    is_up = @has_bed(@poster(at), notice.bed)
+      and (now.light, now.soil) == (was.light, was.soil)
+      and not months.is_empty()
+    @notices[at] = ModelNotice { ..notice, months, is_up }
+  }
+}
+
+// Each offer and notice that match.
+fn Club.matches(self) -> List<(Int, Int)> {
+  var found = List<(Int, Int)>()
+  for at in @board() {
+    for offer in @ranking(@notices[at].bed) {
+      if @notices[at].months.any(month => @offers[offer].plant.months.has(month)) {
+        found.push((offer, at))
+      }
+    }
+  }
+
+  found
+}
+
+fn Club.mail_new_matches(edit self, from: Int, matched_before: [(Int, Int)]) {
+  for (offer, notice) in @matches().filter(pair => not matched_before.has(pair)) {
+    to = @poster(notice)
+    was_told = @mail.any(it => it.to == to and it.offer == offer)
+    sent_today = @mail.count(it => (it.from, it.to, it.day) == (from, to, @day))
+    if to != from and not was_told and sent_today < 5 and not @mail_is_off.has(to) {
+      @mail.push(ModelMail { from, to, offer, plant_name: @offers[offer].plant.name, day: @day })
+    }
+  }
 }
