@@ -9,7 +9,10 @@ import ../share/wants { Wish }
 import ./account { joined, signed_in }
 import ./main { play }
 import ./people { invited }
-import ./samples { asking, aster, border, hellebore, moving, offered, posted, primrose, requested }
+import ./samples {
+  asking, aster, back_door, border, hellebore, lenten_rose, mahonia, midwinter, moving, offered,
+  posted, primrose, requested,
+}
 import ./beds
 import ./requests
 import ./messages
@@ -201,6 +204,36 @@ test "a giver can't tell that a plant was lost" with scenarios {
     _ = gil.post_call(Server.requests.accept(id, 1))
     for seen in [Status.collected, :lost] {
       for to in Status.all { _ = gil.post_call(moving(id, seen, to)) }
+    }
+  })
+}
+
+test "a notice tells nobody its bed's name, or anything of a month that wasn't chosen"
+    with scenarios {
+  set_time_limit(5m)
+  is_edited_later = each(false, true)
+  two_worlds.run(play, worlds => {
+    (ann, (bo, _), admin) = (joined("ann"), invited("bo"), signed_in("admin"))
+    secret = Bed { ..back_door, name: "Secret", blooming: back_door.blooming + [Month.february] }
+    bed_id = ann.send(Server.beds.add(back_door))
+    earlier_id = if is_edited_later {
+      some(ann.send(Server.wanted.post(bed_id, midwinter)))
+    } else {
+      none
+    }
+
+    _ = worlds.secretly(
+      owner: ann,
+      outsiders: [bo, admin],
+      () => ann.post_call(Server.beds.update(bed_id, Edit.of(back_door, secret))),
+    )
+
+    id = earlier_id else ann.send(Server.wanted.post(bed_id, midwinter))
+    for plant in [lenten_rose, mahonia] { _ = offered(bo, plant) }
+    for outsider in [bo, admin] {
+      expect outsider.send(Server.wanted.board()).notices.last()?.id == id
+      _ = outsider.post_call(Server.wanted.change(id, Wish { months: [:february] }))
+      try_hard_writes(outsider, bed_id, offered(ann, aster))
     }
   })
 }
