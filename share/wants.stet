@@ -13,6 +13,14 @@ pub data Want { light: Light, soil: Soil, months: WantedMonths }
 
 // The wanted months in which a plant flowers, or none of them if it doesn't suit.
 pub fn months_met(plant: Plant, want: Want) -> List<Month> {
+  claim every month: Month {
+    result.has(month)
+      == (plant.lights.has(want.light)
+        and plant.soils.has(want.soil)
+        and want.months.has(month)
+        and plant.months.has(month))
+  }
+
   if not (plant.lights.has(want.light) and plant.soils.has(want.soil)) { return [] }
   Month.all.filter(month => want.months.has(month) and plant.months.has(month))
 }

@@ -137,6 +137,8 @@ export mutation add(user: User, edit db: State, edit tx: Tx, bed: Bed) -> Text {
 }
 
 export mutation update(user: User, edit db: State, id: Text, change: Edit<Bed>) -> Bed {
+  claim brief.only_cuts_notices(old db, db)
+
   bed = change.over(access.bed(db, user, id))
   db.beds.put(id, Private(user.id, SavedBed { description: bed }))
   cancel_unsuited_requests(edit db, user, id, bed)

@@ -1,15 +1,16 @@
-// The brief's rules, in terms of the saved rows. beds.stet and requests.stet claim that their
-// exports follow them. This is never run. It doesn't use the indexes, or the helpers that pick rows
-// by their status, so that a slip in those can't change it too.
+// The brief's rules, in terms of the saved rows. beds.stet, requests.stet and wanted.stet claim
+// that their exports follow them. This is never run. It doesn't use the indexes, or the helpers
+// that pick rows by their status, so that a slip in those can't change it too.
 import server/backend { User }
 import server/members { Members }
 import ../share/credit
 import ../share/garden { Bed, Plant }
 import ../share/months { Month }
+import ../share/wants { Wish }
 import ./access
 import ./beds { OwnBed }
 import ./ranking { Ranked }
-import ./state { Request, State }
+import ./state { Request, State, WantedNotice }
 
 pub spec fn is_for_bed(request: Request, user: User, bed_id: Str) -> Bool {
   request.bed_id == bed_id and request.asker_id == user.id
@@ -96,4 +97,26 @@ spec fn has_left(db: State, offer_id: Str, quantity: Int) -> Bool {
   db.offers.row(offer_id) is some(offer)
     and not offer.is_withdrawn
     and offer.promised + quantity <= offer.quantity
+}
+
+// The bed is the user's, and is bare in each of these months.
+pub spec fn may_want(db: State, user: User, bed_id: Str, chosen: [Month]) -> Bool {
+  db.beds.row(bed_id) is some(stored)
+    and access.own(user, stored) is some(bed)
+    and every month in chosen { is_bare(db, user, bed_id, bed.description, month) }
+}
+
+// The notice has just the months and the note that were chosen. Their order is the calendar's.
+pub spec fn is_as_wished(notice: WantedNotice, wish: Wish) -> Bool {
+  notice.note == wish.note and notice.want.months == Month.all.filter(it => wish.months.has(it))
+}
+
+// No notice goes up, and none gains a month.
+pub spec fn only_cuts_notices(before: State, after: State) -> Bool {
+  every bed_id: Text {
+    if after.wanted.row(bed_id) is some(notice) {
+      before.wanted.row(bed_id) is some(was)
+        and every month in notice.want.months { was.want.months.has(month) }
+    }
+  }
 }

@@ -117,6 +117,14 @@ const max_mails_a_day = 5
 
 // Drops the mail if it isn't to be sent.
 fn queue(edit db: State, edit tx: Tx, arrival: Arrival, reader_id: Str) {
+  spec counted = (arrival.author_id, Text(reader_id), time.date(arrival.at))
+  spec sent_today = (old db).match_counts.row(counted) else 0
+  claim before jobs.Queue.add(_, _, _, _) {
+    reader_id != arrival.author_id
+      and sent_today < 5
+      and (old db).matches_mailed.row((reader_id, arrival.offer_id)) is none
+  }
+
   if reader_id == arrival.author_id or db.matches_mailed.has((reader_id, arrival.offer_id)) {
     return
   }

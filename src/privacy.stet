@@ -12,6 +12,7 @@ import ./offers
 import ./request_lists
 import ./requests
 import ./state { Request, SavedBed, State }
+import ./wanted
 
 // The calls that are covered, with their arguments. access.tests tries the rest in two worlds.
 pub type RequestCall = thread(Text) | accept(Text, Quantity) | move(Text, Seen<Status>, Status)
@@ -62,6 +63,18 @@ pub fn loss_is_hidden(
   // allow(lost-edit): This copy is only compared.
   other.requests.put(request_id, Request { ..request, status: :lost })
   agree_on_request(db, other, user, tx, call)
+}
+
+// Given its notices, the board doesn't depend on any bed or on what has been planted in one.
+pub fn board_hides_beds(db: State, user: User, another: State) -> ProofOnly<Bool> fails nothing {
+  claim result
+
+  var other = copy db
+
+  // allow(lost-edit): This copy is only compared.
+  other.beds = copy another.beds
+  other.requests = copy another.requests
+  agree(db, other, it => wanted.board(user, it))
 }
 
 fn agree_on_request(

@@ -81,6 +81,9 @@ export mutation move(user: User, edit db: State, id: Text, seen: Seen<Status>, t
   // The access test notes that it never got these to work. Nobody can.
   claim if succeeds { to is not :waiting | :accepted | :closed }
 
+  // A month that's bare again doesn't return to a notice.
+  claim identical(db.wanted, old db.wanted)
+
   request = access.request(db, user, id)
   seen.check_unchanged(request.status, "That request is now {request.status.name}.")
   access.permit_move(user, request, to)

@@ -209,13 +209,13 @@ pub inline fn requests_name_giver(before: State, after: State) -> Bool {
 pub inline fn notices_are_true(before: State, after: State) -> Bool {
   after.wanted.all_changes(before.wanted, (bed_id, old_notice, new_notice) => {
     notice = new_notice else return true
-    (fits_bed(after, bed_id, notice) or is_cut_from(notice, old_notice))
-      and notice.want.months.all(month => {
-        old_notice?.want.months.has(month) == true or not is_planted(after, bed_id, notice, month)
-      })
+    is_cut_from(notice, old_notice)
+      or (after.beds.get(bed_id)?.owner == notice.poster_id
+        and fits_bed(after, bed_id, notice)
+        and notice.want.months.all(month => not is_planted(after, bed_id, notice, month)))
   })
-    and after.beds.all_changes(before.beds, (bed_id, _, _) => {
-      fits_bed(after, bed_id, after.wanted.get(bed_id) else return true)
+    and after.beds.all_changes(before.beds, (bed_id, old_bed, _) => {
+      old_bed is none or fits_bed(after, bed_id, after.wanted.get(bed_id) else return true)
     })
     and after.requests.all_changes(before.requests, (_, old_request, new_request) => {
       request = new_request else return true
@@ -228,15 +228,21 @@ pub inline fn notices_are_true(before: State, after: State) -> Bool {
     })
 }
 
-// The bed is its poster's, has its light and soil, and blooms in none of its months.
+// The bed has the notice's light and soil, and blooms in none of its months.
 fn fits_bed(db: State, bed_id: Str, notice: WantedNotice) -> Bool {
   stored = db.beds.get(bed_id) else return false
-  bed = (stored.read(private_rows.read_as(notice.poster_id)) else return false).description
+  bed = (stored.read(private_rows.read_as(stored.owner)) else return false).description
   (bed.light, bed.soil) == (notice.want.light, notice.want.soil)
     and notice.want.months.all(month => not bed.blooming.has(month))
 }
 
 fn is_planted(db: State, bed_id: Str, notice: WantedNotice, month: Month) -> Bool {
+  claim result == any id: Text {
+    db.requests.row(id) is some(request)
+      and (request.bed_id, request.asker_id) == (bed_id, notice.poster_id)
+      and fills(db, request, month)
+  }
+
   db.requests
     .all_with_key(it => it.bed, bed_id)
     .to_list()
@@ -259,13 +265,16 @@ fn is_cut_from(notice: WantedNotice, old_notice: WantedNotice?) -> Bool {
 pub inline fn only_own_notices(before: State, after: State, user_id: Str, role: Int) -> Bool {
   after.wanted.all_changes(before.wanted, (bed_id, old_notice, new_notice) => {
     was = old_notice else return new_notice?.poster_id == user_id
+
+    // These are the same person, by the rule above.
+    is_own = was.poster_id == user_id or before.beds.get(bed_id)?.owner == user_id
     if new_notice is some(notice) {
-      if was.poster_id == user_id {
+      if is_own {
         return (notice.id, notice.poster_id) == (was.id, was.poster_id)
       }
 
       if not is_cut_from(notice, old_notice) { return false }
-    } else if was.poster_id == user_id or role >= Role.staff.rank() {
+    } else if is_own or role >= Role.staff.rank() {
       return true
     }
 

@@ -7,6 +7,7 @@ import ../share/wants { Want, WantedMonths, Wish }
 import ./access
 import ./account
 import ./beds { OwnBed }
+import ./brief
 import ./offers { Listing }
 import ./state { max_wanted_notices, State, WantedNotice }
 
@@ -58,6 +59,15 @@ fn want_for(own: OwnBed, chosen: WantedMonths) -> Want {
 
 // Returns the notice's id.
 export mutation post(user: User, edit db: State, edit tx: Tx, bed_id: Text, wish: Wish) -> Text {
+  // The rules would all hold if nobody could post, so this says just when they can.
+  claim succeeds
+    == (brief.may_want(old db, user, bed_id, wish.months)
+      and (old db).wanted.row(bed_id) is none
+      and (old db).wanted.count_by(it => it.poster, user.id) < 20)
+  claim if succeeds {
+    db.wanted.row(bed_id) is some(saved) and brief.is_as_wished(saved, wish)
+  }
+
   own = beds.own_bed(db, user, bed_id)
   if db.wanted.has(bed_id) { fail calls.invalid("This bed already has a notice.") }
   if db.wanted.count_by(it => it.poster, user.id) >= max_wanted_notices {
@@ -73,6 +83,17 @@ export mutation post(user: User, edit db: State, edit tx: Tx, bed_id: Text, wish
 // This takes no `Edit`. Nobody else writes a notice, and if a month has left it meanwhile, the
 // refusal has to name that month.
 export mutation change(user: User, edit db: State, id: Text, wish: Wish) {
+  spec found = (old db).wanted.find(it => it.id, id)
+  claim succeeds
+    == (found is some((key, was))
+      and was.poster_id == user.id
+      and brief.may_want(old db, user, key, wish.months))
+  claim if succeeds {
+    found is some((key, _))
+      and db.wanted.row(key) is some(saved)
+      and brief.is_as_wished(saved, wish)
+  }
+
   (bed_id, notice) = access.notice_to_change(db, user, id)
   want = want_for(beds.own_bed(db, user, bed_id), wish.months)
   db.wanted.put(bed_id, WantedNotice { ..notice, want, note: wish.note })
@@ -90,6 +111,12 @@ export mutation take_down(user: User, edit db: State, id: Text, seen: Seen<Text>
 
 // Takes months that are now in flower out of a bed's notice, which comes down if none are left.
 pub fn drop_months(edit db: State, bed_id: Str, in_flower: [Month]) {
+  claim db.wanted.differs_only_at(old db.wanted, bed_id)
+  claim every month: Month {
+    (db.wanted.row(bed_id)?.want.months.has(month) == true)
+      == ((old db).wanted.row(bed_id)?.want.months.has(month) == true and not in_flower.has(month))
+  }
+
   var notice = db.wanted.get(bed_id) else return
   left = notice.want.months.filter(month => not in_flower.has(month))
   if left.is_empty() { return db.wanted.remove(bed_id) }
@@ -108,7 +135,22 @@ pub fn follow_bed(edit db: State, bed_id: Str, bed: Bed) {
 }
 
 pub fn take_down_all(edit db: State, poster_id: Str) {
-  for bed_id in db.wanted.all_with_key(it => it.poster, poster_id).keys() {
+  claim db.wanted.has_same_origin(old db.wanted)
+  claim every bed_id: Text {
+    was = (old db).wanted.row(bed_id)
+    identical(db.wanted.row(bed_id), if was?.poster_id == poster_id { none } else { was })
+  }
+
+  bed_ids = db.wanted.all_with_key(it => it.poster, poster_id).keys()
+  for done, bed_id in bed_ids {
+    invariant db.wanted.has_same_origin(old db.wanted)
+    invariant every key: Text {
+      identical(
+        db.wanted.row(key),
+        if bed_ids[..done].has(key) { none } else { (old db).wanted.row(key) },
+      )
+    }
+
     db.wanted.remove(bed_id)
   }
 }
