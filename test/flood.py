@@ -42,10 +42,10 @@ class Member:
 
 
 def wait_for(find):
-    for _ in range(240):
+    for _ in range(2400):
         if found := find():
             return found
-        time.sleep(0.5)
+        time.sleep(0.05)
     raise TimeoutError
 
 
@@ -88,6 +88,29 @@ def a_flood_of_offers(admin):
     assert admin.call("offers/available") == []
 
 
+# Every offer matches every notice, and there are too many notices to match in one change.
+def a_flood_of_notices(poster_count=55):
+    wish = dict(months=["may"], note="🌸" * 200)
+    names = [f"poster{i}" for i in range(poster_count)]
+    for name in names:
+        poster = joined(name)
+        for _ in range(20):
+            poster.call("wanted/post", bed_id=poster.call("beds/add", bed=BORDER), wish=wish)
+
+    bo = joined("bo")
+    for _ in range(500):
+        bo.call("offers/add", details=dict(plant=ASTER, quantity=1, note=""))
+    board = bo.call("wanted/board")
+    assert (len(board["notices"]), len(board["own_offers"])) == (20 * poster_count, 500)
+
+    def mailed():
+        mail = r'to "(\w+)@example.com": "bo is offering Aster for your wanted notice"'
+        return sorted(re.findall(mail, open("server.log").read()))
+
+    wait_for(lambda: len(mailed()) >= 5 * poster_count)
+    assert mailed() == sorted(names * 5)
+
+
 # This takes minutes, so it's run by slow/flood_of_requests.sh.
 def a_flood_of_requests():
     gil, mo = joined("gil"), joined("mo")
@@ -121,6 +144,7 @@ def main():
             a_flood_of_requests()
         else:
             a_flood_of_offers(admin)
+            a_flood_of_notices()
     finally:
         server.terminate()
         server.wait()
