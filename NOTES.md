@@ -78,7 +78,7 @@
 - A notice's form keeps what's ticked while it's open, even if a month stops being bare. Saving that month is refused, and the last save that isn't refused stands.
 - The Wanted screen has every notice, newest first, and a change keeps its place. It draws 50 at a time.
 - Each notice suggests up to three plants from the guide that suit it and flower in its months: most of those months first, then alphabetically. Choosing one fills in an ordinary offer.
-- An offer matches a notice if it isn't the poster's, isn't withdrawn, has plants left, suits both the light and the soil, and flowers in one of the notice's months. A viewer is shown their own offers that match, with most months first.
+- An offer matches a notice if it isn't the poster's, isn't withdrawn, has plants left, suits both the light and the soil, and flowers in one of the notice's months. A viewer is shown their own offers that match, with most months first, and beyond five at a press.
 - A poster is mailed when an offer starts to match one of their notices, by being added, being edited or getting plants back. Posting or changing a notice sends none, and nor does an edit to an offer that matched it already. Nobody is mailed that staff took their notice down.
 - That mail names the giver, and counts against whoever acted, who may be an asker that canceled. It names the plant as it was then, and is still sent if the offer or the notice goes while the relay is down.
 - If that mail is dropped, because of the limit, because mail was off or because it was their own action, it isn't sent later and doesn't count as the once. So they're mailed if the offer stops matching and starts again.

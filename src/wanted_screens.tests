@@ -187,6 +187,17 @@ test "a notice shows each viewer which of their own offers match, and for how ma
   })
 }
 
+test "a notice shows the best five of many matches, and then the rest" {
+  play(() => {
+    (ann, bo) = (joined("ann"), joined("bo"))
+    _ = (posted(ann), offered(bo, snowdrop), List.filled_by(5, _ => offered(bo, mahonia)))
+    (tab, best) = (bo.open_tab("/wanted"), List<Text>.filled(5, "Mahonia"))
+    expect tab.texts(css(".own-matches a")) == best
+    tab.click("Show all 6")
+    expect tab.texts(css(".own-matches a")) == best + ["Snowdrop"]
+  })
+}
+
 test "the board has the newest first, 50 at a time, and staff can take one down" {
   play(() => {
     for (name, count) in [("ann", 20), ("bo", 20), ("gil", 11)] {

@@ -9,6 +9,7 @@ import ./notice_parts { NoticeMonths, TakeDownButton }
 import ./plant_guide
 
 const notices_at_a_time = 50
+const matches_at_first = 5  // A member may have 500 for each notice.
 
 view WantedScreen() at "/wanted" in Shell {
   live board = await Server.wanted.board()
@@ -58,13 +59,21 @@ view OwnMatches(want: Want, offers: [Listing]) {
     .filter(((_, _, count)) => count > 0)
     .sorted_by(((_, _, count)) => -count)
 
+  var is_showing_all = false
+  live shown = if @is_showing_all { @matching.size } else { min(matches_at_first, @matching.size) }
+
   if @matching.is_empty() { return }
   <ul class="own-matches">
-    for (id, name, count) in @matching key id {
+    for (id, name, count) in @matching[..@shown] key id {
       <li>
         "Your "
         <a href="/plants/{id}">{name}</a>
         " matches for {count.with_noun("month", "months")}"
+      </li>
+    }
+    if @shown < @matching.size {
+      <li>
+        <button class="link" on.click={@is_showing_all = true}>"Show all {@matching.size}"</button>
       </li>
     }
   </ul>
