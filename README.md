@@ -2,6 +2,8 @@
 
 A gardening club's plant exchange. Members describe their flower beds and offer their spare plants. Each bed is drawn as a year strip, above the offers that suit it, ranked by the bare months that they'd fill. When a giver accepts a request, the plant joins the strip and the ranking changes. The two then arrange the handover in private messages, and are mailed when there's news.
 
+If nothing on offer fills a month, the bed's owner can post a wanted notice. The Wanted screen shows givers what the club needs, and the poster is mailed when an offer starts to match.
+
 [SPEC.md](SPEC.md) is the brief, and [NOTES.md](NOTES.md) has the rules.
 
 ## Starting it
@@ -15,7 +17,7 @@ It's written in Stet. Its tests and `stet run --watch` need Node 22.15 or later.
 
 Anyone can join, unless share/joining.stet says otherwise, but not under a name that's taken. Letters that merely look alike aren't caught, so "Аnn" with a Cyrillic А can join beside "Ann". Nor is a name that's typed backwards and turned round by a text direction mark. Capitals are paired by Unicode's default rules, which don't pair the Turkish ı with I.
 
-Staff invite and disable members, and can withdraw an offer. Admins also give roles, and can demote or disable each other.
+Staff invite and disable members, and can withdraw an offer or take down a notice. Admins also give roles, and can demote or disable each other.
 
 ## What's proved, and what's only tested
 **Proved for every mutation,** and checked again as each change is saved (src/rules.stet):
@@ -28,6 +30,9 @@ Staff invite and disable members, and can withdraw an offer. Admins also give ro
 - Nobody adds an offer when they have 500 that aren't withdrawn. Counting them is only tested.
 - Nobody forges, rewrites or erases a message.
 - Nobody is given a name that someone else has, apart from "Admin", which is checked below. Which names count as the same is only tested, and so is that a free name is allowed.
+- A wanted notice is only saved for its poster's own bed, with that bed's light and soil and only its bare months. No edit to the bed, and no accepted plant, leaves it with a month in flower, another light or soil, or no bed.
+- Only its poster changes a notice, and only they or staff take it down. All that anyone else can do is to accept a plant for its bed, which takes off that plant's months, and the notice with its last one.
+- Nobody posts a notice when they have 20 up. Counting them is only tested.
 
 A rule that allowed too much would be proved too, so src/state.tests breaks each one, and tries every move as the asker, the giver and an admin.
 
@@ -36,33 +41,38 @@ A rule that allowed too much would be proved too, so src/state.tests breaks each
 - Its ranking has every offer that suits both the light and the soil, is someone else's, isn't withdrawn and has plants left. It has each once, and no other. Each earns credit for just the bare months in which it flowers. Those with more come first, and ties go by id. That an older offer has a lower id is only tested.
 - Asking succeeds exactly when the bed is the member's, the offer would be in its ranking, the plant is still as they saw it, enough remain, and that bed isn't already waiting for it. The credit that's saved with the request is only tested.
 - Accepting succeeds exactly when the caller is the giver, the request is waiting, its asker isn't disabled, the offer stands, and the number is no more than was asked for and no more than remain. It grants that number.
+- Posting a notice succeeds exactly when the bed is the member's, has no notice and is bare in each chosen month, and they have fewer than 20. Changing one succeeds exactly when it's theirs and each chosen month is bare. Both save just the months and the note that were chosen. Which month a refusal names is only tested.
+- Editing a bed never adds a month to a notice or brings one back, and canceling a request or marking a plant lost changes no notice. That no other call of the poster's adds a month is only tested, and so is that editing a bed takes off no more than it should.
 
 **Proved about privacy** (src/privacy.stet, src/access.stet):
 - How someone else's bed is described makes no difference to a bed's screen, the list of plants, a plant's screen, a list of requests, a thread or the top bar's counts. Nor does it to the reply to accepting or moving a request, even a refusal. That leaves out what was saved with a request when it was made, such as the credit that its giver is shown. It also leaves out which plants were asked for or accepted in the bed, which is only tested.
 - Whether someone else's plant was lost makes no difference to a thread, or to the reply to accepting or moving a request. A list of requests has nobody else's, and never shows a giver one as lost.
+- Given the saved notices, the Wanted screen's reply is the same whatever the beds and the requests are. That a bed's name and its other months make no difference to what becomes of its notice is only tested.
 - The functions that open a bed, a request or its messages refuse anyone else. The compiler checks that a query has no other way into a bed's description or a message. It doesn't check that of a request.
 - The other calls aren't covered, and nor is what a change goes on to save or mail. Those are tested, by playing a scene with and without a secret and comparing all that an outsider is sent. The outsiders include a giver who holds a request for the bed. Nothing checks how long a reply takes.
 
 **Proved of mail about requests** (src/notices.stet): just before it sends one, the sender has found that its reader hasn't turned mail off. The compiler checks that it can't open a saved message. Which mail is queued, and the limit of 20 a day, are only tested.
 
+**Proved of mail about wanted notices** (src/matches.stet): the same check comes just before each is sent, and the sender can't open a bed. None is queued for the member who acted, for someone who is recorded as mailed about that offer, or when the day's count from that member has reached 5. Keeping those records, finding the offers that have started to match, and that the mail is then sent, are only tested.
+
 **Where the proofs stop.** They take Stet's word for the store, and for who is signed in or disabled. They say nothing of a call that panics, as one would if a request's offer were missing, and they end at the server's reply. A call that's proved to succeed can still be refused as it's saved, by a full store or by one of the checks below.
 
-**Checked on every change, but not proved:** no offer has more promised than its quantity, a plant still suits the bed when it's accepted, only staff set someone else's name, only an admin from the settings is given the name "Admin", and no change closes more than 500 requests. A request's history has only its two people's messages, and never says that a plant was lost.
+**Checked on every change, but not proved:** no offer has more promised than its quantity, a plant still suits the bed when it's accepted, only staff set someone else's name, only an admin from the settings is given the name "Admin", a disabled member has no notice up, and no change closes more than 500 requests. A request's history has only its two people's messages, and never says that a plant was lost.
 
-**Only tested:** everything else, including all that the page shows, what a visitor may call, who sees email addresses, the shortlist of fewest plants, and who is shown as no longer a member. So is the settling of requests when a bed is changed or deleted, or an offer is withdrawn. Three members play generated steps against a plain model of the club (src/model.tests), and every strip, ranking and list of requests is compared with it. Every member's mail is compared with a second model (src/inboxes.tests). Other tests have several members act at once, with screens that are out of date, lost replies and crashes. Two scripts flood the built server with offers and with requests, and then clear up.
+**Only tested:** everything else, including all that the page shows, what a visitor may call, who sees email addresses, the shortlist of fewest plants, the order of the notices, what each suggests and which offers it shows as matching, and who is shown as no longer a member. So is the settling of requests when a bed is changed or deleted, or an offer is withdrawn. Three members play generated steps against a plain model of the club (src/model.tests), and every strip, ranking, list of requests, notice and mail about a notice is compared with it. Every member's mail about requests is compared with a second model (src/inboxes.tests). Other tests have several members act at once, with screens that are out of date, lost replies and crashes. Two scripts flood the built server with offers, notices and requests.
 
-`stet test` notes that no call to `requests.move` worked with `to` as accepted or closed. It's proved that none can.
+`stet test` notes that no call to `requests.move` worked with `to` as accepted or closed. It's proved that none can. It may also note that some months never worked for `wanted.post`, though the set-up posts all twelve.
 
 The guide that fills in common plants assumes a mild northern climate, and hasn't been checked against a reference. The form asks givers to check what it fills in.
 
 ## Finding your way
 - share/ has the garden's vocabulary, which both sides use.
-- src/ is the server. Start with state.stet for the data, rules.stet for its rules, and access.stet for who may see and do what. The .tests files beside them test the page too.
+- src/ is the server. Start with state.stet for the data, rules.stet for its rules, and access.stet for who may see and do what. Wanted notices are in wanted.stet and their mail is in matches.stet, while notices.stet is the mail about requests. The .tests files beside them test the page too.
 - test/ has scripts that run the built server. The one in slow/ takes minutes, so run it by hand.
 - site/ is the page, which starts in site/src/app.stet.
 - package.stet limits what the server and the page can reach.
 
-The page uses Stet's look, data table, dialogs, toasts, tooltips, combobox, avatars and icons. A bed's ranking is a list and not a data table, since it has one order, and its months have to line up under the strip. It has no uploads, since each plant is drawn from its color and shape, so that it can grow on the strip. Months, lights and soils are tiles and not a MultiSelect, so that all the choices show at once.
+The page uses Stet's look, data table, dialogs, toasts, tooltips, combobox, avatars and icons. A bed's ranking is a list and not a data table, since it has one order, and its months have to line up under the strip. The Wanted screen is cards, since it has one order too, and each notice holds lists of its own. It has no uploads, since each plant is drawn from its color and shape, so that it can grow on the strip. Months, lights and soils are tiles and not a MultiSelect, so that all the choices show at once.
 
 ## Putting it online
 Stet's pages are experimental, and `stet doc KNOWN.pages` lists their known bugs.
