@@ -42,7 +42,10 @@ test "a notice starts with the months that no offer fills, and its poster change
     expect drawn_on_notice(tab) == "Jan Nov Dec" and tab.is_visible("Can collect on Sundays")
     expect not tab.is_visible("Post a wanted notice")
 
-    tab.click("Change your notice")
+    for label in ["Change your notice", "September", "Cancel", "Change your notice"] {
+      tab.click(label)
+    }
+
     expect ticked(tab) == "Nov–Jan" and tab.value("A note, if you like") == "Can collect on Sundays"
     tab.type("A note, if you like", "x".repeat(201))
     for label in ["October", "Save"] { tab.click(label) }
@@ -139,6 +142,7 @@ test "the board shows a notice, and a plant that it suggests fills in an offer" 
 
     // What was typed in an earlier form doesn't come back over the choice.
     tab.click("Offer Winter jasmine")
+    expect tab.value("Plant") == "Winter jasmine"
     tab.type("Plant", "Jasminum")
     for label in ["May", "Wanted", "Offer Mahonia"] { tab.click(label) }
     expect tab.value("Plant") == "Mahonia" and ticked(tab) == "Nov–Feb"
