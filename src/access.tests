@@ -268,7 +268,10 @@ fn set_up_users(name: Str) -> Customer {
     _ = asker.send(Server.requests.ask(bed_id, offer_id, Seen.of(plant), 1, "For {name}"))
   }
 
-  (wish, bare_bed) = (Wish { months: Month.all, note: "For {name}'s gate" }, Bed { name: "Plot" })
+  // No aster suits this bed. The mail about a match rightly names another member's offer, and the
+  // test would take that for a leak. exchange.tests checks who gets those.
+  bare_bed = Bed { name: "Plot", light: :shade, soil: :chalk }
+  wish = Wish { months: Month.all, note: "For {name}'s gate" }
   for poster in [copy user, copy leaver] { _ = posted(poster, wish, bare_bed) }
   user.send(Server.wanted.take_down(posted(user, wish, bare_bed).1, Seen.of(wish.note)))
 
