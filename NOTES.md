@@ -1,7 +1,7 @@
 # Notes
 
 ## Open questions
-- Which month is "the earliest" that isn't bare? The ticket's case 4 names December of December to February, so it can't be counted from January. For now it's the first in the order that the app writes the ticked months, as in "Apr, Nov–Feb", where a run over New Year stays in one piece. So of February and December alone, it's February.
+- Should a giver see what a waiting request would fill now? The ticket asks for the line "wherever the request is shown", but a giver must learn nothing of a bed beyond the credit at the time of asking, and a live figure would tell them of its edits, its other plants and its losses. The ticket doesn't lift that rule, and its cases are all the asker's. So only the asker gets the line, and a giver's list keeps the order of asking.
 
 ## Rules that must always hold
 
@@ -32,6 +32,8 @@
 - Nobody asks in my name, for someone else's bed, or for their own plant.
 - Once anyone has asked for a plant, its description can't change. So I get what I asked for, and no edit of a giver's redraws my strip.
 - A request never goes back a step, and none is erased. What was asked, when, and for what credit never changes.
+- The number in a request's "Would now fill" line is the credit that its plant would earn in that bed's ranking at that moment.
+- That line is only advice. It never moves a request, and never changes the credit that was saved with it.
 
 ### Wanted notices
 - A notice only ever has months that its poster chose and that are bare in its bed. A month leaves as soon as it stops being bare, and never returns by itself.
@@ -57,6 +59,8 @@
 - A bed's ranking leaves out its owner's offers, and those that are withdrawn or have none left.
 - A member may ask for a plant that suits their bed and fills nothing. It earns no credit, and is listed apart from the ranking.
 - A giver sees a request's credit from the time of asking, and never a live figure. The words say so, as in "3 bare months when they asked", also when it was none.
+- If a waiting request's plant would now fill more or fewer bare months than when it was asked for, its asker sees "Would now fill no bare months.", "Would now fill 1 bare month." and so on. That's on My requests, on the request's screen and under the bed's strip, whether or not the offer has plants left. If the number is the same there's no line, even if the months are different ones.
+- On My requests and under a strip, the waiting requests are in the order of asking, but those that say "Would now fill no bare months." go last. One that filled nothing from the start has no line, and keeps its place.
 - A giver may accept for fewer plants than were asked for.
 - An accepted plant still counts after its bed stops suiting it. It stays on the strip with a warning, until its request is canceled or it's marked lost.
 - A bed has at most one waiting request for each offer.
@@ -76,6 +80,7 @@
 - The counts in the top bar are of requests with something unread, and of waiting ones that the giver still has plants for, unless the asker is disabled.
 - A notice has one or more months, and a note of up to 200 characters, which may be empty. Its form starts with the bare months that no offer in the bed's ranking fills.
 - A notice's form keeps what's ticked while it's open, even if a month stops being bare. Saving that month is refused, and the last save that isn't refused stands.
+- That refusal names the first such month in the order that the app writes the ticked months, as in "Apr, Nov–Feb", where a run over New Year stays in one piece. So of December to February it's December, and of February and December alone it's February.
 - The Wanted screen has every notice, newest first, and a change keeps its place. It draws 50 at a time.
 - Each notice suggests up to three plants from the guide that suit it and flower in its months: most of those months first, then alphabetically. Choosing one fills in an ordinary offer.
 - An offer matches a notice if it isn't the poster's, isn't withdrawn, has plants left, suits both the light and the soil, and flowers in one of the notice's months. A viewer is shown their own offers that match, with most months first, and beyond five at a press.
