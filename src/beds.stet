@@ -24,6 +24,7 @@ pub data Planting {
   giver: Text,
   giver_has_left: Bool,
   status: Status,
+  would_now_fill: Int?,  // none unless it's waiting, and its credit has changed
 }
 
 pub data OwnBed {
@@ -43,7 +44,13 @@ pub data BedWithOffers {
   notice: ShownNotice?,
 }
 
-fn plantings_in(db: State, user: User, bed_id: Str) -> List<Planting> {
+fn accepted_in(db: State, user: User, bed_id: Str) -> List<Plant> {
+  access.requests_for_bed(db, user, bed_id)
+    .filter(((_, request)) => request.status.is_on_strip())
+    .map(((_, request)) => exchange.offer_of(db, request).plant)
+}
+
+fn plantings_in(db: State, user: User, bed_id: Str, bare: [Month]) -> List<Planting> {
   claim every planting in result {
     db.requests.row(planting.request_id) is some(request)
       and brief.is_for_bed(request, user, bed_id)
@@ -62,13 +69,18 @@ fn plantings_in(db: State, user: User, bed_id: Str) -> List<Planting> {
 
   access.requests_for_bed(db, user, bed_id)
     .filter(((_, request)) => request.status == :waiting or request.status.is_on_strip())
-    .map(((request_id, request)) => Planting {
-      request_id,
-      offer_id: request.offer_id,
-      plant: exchange.offer_of(db, request).plant,
-      giver: account.name_of(db, request.giver_id),
-      giver_has_left: access.other_has_left(db, user, request),
-      status: request.status,
+    .map(((request_id, request)) => {
+      plant = exchange.offer_of(db, request).plant
+      would_now_fill = request.would_now_fill(plant, bare)
+      Planting {
+        request_id,
+        offer_id: request.offer_id,
+        plant,
+        giver: account.name_of(db, request.giver_id),
+        giver_has_left: access.other_has_left(db, user, request),
+        status: request.status,
+        would_now_fill,
+      }
     })
 }
 
@@ -77,18 +89,9 @@ pub fn own_bed(db: State, user: User, id: Str) -> OwnBed {
   claim if succeeds { result.id == id and brief.is_true_strip(db, user, result) }
 
   bed = access.bed(db, user, id)
-  plantings = plantings_in(db, user, id)
-  accepted = plantings.filter(it => it.status.is_on_strip()).map(it => it.plant)
+  accepted = accepted_in(db, user, id)
   bare = credit.bare_months(bed, accepted)
-  prove every planting in plantings {
-    if planting.status.is_on_strip() { accepted.has(planting.plant) }
-  }
-
-  prove every plant in accepted {
-    any planting in plantings { planting.status.is_on_strip() and planting.plant == plant }
-  }
-
-  OwnBed { id, bed, plantings, accepted, bare }
+  OwnBed { id, bed, plantings: plantings_in(db, user, id, bare), accepted, bare }
 }
 
 export query mine(user: User, db: State) -> List<OwnBed> {

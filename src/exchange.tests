@@ -195,6 +195,11 @@ fn Game.compare_bed(self, bed: Int) {
     == positions(@request_ids.size)
       .filter(at => @club.requests[at].bed == bed and @club.is_told_of_leaver(@club.asker(at), at))
       .map(at => @request_ids[at])
+  expect screen.own.plantings.map(it => (it.request_id, it.would_now_fill))
+    == positions(@request_ids.size)
+      .filter(at => @club.requests[at].bed == bed)
+      .filter(at => @club.requests[at].status is :waiting | :accepted | :collected)
+      .map(at => (@request_ids[at], @club.line_shown_to(@club.asker(at), at)))
   expect screen.notice?.id == @club.notice_of(bed).map(at => @notice_ids[at])
   expect screen.ranked.map(row => (row.offer.id, row.fills))
     == @club.ranking(bed).map(offer => (@offer_ids[offer], @club.fills(bed, offer)))

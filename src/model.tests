@@ -192,6 +192,14 @@ pub fn Club.status_shown_to(self, member: Int, at: Int) -> Status {
   if status == :lost and member != @asker(at) { :collected } else { status }
 }
 
+// The number in a request's "Would now fill" line, if this member is shown one.
+pub fn Club.line_shown_to(self, member: Int, at: Int) -> Int? {
+  request = @requests[at]
+  now = @fills(request.bed, request.offer).size
+  has_line = member == @asker(at) and request.status == :waiting and now != request.would_fill
+  if has_line { now } else { none }
+}
+
 // ## Wanted notices
 
 pub fn Club.poster(self, notice: Int) -> Int { @beds[@notices[notice].bed].owner }

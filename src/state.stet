@@ -5,7 +5,9 @@ import server/members
 import server/private_rows { Private }
 import server/saved_state
 import server/store
+import ../share/credit
 import ../share/garden { Bed, Message, Note, Plant, Quantity }
+import ../share/months { Month }
 import ../share/status { Status }
 import ../share/wants { Want, WantedNote }
 import ./history
@@ -85,6 +87,14 @@ pub const max_closed_at_once = 500
 
 pub fn Request.people_but(self, user_id: Str) -> List<Text> {
   [@giver_id, @asker_id].filter(id => id != user_id)
+}
+
+// Its plant's credit, given the months that are now bare in its bed. That's none unless it's waiting
+// and the credit has changed since it was asked for.
+pub fn Request.would_now_fill(self, plant: Plant, bare: [Month]) -> Int? {
+  if @status != :waiting { return none }
+  count = credit.months_filled(plant, bare).size
+  if count == @would_fill { none } else { count }
 }
 
 pub data RequestIndexes {

@@ -11,7 +11,7 @@ import ./bed_notice { BedNotice }
 import ./layout { Shell }
 import ./month_bar { MonthBar }
 import ./plant_parts { PlantTitle }
-import ./request_parts { HasLeft, StatusBadge }
+import ./request_parts { HasLeft, StatusBadge, WouldNowFill }
 import ./suggestions { Suggestions }
 import ./year_strip { YearStrip, YearSummary }
 
@@ -38,11 +38,12 @@ view BedScreen(id: Text) at "/beds/{id}" in Shell {
 
 view Plantings(own: OwnBed) {
   <ul class="year-rows plantings" aria-label="Plants from the exchange">
-    for planting in own.plantings.sorted_by(it => it.status == :waiting) {
+    for planting in own.plantings.sorted_by(it => (it.status == :waiting, it.would_now_fill == 0)) {
       <li class="year-columns" class.not-yet={planting.status == :waiting}>
         <PlantTitle plant={planting.plant} href="/threads/{planting.request_id}">
           "From {planting.giver}"
           if planting.giver_has_left { <HasLeft name={planting.giver}/> }
+          <WouldNowFill months={planting.would_now_fill}/>
         </PlantTitle>
         <MonthBar plant={planting.plant}/>
         <div class="row">

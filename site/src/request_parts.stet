@@ -25,6 +25,14 @@ pub view StatusBadge(status: Status) {
 
 pub view HasLeft(name: Str) { <span class="has-left">{has_left_notice(name)}</span> }
 
+// Tells an asker that a waiting request would fill more or fewer months than when they asked.
+pub view WouldNowFill(months: Int?) {
+  count = months else return
+  credit = if count == 0 { "no bare months" } else { count.with_noun("bare month", "bare months") }
+
+  <span class="would-now-fill">"Would now fill {credit}."</span>
+}
+
 pub view ThreadLink(request: ShownRequest) {
   <a
     class="button small"
