@@ -50,6 +50,12 @@ fn accepted_in(db: State, user: User, bed_id: Str) -> List<Plant> {
     .map(((_, request)) => exchange.offer_of(db, request).plant)
 }
 
+// Returns none unless the bed is the user's.
+pub fn bare_in(db: State, user: User, id: Str) -> List<Month>? {
+  bed = try access.find_bed(db, user, id)
+  credit.bare_months(bed, accepted_in(db, user, id))
+}
+
 fn plantings_in(db: State, user: User, bed_id: Str, bare: [Month]) -> List<Planting> {
   claim every planting in result {
     db.requests.row(planting.request_id) is some(request)

@@ -11,6 +11,7 @@ import ../share/wants { Want, Wish }
 import ./account { joined, signed_in }
 import ./beds
 import ./main { play }
+import ./messages
 import ./model { Club, ModelBed, positions }
 import ./notices
 import ./offers { Details }
@@ -225,8 +226,17 @@ fn Game.compare_lists(self, member: Int) {
   for side in Side.all {
     own_requests = positions(@request_ids.size)
       .filter(at => member == if side == :giver { @club.giver(at) } else { @club.asker(at) })
-    expect client.send(Server.request_lists.mine(side))
-        .map(it => (it.id, it.status, it.granted, it.would_fill, it.may_accept, it.other_has_left))
+    listed = client.send(Server.request_lists.mine(side))
+    expect listed.map(it => it.would_now_fill)
+      == own_requests.map(at => @club.line_shown_to(member, at))
+    if listed.size > 0 {
+      row = sim.one_of(listed)
+      expect client.send(Server.messages.thread(row.id)).request == row
+    }
+
+    expect listed.map(
+      it => (it.id, it.status, it.granted, it.would_fill, it.may_accept, it.other_has_left)
+    )
       == own_requests.map(
         at => (
           @request_ids[at],

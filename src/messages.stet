@@ -18,7 +18,7 @@ pub data Thread { request: ShownRequest, entries: List<ShownEntry> }
 
 export query thread(user: User, db: State, id: Text) -> Thread {
   Thread {
-    request: request_lists.shown(db, user, id, access.request(db, user, id)),
+    request: request_lists.one(db, user, id),
     entries: access.history(db, user, id).map(entry => shown(db, user, entry)),
   }
 }

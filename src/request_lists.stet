@@ -1,8 +1,10 @@
 // Requests as their two people see them.
 import server/backend { User }
+import ../share/months { Month }
 import ../share/status { Side, Status }
 import ./access
 import ./account
+import ./beds
 import ./exchange
 import ./offers { Listing }
 import ./state { Request, State }
@@ -16,6 +18,7 @@ pub data ShownRequest {
   wanted: Int,
   granted: Int,
   would_fill: Int,
+  would_now_fill: Int?,  // none unless it's the user's, is waiting, and its credit has changed
   asked_at: Moment,
   status: Status,
   side: Side,  // the user's
@@ -26,14 +29,27 @@ pub data ShownRequest {
   bed: BedLink?,        // none for the giver, or if the bed has been deleted
 }
 
-pub fn shown(db: State, user: User, id: Str, request: Request) -> ShownRequest {
+// `bare` has the bare months of its bed, if those are the user's to know.
+fn shown(
+  db: State,
+  user: User,
+  id: Str,
+  request: Request,
+  bare: read List<Month>?,
+) -> ShownRequest {
+  offer = exchange.offer_of(db, request)
   ShownRequest {
     id,
-    offer: offers.listing(db, request.offer_id, exchange.offer_of(db, request)),
+    offer: offers.listing(db, request.offer_id, offer),
     asker: account.name_of(db, request.asker_id),
     wanted: request.wanted,
     granted: request.granted,
     would_fill: request.would_fill,
+    would_now_fill: if bare is some(months) {
+      request.would_now_fill(offer.plant, months)
+    } else {
+      none
+    },
     asked_at: request.asked_at,
     status: request.status,
     side: access.side(user, request),
@@ -46,6 +62,12 @@ pub fn shown(db: State, user: User, id: Str, request: Request) -> ShownRequest {
   }
 }
 
+pub fn one(db: State, user: User, id: Str) -> ShownRequest {
+  request = access.request(db, user, id)
+  bare = if request.status == :waiting { beds.bare_in(db, user, request.bed_id) } else { none }
+  shown(db, user, id, request, bare)
+}
+
 // The requests in which the user is on this side, oldest first.
 export query mine(user: User, db: State, side: Side) -> List<ShownRequest> {
   // It has nobody else's, and only its asker is told that a plant was lost.
@@ -54,7 +76,12 @@ export query mine(user: User, db: State, side: Side) -> List<ShownRequest> {
       and (saved.asker_id == user.id or (saved.giver_id == user.id and row.status != :lost))
   }
 
-  access.requests(db, user, side).map(((id, request)) => shown(db, user, id, request))
+  requests = access.requests(db, user, side)
+
+  // Any number of requests may wait for one bed, so each bed's months are worked out just once.
+  bed_ids = Set.of(requests.filter(((_, it)) => it.status == :waiting).map(((_, it)) => it.bed_id))
+  bare = Map.of(bed_ids.keys(), bed_id => (bed_id, beds.bare_in(db, user, bed_id)))
+  requests.map(((id, request)) => shown(db, user, id, request, bare.get(request.bed_id) else none))
 }
 
 // How many requests have something for the user to read or to answer.

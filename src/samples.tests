@@ -76,6 +76,7 @@ fn shady(name: Str, soils: [Soil], months: [Month]) -> Plant {
 
 // These flower and grow as the app's guide says.
 pub const mahonia = shady("Mahonia", Soil.all, [:january, :february, :november, :december])
+pub const foxglove = shady("Foxglove", Soil.all, [:june, :july])
 pub const snowdrop = shady("Snowdrop", Soil.all, [:january, :february])
 
 pub const christmas_rose =

@@ -4,10 +4,11 @@ import widgets/relative_time { RelativeTime }
 import ../../src/request_lists { ShownRequest }
 import ./layout { Shell }
 import ./plant_parts { PlantTitle }
-import ./request_parts { HasLeft, RequestButtons, StatusBadge, ThreadLink, amount }
+import ./request_parts { HasLeft, RequestButtons, StatusBadge, ThreadLink, WouldNowFill, amount }
 
 view RequestsScreen() at "/requests" in Shell {
   live sent = await Server.request_lists.mine(:asker)
+  live waiting = @sent.filter(it => it.status == :waiting).sorted_by(it => it.would_now_fill == 0)
 
   <title>"My requests"</title>
   <hgroup>
@@ -22,7 +23,7 @@ view RequestsScreen() at "/requests" in Shell {
     </div>
   }
   <Group title="Ready to collect" requests={@sent.filter(it => it.status == :accepted)}/>
-  <Group title="Waiting for an answer" requests={@sent.filter(it => it.status == :waiting)}/>
+  <Group title="Waiting for an answer" requests={@waiting}/>
   <Group title="Settled" requests={@sent.filter(it => not it.status.is_open()).reversed()}/>
 }
 
@@ -39,6 +40,7 @@ view Group(title: Str, requests: [ShownRequest]) {
             " · "
             <RelativeTime at={request.asked_at} is_past={true}/>
             if request.other_has_left { <HasLeft name={request.offer.giver}/> }
+            <WouldNowFill months={request.would_now_fill}/>
           </PlantTitle>
           <span class="row">
             if not request.status.is_open() { <StatusBadge status={request.status}/> }

@@ -6,7 +6,7 @@ import ../../src/request_lists { ShownRequest }
 import ./layout { Shell }
 import ./month_bar { MonthBar }
 import ./plant_parts { PlantTitle, Tolerances }
-import ./request_parts { RequestButtons, StatusBadge, amount, benefit }
+import ./request_parts { RequestButtons, StatusBadge, WouldNowFill, amount, benefit }
 
 view ThreadScreen(id: Text) at "/threads/{id}" in Shell {
   live thread = await Server.messages.thread(id)
@@ -47,6 +47,7 @@ view Summary(request: ShownRequest) {
     <PlantTitle plant={request.offer.plant} href="/plants/{request.offer.id}">
       {amount(request)}
       if request.bed is some(bed) { " for " <a href="/beds/{bed.id}">{bed.name}</a> }
+      <WouldNowFill months={request.would_now_fill}/>
     </PlantTitle>
     <MonthBar plant={request.offer.plant}/>
     <Tolerances plant={request.offer.plant}/>
