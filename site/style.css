@@ -40,6 +40,7 @@ h1, h2, h3, p { overflow-wrap: anywhere }
 
 .requests > li { flex-wrap: wrap; align-items: center; row-gap: 0.25rem; padding-block: 0.75rem }
 .requests > li > :first-child { flex: 1 1 18rem }
+.requests > li > .row { flex-wrap: wrap; max-width: 100% }
 
 .cards { display: grid; grid-template-columns: repeat(auto-fill, minmax(min(100%, 27rem), 1fr)); align-items: start; gap: 1.25rem; padding: 0; list-style: none }
 .cards > li { margin: 0 }

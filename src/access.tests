@@ -166,6 +166,26 @@ test "a giver can't tell what else has been asked for a bed, or planted in it" w
   })
 }
 
+test "a giver can't tell that a bed's months have changed since it asked for their plant"
+    with scenarios {
+  set_time_limit(5m)
+  two_worlds.run(play, worlds => {
+    (ann, (gil, _)) = (joined("ann"), invited("gil"))
+    bed_id = ann.send(Server.beds.add(border))
+    for plant in [aster, primrose] { _ = ann.send(asking(bed_id, offered(gil, plant), plant)) }
+
+    // The aster would now fill nothing, and the primrose one month more.
+    edited = Bed { ..border, blooming: aster.months }
+    _ = worlds.secretly(
+      owner: ann,
+      outsiders: [gil],
+      () => ann.post_call(Server.beds.update(bed_id, Edit.of(border, edited))),
+    )
+
+    try_hard_writes(gil, bed_id, offered(ann, aster))
+  })
+}
+
 test "a giver can't tell that a request was canceled because its bed changed" with scenarios {
   set_time_limit(5m)
   two_worlds.run(play, worlds => {

@@ -206,3 +206,41 @@ test "a request that would fill nothing can still be accepted or declined, and t
     }
   })
 }
+
+test "a giver gets no line, and their list stays in the order of asking" {
+  set_time_limit(2m)
+  play(() => {
+    var scene = four_waiting()
+    scene.ask(copy scene.gil, foxglove)
+    scene.gil_accepts("Christmas rose")
+    scene.tick(:june)
+    wait(15s)
+    tab = scene.gil.open_tab("/offers")
+    expect rows(tab, ".waiting .requests") == ["Snowdrop", "Foxglove"]
+    for plant in ["Snowdrop", "Foxglove"] {
+      expect scene.request(plant).screen.has_text(css("main"), "Would now fill")
+      tab.visit("/threads/{scene.request(plant).id}")
+      expect tab.is_visible("{plant} for ann") and not tab.has_text(css("main"), "Would now fill")
+    }
+  })
+}
+
+test "the line fits a phone, beside the longest names" {
+  set_time_limit(2m)
+  play(() => {
+    (ann, gil) = (joined("ann"), joined("gil"))
+    bed_id = ann.send(Server.beds.add(Bed { ..back_door, name: "W".repeat(60) }))
+    ids = [Plant { ..snowdrop, name: "W".repeat(60) }, christmas_rose].map(
+      plant => ann.send(asking(bed_id, offered(gil, plant), plant))
+    )
+    gil.send(Server.requests.accept(ids[1], 1))
+    for address in [Text("/requests"), "/beds/{bed_id}", "/threads/{ids[0]}"] {
+      tab = ann.open_tab(address)
+      tab.resize(320, 800)
+      expect tab.is_visible("Would now fill no bare months.")
+      line = tab.bounding_box(css(".would-now-fill"))
+      expect line.x >= 0.0 and line.x + line.width <= 320.0
+      expect not tab.overflows_horizontally(css("main"))
+    }
+  })
+}
