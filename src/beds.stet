@@ -45,6 +45,24 @@ pub data BedWithOffers {
 }
 
 fn accepted_in(db: State, user: User, bed_id: Str) -> List<Plant> {
+  claim every plant in result {
+    any id: Text {
+      db.requests.row(id) is some(request)
+        and brief.is_for_bed(request, user, bed_id)
+        and request.status is :accepted | :collected
+        and db.offers.row(request.offer_id)?.plant == plant
+    }
+  }
+
+  claim every id: Text {
+    if db.requests.row(id) is some(request)
+        and brief.is_for_bed(request, user, bed_id)
+        and request.status is :accepted | :collected
+        and db.offers.row(request.offer_id) is some(offer) {
+      result.has(offer.plant)
+    }
+  }
+
   access.requests_for_bed(db, user, bed_id)
     .filter(((_, request)) => request.status.is_on_strip())
     .map(((_, request)) => exchange.offer_of(db, request).plant)
@@ -52,6 +70,9 @@ fn accepted_in(db: State, user: User, bed_id: Str) -> List<Plant> {
 
 // Returns none unless the bed is the user's.
 pub fn bare_in(db: State, user: User, id: Str) -> List<Month>? {
+  claim (result is not none) == (db.beds.row(id)?.owner == user.id)
+  claim if result is some(bare) { brief.are_bare_months(db, user, id, bare) }
+
   bed = try access.find_bed(db, user, id)
   credit.bare_months(bed, accepted_in(db, user, id))
 }
@@ -63,6 +84,12 @@ fn plantings_in(db: State, user: User, bed_id: Str, bare: [Month]) -> List<Plant
       and request.status == planting.status
       and request.offer_id == planting.offer_id
       and db.offers.row(request.offer_id)?.plant == planting.plant
+  }
+
+  claim if brief.are_bare_months(db, user, bed_id, bare) {
+    every planting in result {
+      planting.would_now_fill == brief.would_now_fill(db, user, planting.request_id)
+    }
   }
 
   claim every id: Text {
@@ -93,6 +120,15 @@ fn plantings_in(db: State, user: User, bed_id: Str, bare: [Month]) -> List<Plant
 pub fn own_bed(db: State, user: User, id: Str) -> OwnBed {
   claim succeeds == (db.beds.row(id)?.owner == user.id)
   claim if succeeds { result.id == id and brief.is_true_strip(db, user, result) }
+  claim if succeeds {
+    every planting in result.plantings {
+      planting.would_now_fill == brief.would_now_fill(db, user, planting.request_id)
+        and db.offers.row(planting.offer_id)?.plant == planting.plant
+        and if planting.would_now_fill is some(count) {
+          count == credit.months_filled(planting.plant, result.bare).size
+        }
+    }
+  }
 
   bed = access.bed(db, user, id)
   accepted = accepted_in(db, user, id)
@@ -129,6 +165,22 @@ export query one(user: User, db: State, id: Text) -> BedWithOffers {
 
   claim if succeeds { brief.is_true_ranking(db, user, result.own, result.ranked) }
   claim if succeeds { ranking.is_in_order(result.ranked) }
+  claim if succeeds {
+    every planting in result.own.plantings {
+      planting.would_now_fill == brief.would_now_fill(db, user, planting.request_id)
+    }
+  }
+
+  // The screen never gives one plant two different credits.
+  claim if succeeds {
+    every planting in result.own.plantings {
+      every row in result.ranked {
+        if row.offer.id == planting.offer_id and planting.would_now_fill is some(count) {
+          count == row.fills.size
+        }
+      }
+    }
+  }
 
   own = own_bed(db, user, id)
   listings = listings_open_to(db, user)

@@ -1,6 +1,6 @@
-// The brief's rules, in terms of the saved rows. beds.stet, requests.stet and wanted.stet claim
-// that their exports follow them. This is never run. It doesn't use the indexes, or the helpers
-// that pick rows by their status, so that a slip in those can't change it too.
+// The brief's rules, in terms of the saved rows. The exports for beds, requests and wanted notices
+// claim to follow them. This is never run. It doesn't use the indexes, or the helpers that pick
+// rows by their status, so that a slip in those can't change it too.
 import server/backend { User }
 import server/members { Members }
 import ../share/credit
@@ -59,6 +59,29 @@ pub spec fn is_true_ranking(db: State, user: User, own: OwnBed, rows: [Ranked]) 
         any row in rows { row.offer.id == id }
       }
     }
+}
+
+// The bed is the user's, and these are its bare months.
+pub spec fn are_bare_months(db: State, user: User, bed_id: Str, bare: [Month]) -> Bool {
+  db.beds.row(bed_id) is some(stored)
+    and access.own(user, stored) is some(bed)
+    and every month: Month {
+      bare.has(month) == is_bare(db, user, bed_id, bed.description, month)
+    }
+}
+
+// The number in a request's "Would now fill" line. There's only a line if it's waiting for one of
+// the user's beds, and its plant would fill more or fewer bare months than when it was asked for.
+pub spec fn would_now_fill(db: State, user: User, id: Str) -> Int? {
+  request = try db.requests.row(id)
+  bed = try access.own(user, try db.beds.row(request.bed_id))
+  offer = try db.offers.row(request.offer_id)
+  count = Month.all.count(
+    month => is_bare(db, user, request.bed_id, bed.description, month)
+      and offer.plant.months.has(month)
+  )
+
+  if request.status == :waiting and count != request.would_fill { count } else { none }
 }
 
 // `seen` is the plant as it was described to the asker.

@@ -4,6 +4,7 @@ import ../share/garden { Message }
 import ../share/status { Status }
 import ./access
 import ./account
+import ./brief
 import ./history
 import ./notices
 import ./request_lists { ShownRequest }
@@ -17,6 +18,10 @@ pub data ShownEntry { author: Text, is_mine: Bool, at: Moment, content: Content 
 pub data Thread { request: ShownRequest, entries: List<ShownEntry> }
 
 export query thread(user: User, db: State, id: Text) -> Thread {
+  claim if succeeds {
+    result.request.would_now_fill == brief.would_now_fill(db, user, id)
+  }
+
   Thread {
     request: request_lists.one(db, user, id),
     entries: access.history(db, user, id).map(entry => shown(db, user, entry)),

@@ -5,8 +5,10 @@ import error
 import server/backend { Tx, User }
 import server/private_rows { Private }
 import ../share/garden { Bed, Quantity }
+import ../share/months { Month }
 import ../share/status { Side, Status }
 import ./beds
+import ./brief
 import ./messages
 import ./offers
 import ./request_lists
@@ -62,6 +64,21 @@ pub fn loss_is_hidden(
 
   // allow(lost-edit): This copy is only compared.
   other.requests.put(request_id, Request { ..request, status: :lost })
+
+  // A thread's line depends on what's planted in the user's own bed, and this plant never was.
+  prove every bed_id: Text {
+    every bed: Bed {
+      every month: Month {
+        brief.is_bare(db, user, bed_id, bed, month)
+          == brief.is_bare(other, user, bed_id, bed, month)
+      }
+    }
+  }
+
+  prove every id: Text {
+    brief.would_now_fill(db, user, id) == brief.would_now_fill(other, user, id)
+  }
+
   agree_on_request(db, other, user, tx, call)
 }
 

@@ -5,6 +5,7 @@ import ../share/status { Side, Status }
 import ./access
 import ./account
 import ./beds
+import ./brief
 import ./exchange
 import ./offers { Listing }
 import ./state { Request, State }
@@ -37,6 +38,14 @@ fn shown(
   request: Request,
   bare: read List<Month>?,
 ) -> ShownRequest {
+  claim result.id == id and result.status == request.status
+  claim if request.status != :waiting or bare is none { result.would_now_fill is none }
+  claim if db.requests.row(id) == request
+      and bare is some(months)
+      and brief.are_bare_months(db, user, request.bed_id, months) {
+    result.would_now_fill == brief.would_now_fill(db, user, id)
+  }
+
   offer = exchange.offer_of(db, request)
   ShownRequest {
     id,
@@ -63,9 +72,35 @@ fn shown(
 }
 
 pub fn one(db: State, user: User, id: Str) -> ShownRequest {
+  claim if succeeds { result.would_now_fill == brief.would_now_fill(db, user, id) }
+
   request = access.request(db, user, id)
   bare = if request.status == :waiting { beds.bare_in(db, user, request.bed_id) } else { none }
   shown(db, user, id, request, bare)
+}
+
+// Any number of requests may wait for one bed, so its months are worked out just once. They're none
+// if the bed isn't the user's.
+fn bare_by_bed(db: State, user: User, requests: [(Text, Request)]) -> Map<Text, List<Month>?> {
+  claim every (_, request) in requests {
+    if request.status == :waiting { result.has(request.bed_id) }
+  }
+
+  claim every bed_id, found in result {
+    if found is some(months) {
+      brief.are_bare_months(db, user, bed_id, months)
+    } else {
+      db.beds.row(bed_id)?.owner != user.id
+    }
+  }
+
+  waiting = requests.filter(((_, request)) => request.status == :waiting)
+  bed_ids = Set.of(waiting.map(((_, request)) => request.bed_id)).keys()
+  prove every (_, request) in waiting { bed_ids.has(request.bed_id) }
+  pairs = bed_ids.map(bed_id => (bed_id, beds.bare_in(db, user, bed_id)))
+  bare = Map.of(pairs, pair => pair)
+  prove every i in 0..bed_ids.size { pairs[i].0 == bed_ids[i] and bare.has(bed_ids[i]) }
+  bare
 }
 
 // The requests in which the user is on this side, oldest first.
@@ -76,11 +111,16 @@ export query mine(user: User, db: State, side: Side) -> List<ShownRequest> {
       and (saved.asker_id == user.id or (saved.giver_id == user.id and row.status != :lost))
   }
 
-  requests = access.requests(db, user, side)
+  claim succeeds
+    and every row in result { row.would_now_fill == brief.would_now_fill(db, user, row.id) }
 
-  // Any number of requests may wait for one bed, so each bed's months are worked out just once.
-  bed_ids = Set.of(requests.filter(((_, it)) => it.status == :waiting).map(((_, it)) => it.bed_id))
-  bare = Map.of(bed_ids.keys(), bed_id => (bed_id, beds.bare_in(db, user, bed_id)))
+  requests = access.requests(db, user, side)
+  prove every (id, request) in requests {
+    db.requests.row(id) is some(saved)
+      and if saved.status == :waiting or request.status == :waiting { saved == request }
+  }
+
+  bare = bare_by_bed(db, user, requests)
   requests.map(((id, request)) => shown(db, user, id, request, bare.get(request.bed_id) else none))
 }
 

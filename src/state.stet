@@ -89,8 +89,8 @@ pub fn Request.people_but(self, user_id: Str) -> List<Text> {
   [@giver_id, @asker_id].filter(id => id != user_id)
 }
 
-// Its plant's credit, given the months that are now bare in its bed. That's none unless it's waiting
-// and the credit has changed since it was asked for.
+// Its plant's credit, given the months that are now bare in its bed. That's none unless it's
+// waiting and the credit has changed since it was asked for.
 pub fn Request.would_now_fill(self, plant: Plant, bare: [Month]) -> Int? {
   if @status != :waiting { return none }
   count = credit.months_filled(plant, bare).size
