@@ -1,6 +1,6 @@
 # Fill the Bare Months
 
-A gardening club's plant exchange. Members describe their flower beds and offer their spare plants. Each bed is drawn as a year strip, above the offers that suit it, ranked by the bare months that they'd fill. When a giver accepts a request, the plant joins the strip and the ranking changes. The two then arrange the handover in private messages, and are mailed when there's news.
+A gardening club's plant exchange. Members describe their flower beds and offer their spare plants. Each bed is drawn as a year strip, above the offers that suit it, ranked by the bare months that they'd fill. When a giver accepts a request, the plant joins the strip and the ranking changes. If a request that's still waiting would now fill more or fewer months, its asker is told so beside it. The two people in a request arrange the handover in private messages, and are mailed when there's news.
 
 If nothing on offer fills a month, the bed's owner can post a wanted notice. The Wanted screen shows givers what the club needs, and the poster is mailed when an offer starts to match.
 
@@ -41,6 +41,7 @@ A rule that allowed too much would be proved too, so src/state.tests breaks each
 - Its ranking has every offer that suits both the light and the soil, is someone else's, isn't withdrawn and has plants left. It has each once, and no other. Each earns credit for just the bare months in which it flowers. Those with more come first, and ties go by id. That an older offer has a lower id is only tested.
 - Asking succeeds exactly when the bed is the member's, the offer would be in its ranking, the plant is still as they saw it, enough remain, and that bed isn't already waiting for it. The credit that's saved with the request is only tested.
 - Accepting succeeds exactly when the caller is the giver, the request is waiting, its asker isn't disabled, the offer stands, and the number is no more than was asked for and no more than remain. It grants that number.
+- A request has a "Would now fill" number just when it's waiting for one of the viewer's own beds, and its plant would fill a different number of bare months than was saved with it. The number is how many it would fill now. That holds in a list of requests, on a request's screen and under a strip, where it's also the plant's credit in the ranking, if it's there. The line's words, and which requests go last, are only tested.
 - Posting a notice succeeds exactly when the bed is the member's, has no notice and is bare in each chosen month, and they have fewer than 20. Changing one succeeds exactly when it's theirs and each chosen month is bare. Both save just the months and the note that were chosen. Which month a refusal names is only tested.
 - Editing a bed never adds a month to a notice or brings one back, and canceling a request or marking a plant lost changes no notice. That no other call of the poster's adds a month is only tested, and so is that editing a bed takes off no more than it should.
 
@@ -59,7 +60,7 @@ A rule that allowed too much would be proved too, so src/state.tests breaks each
 
 **Checked on every change, but not proved:** no offer has more promised than its quantity, a plant still suits the bed when it's accepted, only staff set someone else's name, only an admin from the settings is given the name "Admin", a disabled member has no notice up, and no change closes more than 500 requests. A request's history has only its two people's messages, and never says that a plant was lost.
 
-**Only tested:** everything else, including all that the page shows, what a visitor may call, who sees email addresses, the shortlist of fewest plants, the order of the notices, what each suggests and which offers it shows as matching, and who is shown as no longer a member. So is the settling of requests when a bed is changed or deleted, or an offer is withdrawn. Three members play generated steps against a plain model of the club (src/model.tests), and every strip, ranking, list of requests, notice and mail about a notice is compared with it. Every member's mail about requests is compared with a second model (src/inboxes.tests). Other tests have several members act at once, with screens that are out of date, lost replies and crashes. Two scripts flood the built server with offers, notices and requests.
+**Only tested:** everything else, including all that the page shows, what a visitor may call, who sees email addresses, the shortlist of fewest plants, the order of the notices, what each suggests and which offers it shows as matching, and who is shown as no longer a member. So is the settling of requests when a bed is changed or deleted, or an offer is withdrawn. Three members play generated steps against a plain model of the club (src/model.tests), and every strip, ranking, list of requests with its lines, notice and mail about a notice is compared with it. Every member's mail about requests is compared with a second model (src/inboxes.tests). Other tests have several members act at once, with screens that are out of date, lost replies and crashes. Two scripts flood the built server with offers, notices and requests.
 
 `stet test` notes that no call to `requests.move` worked with `to` as accepted or closed. It's proved that none can. It may also note that some months never worked for `wanted.post`, though the set-up posts all twelve.
 
