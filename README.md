@@ -20,41 +20,45 @@ Anyone can join, unless share/joining.stet says otherwise, but not under a name 
 Staff invite and disable members, and can withdraw an offer or take down a notice. Admins also give roles, and can demote or disable each other.
 
 ## What's proved, and what's only tested
-**Proved for every mutation,** and checked again as each change is saved (src/rules.stet):
+**Proved of every change that a call makes to the data,** and checked again as it's saved (src/rules.stet):
 - Only the giver accepts or declines a request, and only the asker marks it collected or lost.
 - No request is accepted while its asker's account is disabled.
-- An offer's count of promised plants is the sum of what its requests take. Plants only go back on offer when their request is canceled.
+- An offer's count of promised plants is the sum of those that were accepted and not canceled. Plants only go back on offer when their request is canceled.
 - A member asks only from their own account, for their own bed, and for someone else's plant that suits its light and its soil.
 - A request only moves forward, and is never erased. What was asked, when, and for what credit never changes. Only its two people move it, unless it closes because the offer was withdrawn.
-- Only its owner changes a bed. Only its giver edits an offer, though staff may withdraw it, and a withdrawn offer never comes back. A plant that's been asked for keeps its name, lights, soils, months and picture. The offer's note can still change.
-- Nobody adds an offer when they have 500 that aren't withdrawn. Counting them is only tested.
+- Only its owner changes a bed. Only its giver edits an offer, though staff may withdraw it, and a withdrawn offer never comes back.
+- A plant that's been asked for keeps its name, lights, soils, months and picture. The offer's note can still change.
+- Nobody adds an offer when they have 500 that aren't withdrawn, or posts a notice when they have 20 up.
 - Nobody forges, rewrites or erases a message.
-- Nobody is given a name that someone else has, apart from "Admin", which is checked below. Which names count as the same is only tested, and so is that a free name is allowed.
-- A wanted notice is only saved for its poster's own bed, with that bed's light and soil and only its bare months. No edit to the bed, and no accepted plant, leaves it with a month in flower, another light or soil, or no bed.
-- Only its poster changes a notice, and only they or staff take it down. All that anyone else can do is to accept a plant for its bed, which takes off that plant's months, and the notice with its last one.
-- Nobody posts a notice when they have 20 up. Counting them is only tested.
+- Nobody is given a name that someone else has, apart from "Admin", which the admins from the settings share (see the checks below). Which names count as the same is only tested, and so is that a free name is allowed.
+- A wanted notice is for its poster's own bed, and has that bed's light and soil and only its bare months. That stays true when the bed is edited or deleted, or a plant is accepted for it.
+- Only its poster changes a notice, and only they or staff take it down. The one exception is a giver who accepts a request for its bed. That takes the plant's months off the notice, which comes down if none are left.
+
+Some of these rules rest on a search that's only tested: finding whether a plant has been asked for, finding who already has a name, and counting a member's offers or notices. Who counts as staff is only tested too.
 
 A rule that allowed too much would be proved too, so src/state.tests breaks each one, and tries every move as the asker, the giver and an admin.
 
 **Proved of the server's replies,** from the saved rows (src/brief.stet):
 - A bed's screen opens for its owner, and nobody else. A month is bare just when neither the bed nor any plant that's been accepted or collected for that bed flowers in it. That holds of each bed in the list of beds too, though it's only tested that the list has them all.
-- Its ranking has every offer that suits both the light and the soil, is someone else's, isn't withdrawn and has plants left. It has each once, and no other. Each earns credit for just the bare months in which it flowers. Those with more come first, and ties go by id. That an older offer has a lower id is only tested.
+- Its ranking has every offer that suits both the light and the soil, is someone else's, isn't withdrawn and has plants left. It has each once, and no other. Each earns credit for just the bare months in which it flowers. Those with more come first. That the older offer wins a tie is only tested.
 - Asking succeeds exactly when the bed is the member's, the offer would be in its ranking, the plant is still as they saw it, enough remain, and that bed isn't already waiting for it. The credit that's saved with the request is only tested.
 - Accepting succeeds exactly when the caller is the giver, the request is waiting, its asker isn't disabled, the offer stands, and the number is no more than was asked for and no more than remain. It grants that number.
-- A request has a "Would now fill" number just when it's waiting for one of the viewer's own beds, and its plant would fill a different number of bare months than was saved with it. The number is how many it would fill now. That holds in a list of requests, on a request's screen and under a strip, where it's also the plant's credit in the ranking, if it's there. The line's words, and which requests go last, are only tested.
+- Only its asker gets a request's "Would now fill" number. They get it just when the request is waiting, and the number of bare months that its plant would fill differs from the credit that was saved with it. The number is how many it would fill now, and agrees with the bed's ranking. That holds in a list of requests, on a request's screen and under a strip. The line's words, which requests go last, and that a list leaves none out, are only tested.
 - Posting a notice succeeds exactly when the bed is the member's, has no notice and is bare in each chosen month, and they have fewer than 20. Changing one succeeds exactly when it's theirs and each chosen month is bare. Both save just the months and the note that were chosen. Which month a refusal names is only tested.
-- Editing a bed never adds a month to a notice or brings one back, and canceling a request or marking a plant lost changes no notice. That no other call of the poster's adds a month is only tested, and so is that editing a bed takes off no more than it should.
+- Editing a bed, canceling a request or marking a plant lost never puts a month back on a notice, or brings a notice back. It's only tested that nothing else does unless the poster chooses it, and that editing a bed takes off no more than it should.
 
 **Proved about privacy** (src/privacy.stet, src/access.stet):
-- How someone else's bed is described makes no difference to a bed's screen, the list of plants, a plant's screen, a list of requests, a thread or the top bar's counts. Nor does it to the reply to accepting or moving a request, even a refusal. That leaves out what was saved with a request when it was made, such as the credit that its giver is shown. It also leaves out which plants were asked for or accepted in the bed, which is only tested.
-- Whether someone else's plant was lost makes no difference to a thread, or to the reply to accepting or moving a request. A list of requests has nobody else's, and never shows a giver one as lost.
-- Given the saved notices, the Wanted screen's reply is the same whatever the beds and the requests are. That a bed's name and its other months make no difference to what becomes of its notice is only tested.
-- The functions that open a bed, a request or its messages refuse anyone else. The compiler checks that a query has no other way into a bed's description or a message. It doesn't check that of a request.
+- Nothing of someone else's bed (its name, light, soil or months) shows in a bed's screen, the list of plants, a plant's screen, a list of requests, a request's screen or the top bar's counts. Nor does it in the reply to accepting or moving a request, even a refusal. The exception is what was saved with a request when it was made, such as the credit that its giver is shown. That the bed's other plants and requests stay hidden is only tested.
+- Whether someone else's plant was lost makes no difference to a request's screen, or to the reply to accepting or moving a request. A list of requests has nobody else's, and never shows a giver one as lost.
+- The Wanted screen tells nothing of a bed or a request beyond what's saved in the notices. That a notice itself never gives away the bed's name, or a month that wasn't chosen, is only tested.
+- The functions that open a bed, a request or its messages refuse anyone else. The compiler checks that the server's replies have no other way to read a bed or a message. It doesn't check that for requests.
 - The other calls aren't covered, and nor is what a change goes on to save or mail. Those are tested, by playing a scene with and without a secret and comparing all that an outsider is sent. The outsiders include a giver who holds a request for the bed. Nothing checks how long a reply takes.
 
-**Proved of mail about requests** (src/notices.stet): just before it sends one, the sender has found that its reader hasn't turned mail off. The compiler checks that it can't open a saved message. Which mail is queued, and the limit of 20 a day, are only tested.
+**Proved of mail** (src/notices.stet, src/matches.stet):
+- Just before a mail about a request or a wanted notice is sent, the server has found that its reader hasn't turned mail off. The compiler checks that the code which sends it can't open a saved message or a bed.
+- No mail about a wanted notice is queued for the member who acted, or for someone who is recorded as mailed about that offer. Nor is one queued once the day's recorded count from that member to that reader has reached 5.
 
-**Proved of mail about wanted notices** (src/matches.stet): the same check comes just before each is sent, and the sender can't open a bed. None is queued for the member who acted, for someone who is recorded as mailed about that offer, or when the day's count from that member has reached 5. Keeping those records, finding the offers that have started to match, and that the mail is then sent, are only tested.
+The rest is only tested: which mail is queued, what it says, that it's sent and goes to the right address, the keeping of those records, and the limit of 20 a day about requests.
 
 **Where the proofs stop.** They take Stet's word for the store, and for who is signed in or disabled. They say nothing of a call that panics, as one would if a request's offer were missing, and they end at the server's reply. A call that's proved to succeed can still be refused as it's saved, by a full store or by one of the checks below.
 
