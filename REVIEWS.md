@@ -28,3 +28,34 @@ Each of these was seen. README.md or NOTES.md names the first three.
 - **A member can pass for the admin, or for another member.** "Аdmin" with a Cyrillic А joined, and looks just like "Admin" on a giver's screen. Members arrange handovers by message, so they might give such a person their address. "Аnn" joined beside "Ann", and so did U+202E followed by "nnA", which shows as "Ann" and turns the rest of its line backwards on My offers. A name of just U+2800 joined too, and shows as a blank.
 - **A giver can change the terms after accepting.** Gil changed his offer's note from "Free" to "20 pounds each" after accepting Ann's request. She got no mail and nothing unread, and the old note is gone.
 - **Anyone who joins can bury a giver's My offers.** Nothing limits a member's beds or requests. One account made 20,000 requests for one plant in 27 s, and the giver's screen then took 21 s to open. After he withdrew the offer it took 4 s, and it still lists them all, since no request is ever erased.
+
+## 2027-01-08, second review, at bf70670
+This looks where the first didn't. The code hasn't changed since, so that review's findings still stand.
+
+### What was tried
+- **Saved data:** an upgrade from the first release (with shared names, a disabled asker and a member with 510 offers), a full store, a log cut short, a data folder behind a link, and two servers on one folder.
+- **Crashes:** 15 callers at random on four cores, with the server killed four times. No answered ask or accept was lost from 2,021 requests. The counts, and the strips, rankings, notices and lines of 417 beds, agreed with a separate calculation.
+- **Accounts and mail:** international and oddly written addresses, control characters and mail syntax in a subject, missing mail settings, a reset link for a member who is then disabled, and a restart after the first admin is disabled.
+- **Chromium:** double clicks, double taps and Enter twice on Accept, Back with a form or question open, a hidden tab, signing out, signing in as someone else, a plant that changes while it's being asked for, searching and paging All plants, widths from 320px, dark mode and high contrast.
+
+Nothing was found wrong in the strip, the ranking, the counts of plants, or who may see what. Backups weren't tried, since this copy of Stet lacks the tool that writes out/backup.
+
+### Bugs, worst first
+**1. One member's messages can stop the whole club from saving, and staff can't clear them up.**
+- Input: the server has 512 MB (`STET_MEMORY=512M`). Mal joins, asks for Gil's Aster, and sends messages of 1,000 🌸 in that request over 16 connections. About 80,000 were saved in 18 s. He goes on for another minute, with one-letter messages when the long ones are refused.
+- Right answer: Mal is refused before anyone else is, or disabling him puts things right. Anyone with an email address may join, and test/flood.py says that the club has to be able to clear up after one account's flood.
+- What it did: Gil couldn't accept Ann's request or offer a plant, and Ann couldn't ask, write a message or add a bed. Each got 507, "This site has no room to save that." The admin disabled Mal, and 90 s later all of those still failed, as did declining Mal's request. That request's messages wouldn't load for Gil (503).
+- A restart let members save again, but the messages stay, since nothing erases one. The server started with 365 MB in use, and refuses writes at 384 MB.
+
+**2. In high contrast mode, no form shows which light, soil or months are chosen.**
+- Input: turn on forced colors, as Windows' contrast themes do (emulated in Chromium, light and dark). Edit a bed that's full sun and clay and blooms from March to August. Or open /offers/new?plant=Snowdrop, or a wanted notice's form.
+- Right answer: a chosen tile looks different from the rest. The offer's form asks the giver to check what was filled in, and the notice's form publishes the months that are ticked.
+- What it did: every tile looked the same, chosen or not, and the eight colors were eight empty rings. So Snowdrop's form seems to have no months. Pressing Jan unticked it, and the offer was saved as flowering in February alone, which can't be corrected once someone asks for it.
+
+### For the owner to decide
+Each of these was seen.
+- **Accept can land on the wrong person.** Ann and Bo are waiting for Gil's one Aster, and he's about to press her Accept on My offers. She cancels, and Bo's row moves into its place. A press 0.1 s later gave Bo the plant and mailed him, since a request for one plant has no question to confirm. Two taps half a second apart also accepted two requests, though quicker double taps and double clicks didn't. Gil can cancel afterwards.
+- **A giver isn't told that staff withdrew their offer,** if no request was waiting. Gil got no mail, and Rose just says "Withdrawn" on My offers.
+- **The question before disabling a member doesn't mention their wanted notices.** It only warns of their offers, though NOTES.md says that the notices come down for good too.
+- **All plants' filters are cut short on a phone.** At 375px they read "Any li…", "Any …" and "Any mo…", with no other label in sight.
+- **"ışık" can join beside "Işık",** which is the same Turkish name in other capitals. README.md names this gap.
