@@ -1,6 +1,6 @@
 #!/bin/sh
 # Builds the server, and checks that a giver can withdraw an offer for which 120,000 requests are
-# waiting. It takes about three minutes.
+# waiting. It takes about four minutes.
 set -e
 cd "$(dirname "$0")/.."
 stet build

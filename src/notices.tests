@@ -6,7 +6,7 @@ import server/scenarios {
 import ../share/garden { Plant }
 import ./account { joined, signed_in }
 import ./main { play }
-import ./samples { aster, border, moving, offered, requested }
+import ./samples { aster, border, moving, offered, requested, requested_over_days }
 import ./beds
 import ./messages
 import ./offers
@@ -175,7 +175,7 @@ test "the requests that a job closes count against whoever withdrew their offer"
   play(() => {
     (ann, gil, admin) = (joined("ann"), joined("gil"), signed_in("admin"))
     (asters, other_id) = (offered(gil, aster), requested(ann, offered(gil, aster), aster))
-    for _ in 0..501 { _ = requested(ann, asters, aster) }
+    _ = requested_over_days(ann, asters, aster, 501)
     wait(1m)
     since = checkpoint()
     (if is_by_staff { admin } else { gil }).send(Server.offers.withdraw(asters, Seen.of(aster)))

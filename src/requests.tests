@@ -10,6 +10,7 @@ import ./offers { Details }
 import ./people { invited }
 import ./samples {
   asking, aster, border, cyclamen, heather, hellebore, moving, offered, primrose, requested,
+  requested_over_days,
 }
 import ./request_lists
 
@@ -226,7 +227,7 @@ test "more requests than one change can close are all closed, even across a rest
     (ann, (gil, gil_id), admin) = (joined("ann"), invited("gil"), signed_in("admin"))
     (primroses, asters) = (offered(gil, primrose), offered(gil, aster))
     _ = requested(ann, primroses, primrose)
-    ids = List.filled_by(1_001, _ => requested(ann, asters, aster))
+    ids = requested_over_days(ann, asters, aster, 1_001)
     if is_disabling {
       admin.send(Server.people.set_disabled(gil_id, true))
     } else {

@@ -1,6 +1,6 @@
 // The bed and the plants that the tests use. Each plant's comment says what it does for the border.
 import calls { ExportCall, Seen }
-import server/scenarios { TestClient }
+import server/scenarios { TestClient, move_clock }
 import ../share/garden { Bed, Plant, Quantity, Soil }
 import ../share/months { Month }
 import ../share/status { Status }
@@ -48,6 +48,14 @@ pub fn asking(
 // Asks for a plant for a new border, and returns the request's id.
 pub fn requested(asker: TestClient, offer_id: Str, plant: Plant, quantity: Quantity = 1) -> Text {
   asker.send(asking(asker.send(Server.beds.add(border)), offer_id, plant, quantity))
+}
+
+// Does that `count` times, starting tomorrow, at 100 a day.
+pub fn requested_over_days(asker: TestClient, offer_id: Str, plant: Plant, count: Size) -> List<Text> {
+  List.filled_by(count, at => {
+    if at % 100 == 0 { move_clock(24h) }
+    requested(asker, offer_id, plant)
+  })
 }
 
 pub fn moving(id: Str, from: Status, to: Status) -> ExportCall<()> {

@@ -1,65 +1,11 @@
 #!/usr/bin/env python3
 # Anyone can join, so one account floods the built server, and the club has to be able to clear up.
 # A flood has to be too large to undo in one change of the store, which takes at most 64 MiB.
-import http.client
-import json
-import os
 import re
-import subprocess
 import sys
-import time
 from concurrent.futures import ThreadPoolExecutor
 
-PORT = int(os.environ["PORT"])
-PASSWORD = "a-long-password"
-ASTER = dict(
-    name="Aster", lights=["sun"], soils=["clay"], months=["may"], color="pink", shape="daisy"
-)
-BORDER = dict(name="Border", light="sun", soil="clay", blooming=[])
-
-
-class Refused(Exception):
-    def __init__(self, status, body):
-        super().__init__(status, body)
-        self.status = status
-
-
-class Member:
-    def __init__(self, cookie=""):
-        self.cookie = cookie
-        self.connection = http.client.HTTPConnection("127.0.0.1", PORT, timeout=60)
-
-    def call(self, export, **arguments):
-        headers = {"content-type": "application/json", "cookie": self.cookie}
-        body = json.dumps(arguments, ensure_ascii=False).encode()
-        self.connection.request("POST", "/_calls/" + export, body, headers)
-        reply = self.connection.getresponse()
-        text = reply.read().decode()
-        if reply.status >= 300:
-            raise Refused(reply.status, text)
-        self.cookie = reply.getheader("set-cookie", self.cookie).split(";")[0]
-        return json.loads(text) if text else None
-
-
-def wait_for(find):
-    for _ in range(2400):
-        if found := find():
-            return found
-        time.sleep(0.05)
-    raise TimeoutError
-
-
-def wait_for_log(pattern):
-    return wait_for(lambda: re.search(pattern, open("server.log").read()))
-
-
-def joined(name):
-    member = Member()
-    details = dict(name=name, email=f"{name}@example.com", password=PASSWORD)
-    member.call("account/join", **details, code=None)
-    mail = wait_for_log(rf'to "{name}@example.com": "Your code to join"\n(?s:.*?)mail: +(\S+)')
-    member.call("account/join", **details, code=mail[1])
-    return member
+from club import ASTER, BORDER, Member, Refused, invited, joined, serving, wait_for
 
 
 # Takes the step `count` times over several connections, each of which stops if it's refused.
@@ -111,43 +57,33 @@ def a_flood_of_notices(poster_count=55):
     assert mailed() == sorted(names * 5)
 
 
-# This takes minutes, so it's run by slow/flood_of_requests.sh.
-def a_flood_of_requests():
-    gil, mo = joined("gil"), joined("mo")
+# This takes minutes, so it's run by slow/flood_of_requests.sh. Each asker makes 100.
+def a_flood_of_requests(admin):
+    gil = joined("gil")
     offer_id = gil.call("offers/add", details=dict(plant=ASTER, quantity=1, note=""))
+    askers = [invited(admin, f"asker{i}").cookie for i in range(1_200)]
 
-    def ask(member):
-        bed_id = member.call("beds/add", bed=BORDER)
-        member.call(
-            "requests/ask", bed_id=bed_id, offer_id=offer_id, seen=ASTER, quantity=1, message=None
-        )
+    def ask(cookie):
+        member = Member(cookie)
+        for _ in range(100):
+            bed_id = member.call("beds/add", bed=BORDER)
+            member.call("requests/ask", bed_id=bed_id, offer_id=offer_id, seen=ASTER, quantity=1)
 
-    flood(mo, 120_000, ask)
+    with ThreadPoolExecutor(16) as pool:
+        list(pool.map(ask, askers))
+    gil = Member(gil.cookie)  # The server has closed his idle connection.
     assert gil.call("request_lists/to_do")["as_giver"] == 120_000
 
     gil.call("offers/withdraw", id=offer_id, seen=ASTER)
-    wait_for(lambda: mo.call("request_lists/to_do")["as_asker"] == 120_000)
+    for cookie in askers:
+        asker = Member(cookie)
+        wait_for(lambda: asker.call("request_lists/to_do")["as_asker"] == 100)
     assert {it["status"] for it in gil.call("request_lists/mine", side="giver")} == {"closed"}
 
 
-def main():
-    settings = dict(SMTP="log", ADMIN_EMAIL="admin@example.com", ADMIN_PASSWORD=PASSWORD)
-    with open("server.log", "w") as log:
-        server = subprocess.Popen(
-            [os.environ["PROGRAM"]], env=os.environ | settings, stdout=log, stderr=log
-        )
-    try:
-        wait_for_log(r"ready \d+")
-        admin = Member()
-        admin.call("account/sign_in", email="admin@example.com", password=PASSWORD)
-        if sys.argv[1:] == ["requests"]:
-            a_flood_of_requests()
-        else:
-            a_flood_of_offers(admin)
-            a_flood_of_notices()
-    finally:
-        server.terminate()
-        server.wait()
-
-
-main()
+with serving() as admin:
+    if sys.argv[1:] == ["requests"]:
+        a_flood_of_requests(admin)
+    else:
+        a_flood_of_offers(admin)
+        a_flood_of_notices()
