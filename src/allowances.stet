@@ -1,0 +1,1 @@
+// How much a member may add in a day.
