@@ -1,7 +1,9 @@
 // What every change has to obey. state.stet gives each rule its name, and has it checked.
 // They are `inline` so that the prover can follow them through a loop that edits rows.
+import time
 import server/members { Members }
 import server/private_rows
+import server/store
 import ../share/credit
 import ../share/garden { Plant }
 import ../share/months { Month }
@@ -9,7 +11,7 @@ import ../share/status { Status }
 import ./names
 import ./roles { Role }
 import ./state {
-  max_closed_at_once, max_standing_offers, max_wanted_notices, Offer, Request, State, WantedNotice,
+  Addition, max_closed_at_once, max_standing_offers, max_wanted_notices, Offer, Request, State, WantedNotice,
 }
 
 pub inline fn only_own_name(before: State, after: State, user_id: Str, role: Int) -> Bool {
@@ -309,4 +311,50 @@ pub fn posters_are_members(before: State, after: State) -> Bool {
     and after.disabled.all_changes(before.disabled, (id, _, now) => {
       now is none or after.wanted.count_by(it => it.poster, id) == 0
     })
+}
+
+// ## Daily allowances
+
+pub inline fn allowances_are_kept(before: State, after: State, user_id: Str, today: time.Date) -> Bool {
+  after.added.all_changes(before.added, ((id, day, name), old_count, new_count) => {
+    count = new_count else return false
+    id == user_id
+      and day == today
+      and count > (old_count else 0)
+      and Addition.all.any(kind => kind.name == name and count <= kind.daily_limit)
+  })
+}
+
+// With the rule above, this means that nobody adds more in a day than the limits allow.
+pub fn additions_are_counted(before: State, after: State, user_id: Str, today: time.Date) -> Bool {
+  Addition.all.all(kind => {
+    key = (Text(user_id), today, Text(kind.name))
+    (after.added.get(key) else 0) == (before.added.get(key) else 0) + count_added(before, after, kind)
+  })
+}
+
+pub fn count_added(before: State, after: State, kind: Addition) -> Int {
+  match kind {
+    :messages => count_new(before.history, after.history, ((request_id, position), stored) => {
+      goes_with_asking = position == 0 and not before.requests.has(request_id)
+      stored.read(private_rows.read_as(request_id))?.event is some(:said(_)) and not goes_with_asking
+    })
+    :requests => count_new(before.requests, after.requests, (_, _) => true)
+    :beds => count_new(before.beds, after.beds, (_, _) => true)
+    :offers => count_new(before.offers, after.offers, (_, _) => true)
+  }
+}
+
+fn count_new<K: store.SavedKey, V: Equal + Copy + Owned, By: store.Indexes<K, V>>(
+  before: store.Table<K, V, store.InMemory, By>,
+  after: store.Table<K, V, store.InMemory, By>,
+  counts: fn(K, V) -> Bool,
+) -> Int {
+  var count = 0
+  _ = after.all_changes(before, (key, old_row, new_row) => {
+    if old_row is none and new_row is some(row) and counts(key, row) { count += 1 }
+    true
+  })
+
+  count
 }

@@ -132,6 +132,15 @@ pub WantedIndexes is store.Indexes<Text, WantedNotice> {
   }
 }
 
+// What a member may only add so many of in a calendar day, by UTC, since the store's room is
+// shared.
+pub table Addition | daily_limit: Int {
+  messages         | 200
+  requests         | 100
+  beds             | 100
+  offers           | 1_000
+}
+
 pub type State {
   // By user id. Show these to others, and not email addresses.
   pub names: store.Table<Text, UserName, store.InMemory, NameIndexes> = store.Table(),
@@ -163,6 +172,9 @@ pub type State {
 
   // By user id and offer id, each offer that they've been mailed about for a wanted notice.
   pub matches_mailed: store.Table<(Text, Text), ()> = store.Table(),
+
+  // By user id, the day in UTC and an Addition's name, how many they've added.
+  pub added: store.Table<(Text, time.Date, Text), Int> = store.Table(),
 }
 
 pub State is store.Tables
@@ -306,6 +318,18 @@ pub State is saved_state.Stored {
     proved require few_notices
 
     tx.guard_rule("a disabled member has no notice up", rules.posters_are_members(before, after))
+
+    today = time.date(tx.now)
+    own_allowance = tx.keeps_rule(
+      "a member only uses their own allowance, and never goes over it or gets it back",
+      rules.allowances_are_kept(before, after, user_id, today),
+    )
+    proved require own_allowance
+
+    tx.guard_rule(
+      "a member's allowance counts just what they add",
+      rules.additions_are_counted(before, after, user_id, today),
+    )
   }
 
   // A release also tests these on the rows that it starts with.

@@ -32,7 +32,25 @@ fn broken_rule(user_id: Str, role: Int = 0, make_edit: fn(edit State)) -> Text? 
   broken_rule_from(sample_state(), user_id, role, make_edit)
 }
 
+// This counts what's added toward their allowance, so that only the rule in question can object.
 fn broken_rule_from(
+  before: State,
+  user_id: Str,
+  role: Int = 0,
+  make_edit: fn(edit State),
+) -> Text? {
+  broken_as_edited(before, user_id, role, db => {
+    make_edit(edit db)
+    for kind in Addition.all {
+      count = rules.count_added(before, db, kind)
+      if count > 0 { db.added.put((user_id, today, kind.name), count) }
+    }
+  })
+}
+
+const today = time.date(Moment.epoch())
+
+fn broken_as_edited(
   before: State,
   user_id: Str,
   role: Int = 0,
@@ -452,4 +470,69 @@ test "a disabled member has no notice up" {
   before.disabled.insert("ann", ())
   expect broken_rule_from(before, "ann", db => db.wanted.put("border", notice_for([:november])))
     == rule
+}
+
+const allowance_rule =
+  "a member only uses their own allowance, and never goes over it or gets it back"
+
+const counted_rule = "a member's allowance counts just what they add"
+
+fn add_one(edit db: State, kind: Addition) {
+  match kind {
+    :messages => db.history.insert(("first", 1), entry_by("ann", "Well?"))
+    :requests => db.requests.insert("second", anns_request)
+    :beds => db.beds.insert("verge", bed_of("ann"))
+    :offers => db.offers.insert("anns", Offer { ..asters, giver_id: "ann" })
+  }
+}
+
+test "nobody adds more in a day than the limits allow, whatever their role" {
+  (kind, limit) = each(
+    (Addition.messages, 200),
+    (Addition.requests, 100),
+    (Addition.beds, 100),
+    (Addition.offers, 1_000),
+  )
+  (was, now, expected) = each<(Int, Int, Text?)>(
+    (limit - 1, limit, none),
+    (limit, limit + 1, some(allowance_rule)),
+    (limit, 1, some(allowance_rule)),
+    (limit, limit, some(counted_rule)),
+    (1, 3, some(counted_rule)),
+  )
+
+  var before = sample_state()
+  before.added.insert(("ann", today, kind.name), was)
+  broken = broken_as_edited(before, "ann", each(0, Role.admin.rank()), db => {
+    add_one(edit db, kind)
+    db.added.put(("ann", today, kind.name), now)
+  })
+
+  expect broken == expected
+}
+
+test "nobody uses another's allowance or another day's, or gets their own back" {
+  var before = sample_state()
+  before.added.insert(("ann", today, "beds"), 5)
+  expect broken_as_edited(before, "bo", db => db.added.put(("ann", today, "beds"), 6))
+    == allowance_rule
+  expect broken_as_edited(before, "ann", db => db.added.remove(("ann", today, "beds")))
+    == allowance_rule
+  tomorrow = time.date(Moment.epoch() + 24h)
+  expect broken_as_edited(before, "ann", db => db.added.put(("ann", tomorrow, "beds"), 1))
+    == allowance_rule
+}
+
+test "just one message goes with asking, and isn't counted" {
+  (count, expected) = each((1, none), (2, some(counted_rule)))
+  broken = broken_as_edited(sample_state(), "ann", db => {
+    add_one(edit db, :requests)
+    db.added.put(("ann", today, "requests"), 1)
+    entry = Entry { author_id: "ann", at: Moment.epoch(), event: :said("Please") }
+    for position in 0..count {
+      db.history.insert(("second", position), Private("second", entry))
+    }
+  })
+
+  expect broken == expected
 }
