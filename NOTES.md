@@ -42,6 +42,11 @@
 - A notice comes down when its poster or staff take it down, when it has no months left, when its bed is deleted or changes light or soil, or when its poster is disabled. Nothing else takes it down, and nothing restores it.
 - Notices reserve nothing, and make no difference to the ranking, credit, requests or the top bar's counts.
 
+### Daily limits
+- In a calendar day, by UTC, a member may send 200 messages, make 100 requests, add 100 beds and add 1,000 offers. Staff have the same limits.
+- Nobody adds more in a day than those allow, and nobody uses up another member's allowance.
+- Only what's saved counts. Canceling, deleting, withdrawing and restarting give nothing back.
+
 ### Mail
 - No mail has the text of a message.
 - Nobody who has turned mail off is sent any about requests or wanted notices.
@@ -54,6 +59,8 @@
 - Members who already share a name keep it, and so does anyone who was already named "Admin". An invitation can always be sent again under its own name.
 - A name that's taken is refused at both steps of joining, and the first step doesn't hold it. So a visitor can tell whether a name is taken, though not by which address.
 - A member may have 500 offers that aren't withdrawn, counting those with no plants left.
+- One more than a daily limit is refused and changes nothing, as in "You've reached today's limit of 200 messages. Try again tomorrow." Any other refusal comes first, and everything else still works.
+- The message that goes with asking isn't counted as a message. Nor is anything counted that was added under a release with no daily limits.
 - A giver may change an offer's note at any time until they withdraw it, since collection times change. Those who have asked aren't told.
 - Of two plants that fill as many months, the one that was offered first is ranked first.
 - A bed's ranking leaves out its owner's offers, and those that are withdrawn or have none left.

@@ -2,7 +2,7 @@ import calls { Edit, Seen }
 import tasks
 import test_tabs
 import server/scenarios { TestClient, checkpoint, kill, move_clock, start, wait }
-import ./account { joined }
+import ./account { joined, signed_in }
 import ./beds
 import ./main { play }
 import ./messages
@@ -138,5 +138,53 @@ test "a member can add 1,000 offers in a day, and the limit of 500 standing come
     was = Details { plant: aster }
     _ = mal.send(Server.offers.update(ids[1], Edit.of(was, Details { ..was, quantity: 2 })))
     mal.send(Server.requests.accept(requested(ann, ids[1], aster, 2), 2))
+  })
+}
+
+type Step = write | ask | add_bed | let_hours_pass | restart
+
+// Each step is tried so many times that two or three in a day reach its limit. Both members write
+// in the one request, and the second is an admin.
+test "each member can add just their own allowance of each kind, each day" (
+  steps: [(Step, Bool); 10],
+) {
+  set_time_limit(5m)
+  play(() => {
+    members = [joined("ann"), signed_in("admin")]
+    bed_ids = members.map(member => member.send(Server.beds.add(border)))
+    offer_ids = members.map(member => offered(member, aster))
+    thread_id =
+      members[0].send(asking(members[0].send(Server.beds.add(border)), offer_ids[1], aster))
+    move_clock(24h)
+
+    var saved = List<(Int, Step, Int)>()
+    for (step, is_admin) in steps {
+      who = if is_admin { 1 } else { 0 }
+      (member, limit) = (members[who], if step == :write { 200 } else { 100 })
+      if step == :let_hours_pass { move_clock(8h) }
+      if step == :restart {
+        kill()
+        start([])
+      }
+
+      if step is :let_hours_pass | :restart { continue }
+      for _ in 0..limit * 6 / 10 {
+        reply = match step {
+          :write => member.post_call(Server.messages.send(thread_id, "Well?"))
+          :ask => member.post_call(asking(bed_ids[who], offer_ids[1 - who], aster))
+          else => member.post_call(Server.beds.add(border))
+        }
+
+        done = (who, step, checkpoint().at / 86_400_000)
+        if saved.count(it => it == done) == limit {
+          expect reply.status() == 400 and reply.contains("today's limit of {limit} ")
+          break
+        }
+
+        expect reply.status() == 200
+        saved.push(done)
+        if step == :ask { member.send(moving(reply.text_at(""), :waiting, :canceled)) }
+      }
+    }
   })
 }

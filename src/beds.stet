@@ -8,6 +8,7 @@ import ../share/months { Month }
 import ../share/status { Status }
 import ./access
 import ./account
+import ./allowances
 import ./brief
 import ./exchange
 import ./offers { Listing }
@@ -192,6 +193,9 @@ export query one(user: User, db: State, id: Text) -> BedWithOffers {
 }
 
 export mutation add(user: User, edit db: State, edit tx: Tx, bed: Bed) -> Text {
+  claim succeeds == (brief.added_today(old db, user, old tx.now, "beds") < 100)
+
+  allowances.use_one(edit db, tx, :beds)
   id = tx.new_id()
   db.beds.insert(id, Private(user.id, SavedBed { description: bed }))
   id

@@ -1,6 +1,7 @@
 // The brief's rules, in terms of the saved rows. The exports for beds, requests and wanted notices
 // claim to follow them. This is never run. It doesn't use the indexes, or the helpers that pick
 // rows by their status, so that a slip in those can't change it too.
+import time
 import server/backend { User }
 import server/members { Members }
 import ../share/credit
@@ -142,4 +143,8 @@ pub spec fn only_cuts_notices(before: State, after: State) -> Bool {
         and every month in notice.want.months { was.want.months.has(month) }
     }
   }
+}
+
+pub spec fn added_today(db: State, user: User, now: Moment, kind: Str) -> Int {
+  db.added.row((user.id, time.date(now), kind)) else 0
 }

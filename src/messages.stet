@@ -4,6 +4,7 @@ import ../share/garden { Message }
 import ../share/status { Status }
 import ./access
 import ./account
+import ./allowances
 import ./brief
 import ./history
 import ./notices
@@ -41,7 +42,13 @@ fn shown(db: State, user: User, entry: Entry) -> ShownEntry {
 }
 
 export mutation send(user: User, edit db: State, edit tx: Tx, id: Text, text: Message) {
+  claim succeeds
+    == ((old db).requests.row(id) is some(saved)
+      and (saved.giver_id == user.id or saved.asker_id == user.id)
+      and brief.added_today(old db, user, old tx.now, "messages") < 200)
+
   request = access.request(db, user, id)
+  allowances.use_one(edit db, tx, :messages)
   position = history.add(edit db, tx, id, request, :said(text))
   notices.tell_of_message(edit db, edit tx, id, request, position)
 }

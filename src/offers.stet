@@ -4,6 +4,8 @@ import server/backend { Tx, User }
 import ../share/garden { Note, Plant, Quantity }
 import ./access
 import ./account
+import ./allowances
+import ./brief
 import ./exchange
 import ./state { max_standing_offers, Offer, State }
 
@@ -80,10 +82,15 @@ export query one_of_mine(user: User, db: State, id: Text) -> OwnOffer {
 }
 
 export mutation add(user: User, edit db: State, edit tx: Tx, details: Details) -> Text {
+  claim succeeds
+    == ((old db).offers.count_by(it => it.standing, user.id) < 500
+      and brief.added_today(old db, user, old tx.now, "offers") < 1_000)
+
   if db.offers.count_by(it => it.standing, user.id) >= max_standing_offers {
     fail calls.invalid("You have {max_standing_offers} offers. Withdraw one to make room.")
   }
 
+  allowances.use_one(edit db, tx, :offers)
   Details { plant, quantity, note } = details
   id = tx.new_id()
   db.offers.insert(id, Offer { giver_id: user.id, plant, quantity, note })

@@ -6,6 +6,7 @@ import ../share/garden { Message, Plant, Quantity }
 import ../share/status { has_left_notice, Status }
 import ./access
 import ./account
+import ./allowances
 import ./beds
 import ./brief
 import ./exchange
@@ -24,7 +25,9 @@ export mutation ask(
   message: Message? = none,
 ) -> Text {
   // The rules would all hold if nobody could ask, so this says just when they can.
-  claim succeeds == brief.may_ask(old db, user, bed_id, offer_id, seen.value, quantity)
+  claim succeeds
+    == (brief.may_ask(old db, user, bed_id, offer_id, seen.value, quantity)
+      and brief.added_today(old db, user, old tx.now, "requests") < 100)
   claim if succeeds {
     db.requests.row(result) is some(saved)
       and brief.is_for_bed(saved, user, bed_id)
@@ -46,6 +49,7 @@ export mutation ask(
   }
 
   exchange.check_enough_left(offer, quantity)
+  allowances.use_one(edit db, tx, :requests)
   request = Request {
     offer_id,
     bed_id,

@@ -11,7 +11,8 @@ import ../share/status { Status }
 import ./names
 import ./roles { Role }
 import ./state {
-  Addition, max_closed_at_once, max_standing_offers, max_wanted_notices, Offer, Request, State, WantedNotice,
+  Addition, max_closed_at_once, max_standing_offers, max_wanted_notices, Offer, Request, State,
+  WantedNotice,
 }
 
 pub inline fn only_own_name(before: State, after: State, user_id: Str, role: Int) -> Bool {
@@ -315,7 +316,12 @@ pub fn posters_are_members(before: State, after: State) -> Bool {
 
 // ## Daily allowances
 
-pub inline fn allowances_are_kept(before: State, after: State, user_id: Str, today: time.Date) -> Bool {
+pub inline fn allowances_are_kept(
+  before: State,
+  after: State,
+  user_id: Str,
+  today: time.Date,
+) -> Bool {
   after.added.all_changes(before.added, ((id, day, name), old_count, new_count) => {
     count = new_count else return false
     id == user_id
@@ -329,7 +335,8 @@ pub inline fn allowances_are_kept(before: State, after: State, user_id: Str, tod
 pub fn additions_are_counted(before: State, after: State, user_id: Str, today: time.Date) -> Bool {
   Addition.all.all(kind => {
     key = (Text(user_id), today, Text(kind.name))
-    (after.added.get(key) else 0) == (before.added.get(key) else 0) + count_added(before, after, kind)
+    (after.added.get(key) else 0)
+      == (before.added.get(key) else 0) + count_added(before, after, kind)
   })
 }
 
@@ -337,7 +344,8 @@ pub fn count_added(before: State, after: State, kind: Addition) -> Int {
   match kind {
     :messages => count_new(before.history, after.history, ((request_id, position), stored) => {
       goes_with_asking = position == 0 and not before.requests.has(request_id)
-      stored.read(private_rows.read_as(request_id))?.event is some(:said(_)) and not goes_with_asking
+      stored.read(private_rows.read_as(request_id))?.event is some(:said(_))
+        and not goes_with_asking
     })
     :requests => count_new(before.requests, after.requests, (_, _) => true)
     :beds => count_new(before.beds, after.beds, (_, _) => true)

@@ -51,7 +51,12 @@ pub fn requested(asker: TestClient, offer_id: Str, plant: Plant, quantity: Quant
 }
 
 // Does that `count` times, starting tomorrow, at 100 a day.
-pub fn requested_over_days(asker: TestClient, offer_id: Str, plant: Plant, count: Size) -> List<Text> {
+pub fn requested_over_days(
+  asker: TestClient,
+  offer_id: Str,
+  plant: Plant,
+  count: Size,
+) -> List<Text> {
   List.filled_by(count, at => {
     if at % 100 == 0 { move_clock(24h) }
     requested(asker, offer_id, plant)
