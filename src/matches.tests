@@ -1,7 +1,9 @@
 import calls { Edit }
 import tasks
 import test_tabs
-import server/scenarios { TestClient, checkpoint, kill, last_as_reply, move_clock, set_peer, start }
+import server/scenarios {
+  TestClient, checkpoint, kill, last_as_reply, move_clock, set_peer, start, wait,
+}
 import ../share/garden { Bed }
 import ../share/wants { Wish }
 import ./account { joined }
@@ -176,6 +178,26 @@ test "a mail that was dropped because mail was off doesn't count as the once" {
     expect subjects(since, "ann").is_empty()
     flip(bo, id)
     expect subjects(since, "ann") == [bos_mahonia]
+  })
+}
+
+test "a mail that the relay refused doesn't count as the once" {
+  play(() => {
+    (ann, gil) = (joined("ann"), joined("gil"))
+    _ = posted(ann, Wish { months: [:june] }, Bed { ..back_door, blooming: [] })
+    rose = Plant { ..mahonia, name: "Rose", months: [:june] }
+    set_peer("smtp", :status(550))
+    id = offered(gil, rose)
+    wait(1m)
+    set_peer("smtp", :ok)
+    since = checkpoint()
+    for _ in 0..2 {
+      for plant in [Plant { ..rose, months: [:july] }, copy rose] {
+        change_offer(gil, id, Details { plant })
+      }
+
+      expect subjects(since, "ann") == ["gil is offering Rose for your wanted notice"]
+    }
   })
 }
 

@@ -1,7 +1,7 @@
 import calls { Seen }
 import test_tabs
 import server/scenarios {
-  Checkpoint, checkpoint, kill, last_as_reply, move_clock, set_peer, start, wait,
+  Checkpoint, PeerResponse, checkpoint, kill, last_as_reply, move_clock, set_peer, start, wait,
 }
 import ../share/garden { Plant }
 import ./account { joined, signed_in }
@@ -123,6 +123,42 @@ test "a mail that was waiting when its reader turned mail off isn't sent, and do
     expect subjects(since, "ann").is_empty()
     ann.send(Server.notices.set_wanted(true))
     gil.send(Server.messages.send(id, "Or Sunday?"))
+    expect subjects(since, "ann") == ["gil wrote to you about Aster"]
+  })
+}
+
+test "a mail that was given up on isn't sent later, and doesn't hold back the next" {
+  (relay, lasting) = each<(PeerResponse, Duration)>((:status(550), 1m), (:down, 96h))
+  play(() => {
+    (ann, gil) = (joined("ann"), joined("gil"))
+    id = requested(ann, offered(gil, aster), aster)
+    wait(20s)
+    set_peer("smtp", relay)
+    gil.send(Server.messages.send(id, "Saturday?"))
+    wait(lasting)
+    set_peer("smtp", :ok)
+    since = checkpoint()
+    wait(12h)
+    expect subjects(since, "ann").is_empty()
+    for text in ["Or Sunday?", "Or Monday?"] {
+      gil.send(Server.messages.send(id, text))
+      expect subjects(since, "ann") == ["gil wrote to you about Aster"]
+    }
+  })
+}
+
+test "two messages during a short outage send one mail" {
+  play(() => {
+    (ann, gil) = (joined("ann"), joined("gil"))
+    (id, since) = (requested(ann, offered(gil, aster), aster), checkpoint())
+    set_peer("smtp", :down)
+    for text in ["Saturday?", "Or Sunday?"] {
+      gil.send(Server.messages.send(id, text))
+      wait(30m)
+    }
+
+    set_peer("smtp", :ok)
+    wait(1h)
     expect subjects(since, "ann") == ["gil wrote to you about Aster"]
   })
 }
