@@ -2,7 +2,7 @@
 import calls { Edit, ExportCall, Seen }
 import sim
 import server/scenarios {
-  Checkpoint, Reply, TestClient, checkpoint, kill, last_as_reply, move_clock, start, wait,
+  Checkpoint, Reply, TestClient, checkpoint, kill, last_as_reply, move_clock, set_peer, start, wait,
 }
 import ../share/garden { Bed, Plant }
 import ../share/months { Month }
@@ -291,7 +291,15 @@ fn Game.post(edit self, member: Int, bed: Int, wish: Wish) {
   if is_allowed { @notice_ids.push(reply.text_at("")) }
 }
 
-type NoticeStep = post | change | take_down | staff_take_down | many_offers | switch_mail | next_day
+type NoticeStep =
+  | post
+  | change
+  | take_down
+  | staff_take_down
+  | many_offers
+  | switch_mail
+  | switch_relay
+  | next_day
 
 fn Game.take_notice_step(edit self, step: NoticeStep) {
   at = pick(@notice_ids.size, notice => @club.notices[notice].is_up)
@@ -322,6 +330,10 @@ fn Game.take_notice_step(edit self, step: NoticeStep) {
       @members[anyone].send(Server.notices.set_wanted(was_off))
       @club.mail_is_off.retain(it => it != anyone)
       if not was_off { @club.mail_is_off.push(anyone) }
+    }
+    :switch_relay => {
+      @club.relay_refuses = not @club.relay_refuses
+      set_peer("smtp", if @club.relay_refuses { :status(550) } else { :ok }, optional: true)
     }
     :next_day => {
       move_clock(24h)
@@ -363,7 +375,7 @@ fn Game.compare_mail(self, since: Checkpoint) {
       .map(call => last_as_reply([call]))
       .filter(mail => mail.contains("/plants/"))
       .map(mail => "{mail.body.lines()[0]} {mail.header("subject")}")
-    expected = @club.mail.filter(it => it.to == member).map(it => {
+    expected = @club.mail.filter(it => it.to == member and not it.is_refused).map(it => {
       giver = names[@club.offers[it.offer].giver]
       "https://app.example/plants/{@offer_ids[it.offer]} {giver} is offering {it.plant_name} for your wanted notice"
     })

@@ -3,7 +3,7 @@
 import calls { Seen }
 import sim
 import server/scenarios {
-  Checkpoint, TestClient, checkpoint, kill, last_as_reply, move_clock, start, wait,
+  Checkpoint, TestClient, checkpoint, kill, last_as_reply, move_clock, set_peer, start, wait,
 }
 import ../share/garden { Message }
 import ../share/status { Status }
@@ -18,7 +18,7 @@ import ./samples { aster, border, moving, offered }
 
 type Who = ann | bo | gil
 
-data Mail { from: Who, to: Who, day: Int, subject: Text }
+data Mail { from: Who, to: Who, day: Int, subject: Text, is_refused: Bool }
 
 // `told` are those who have been mailed about a message in it, and haven't opened it since.
 data Thread { id: Text, asker: Who, giver: Who, status: Status = :waiting, told: List<Who> = [] }
@@ -33,18 +33,19 @@ data Post {
   since: Checkpoint,
   threads: List<Thread> = [],
   mail_is_off: List<Who> = [],
+  relay_refuses: Bool = false,
   expected: List<Mail> = [],
 }
 
 const secret: Message = "I'm at 4 Mill Lane."
 
-// Returns whether it's sent.
+// Returns whether it arrives. One that the relay refuses still counts toward the limit.
 fn Post.mail(edit self, from: Who, to: Who, subject: Str) -> ignorable Bool {
   day = checkpoint().at / 86_400_000
   sent_today = @expected.count(it => (it.from, it.to, it.day) == (from, to, day))
   if @mail_is_off.has(to) or sent_today == 20 { return false }
-  @expected.push(Mail { from, to, day, subject })
-  true
+  @expected.push(Mail { from, to, day, subject, is_refused: @relay_refuses })
+  not @relay_refuses
 }
 
 fn Post.ask(edit self, asker: Who, giver: Who, message: Message?) {
@@ -118,7 +119,17 @@ fn Post.switch_mail(edit self, who: Who) {
   if was_off { @mail_is_off.retain(it => it != who) } else { @mail_is_off.push(who) }
 }
 
-type Step = ask | write | open | move | withdraw | pester | switch_mail | let_hours_pass | restart
+type Step =
+  | ask
+  | write
+  | open
+  | move
+  | withdraw
+  | pester
+  | switch_mail
+  | switch_relay
+  | let_hours_pass
+  | restart
 
 // Each step is by one of the two people in a recent request, so that steps often meet.
 fn Post.take(edit self, step: Step) {
@@ -132,6 +143,10 @@ fn Post.take(edit self, step: Step) {
     :withdraw => @withdraw(@threads[at].giver)
     :pester => @pester(who, @threads[at].other(who))
     :switch_mail => @switch_mail(who)
+    :switch_relay => {
+      @relay_refuses = not @relay_refuses
+      set_peer("smtp", if @relay_refuses { :status(550) } else { :ok }, optional: true)
+    }
     :let_hours_pass => move_clock(9h)
     :restart => {
       kill()
@@ -146,7 +161,7 @@ fn Post.compare(self) {
   for who in Who.all {
     received = @since.outgoing_calls("MAIL {who.name}@example.com")
     expect received.map(call => Text(last_as_reply([call]).header("subject"))).sorted()
-      == @expected.filter(it => it.to == who).map(it => it.subject).sorted()
+      == @expected.filter(it => it.to == who and not it.is_refused).map(it => it.subject).sorted()
   }
 }
 

@@ -1,8 +1,11 @@
 // Scenes run the real main on a simulated network, disk and clock.
+import tasks
 import server/members
 import server/rules
 import server/scenarios { kill, start }
 import ./account { joined }  // so that stet eval has it
+import ./matches
+import ./notices
 import ./request_lists
 import ./samples { aster, offered, requested }
 
@@ -31,7 +34,20 @@ fn disable_account_only(id: Str) {
   }
 }
 
-fn main_after_earlier_release() -> u8 {
+// Leaves the waiting mail as a release that didn't record giving up would have.
+fn give_up_on_mail() {
+  with saved_state.Store = database.open(state.store_options) {
+    tasks.limit_waits(2s, () => notices.give_up_on_all())
+    tasks.limit_waits(2s, () => matches.give_up_on_all())
+    database.close()
+  }
+}
+
+pub fn main_after_earlier_release() -> u8 {
+  if Env.get("GIVE_UP") is not none {
+    give_up_on_mail() catch _ { return 1 }
+  }
+
   if Env.get("DISABLE") is some(id) {
     disable_account_only(id) catch _ { return 1 }
   }

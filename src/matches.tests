@@ -1,4 +1,5 @@
 import calls { Edit }
+import error
 import tasks
 import test_tabs
 import server/scenarios {
@@ -44,6 +45,10 @@ fn promised(giver: TestClient, asker: TestClient, offer_id: Str, plant: Plant) -
 fn restart() {
   kill()
   start([])
+}
+
+pub fn give_up_on_all() {
+  Matches {}.run_calls(database, :exact, _ => { fail jobs.give_up(error.other("refused")) })
 }
 
 test "a poster is mailed about someone else's offer that matches, with a link to the plant" {

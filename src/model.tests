@@ -20,8 +20,9 @@ pub data ModelRequest {
 // `bed_was` is its bed when it was posted.
 pub data ModelNotice { bed: Int, bed_was: Bed, months: List<Month>, note: Text, is_up: Bool = true }
 
-// A mail about a wanted notice, by whose doing it was.
-pub data ModelMail { from: Int, to: Int, offer: Int, plant_name: Text, day: Int }
+// A mail about a wanted notice, by whose doing it was. One that the relay refuses still counts
+// toward the limit.
+pub data ModelMail { from: Int, to: Int, offer: Int, plant_name: Text, day: Int, is_refused: Bool }
 
 pub data Club {
   beds: List<ModelBed> = [],
@@ -31,6 +32,7 @@ pub data Club {
   notices: List<ModelNotice> = [],
   mail: List<ModelMail> = [],
   mail_is_off: List<Int> = [],
+  relay_refuses: Bool = false,
   day: Int = 0,
 }
 
@@ -264,10 +266,10 @@ fn Club.matches(self) -> List<(Int, Int)> {
 fn Club.mail_new_matches(edit self, from: Int, matched_before: [(Int, Int)]) {
   for (offer, notice) in @matches().filter(pair => not matched_before.has(pair)) {
     to = @poster(notice)
-    was_told = @mail.any(it => it.to == to and it.offer == offer)
+    was_told = @mail.any(it => it.to == to and it.offer == offer and not it.is_refused)
     sent_today = @mail.count(it => (it.from, it.to, it.day) == (from, to, @day))
     if to != from and not was_told and sent_today < 5 and not @mail_is_off.has(to) {
-      @mail.push(ModelMail { from, to, offer, plant_name: @offers[offer].plant.name, day: @day })
+      @mail.push(ModelMail { from, to, offer, plant_name: @offers[offer].plant.name, day: @day, is_refused: @relay_refuses })
     }
   }
 }

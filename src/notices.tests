@@ -22,6 +22,10 @@ pub fn subjects(since: Checkpoint, name: Str) -> List<Text> {
     .map(call => Text(last_as_reply([call]).header("subject")))
 }
 
+pub fn give_up_on_all() {
+  Notices {}.run_calls(database, :exact, _ => { fail jobs.give_up(error.other("refused")) })
+}
+
 test "each person is mailed the other's news, but not what they wrote, or that a plant was lost" {
   play(() => {
     (ann, gil, since) = (joined("ann"), joined("gil"), checkpoint())
