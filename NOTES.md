@@ -1,7 +1,7 @@
 # Notes
 
 ## Open questions
-- Should a giver see what a waiting request would fill now? The ticket asks for the line "wherever the request is shown", but a giver must learn nothing of a bed beyond the credit at the time of asking, and a live figure would tell them of its edits, its other plants and its losses. The ticket doesn't lift that rule, and its cases are all the asker's. So only the asker gets the line, and a giver's list keeps the order of asking.
+- Should news that came while a mail was still being tried get a mail of its own, if that mail is then given up on? Say the relay is down for four days, and Gil writes on the first and on the third. One waiting mail stands for both messages, and a dropped mail isn't sent later, so Ann hears nothing until he writes again. The same goes for an offer that starts to match a second time during the outage.
 
 ## Rules that must always hold
 
@@ -33,6 +33,7 @@
 - Once anyone has asked for a plant, its description can't change. So I get what I asked for, and no edit of a giver's redraws my strip.
 - A request never goes back a step, and none is erased. What was asked, when, and for what credit never changes.
 - The number in a request's "Would now fill" line is the credit that its plant would earn in that bed's ranking at that moment.
+- That line and its order are the asker's alone. A giver's list keeps the order of asking.
 - That line is only advice. It never moves a request, and never changes the credit that was saved with it.
 
 ### Wanted notices
@@ -52,6 +53,7 @@
 - Nobody who has turned mail off is sent any about requests or wanted notices.
 - What one member does sends any one other member at most 20 mails about requests in a calendar day, by UTC, and at most 5 about wanted notices. Neither uses up the other.
 - A member is mailed only once that an offer matches their notices, and never about their own action.
+- A mail that was given up on never holds back a later one.
 - An action succeeds however many notices match.
 
 ## Other rules that a user would notice
@@ -82,6 +84,7 @@
 - A bed's screen names the fewest offers that would together fill all the months that any could, if that takes more than one.
 - Each person is mailed when the other makes or moves a request. The message that goes with asking has no mail of its own.
 - Every other message is mailed, unless its reader was already mailed about a message in that request and hasn't opened the request since. Mail about a move doesn't count as that, and nor does mail that was dropped, as when they had mail turned off.
+- A mail is given up on when the relay refuses it, or after three days of failing for any other reason. It's then dropped: it isn't sent later, and doesn't count as having told its reader. It still counts toward its day's limit.
 - Mail over the day's limit is dropped, and isn't sent later, even if it's about a message. The action still succeeds and shows in the app. A mail counts on the day of the action, even if the relay is down until the next.
 - Mail that an offer has gone counts against whoever withdrew it or disabled its giver. They aren't mailed about it themselves.
 - The counts in the top bar are of requests with something unread, and of waiting ones that the giver still has plants for, unless the asker is disabled.
@@ -93,5 +96,5 @@
 - An offer matches a notice if it isn't the poster's, isn't withdrawn, has plants left, suits both the light and the soil, and flowers in one of the notice's months. A viewer is shown their own offers that match, with most months first, and beyond five at a press.
 - A poster is mailed when an offer starts to match one of their notices, by being added, being edited or getting plants back. Posting or changing a notice sends none, and nor does an edit to an offer that matched it already. Nobody is mailed that staff took their notice down.
 - That mail names the giver, and counts against whoever acted, who may be an asker that canceled. It names the plant as it was then, and is still sent if the offer or the notice goes while the relay is down.
-- If that mail is dropped, because of the limit, because mail was off or because it was their own action, it isn't sent later and doesn't count as the once. So they're mailed if the offer stops matching and starts again.
+- If that mail is dropped, because of the limit, because mail was off, because it was given up on or because it was their own action, it isn't sent later and doesn't count as the once. So they're mailed if the offer stops matching and starts again.
 - If over 1,000 notices are up, the older ones are matched just after the action, as they are by then.

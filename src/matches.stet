@@ -8,7 +8,6 @@ import server/saved_state { Tx }
 import ../share/garden { Plant }
 import ../share/wants { months_met }
 import ./account
-import ./mail_settings
 import ./notices { address_of }
 import ./state { database, State, WantedNotice }
 
@@ -142,11 +141,17 @@ fn queue(edit db: State, edit tx: Tx, arrival: Arrival, reader_id: Str) {
 }
 
 // Sends the queued mail until the server stops.
-pub fn send_queued() { Matches {}.run(database, :one_peer, send, forget_if_unsent) }
+pub fn send_queued() {
+  Matches {}.run(database, :one_peer, send, (edit db, edit _tx, found, was_sent) => {
+    if not was_sent { forget(edit db, found) }
+  })
+}
 
-// Its reader may have turned mail off while a mail was waiting, and then hasn't been told.
-fn forget_if_unsent(edit db: State, edit _tx: Tx, found: Match, was_sent: Bool) {
-  if not was_sent { db.matches_mailed.remove((found.reader_id, found.offer_id)) }
+pub fn drop_given_up() { notices.drop_stuck(Matches {}, forget) }
+
+// A dropped mail doesn't count as the once.
+fn forget(edit db: State, found: Match) {
+  db.matches_mailed.remove((found.reader_id, found.offer_id))
 }
 
 // Returns false if the mail is dropped.
@@ -159,13 +164,6 @@ fn send(job: jobs.Job<Match>) -> Bool {
 
   found = job.value
   email = address_of(database.state(), database.members(), found.reader_id) else return false
-  link: Href = "{mail_settings.site_url()}/plants/{found.offer_id}"
-  notices.deliver(
-    email,
-    found.subject,
-    link,
-    "to see the plant, or to ask for it",
-    job.idempotency_key,
-  )
-  true
+  purpose = "to see the plant, or to ask for it"
+  notices.deliver(job, email, found.subject, "plants", found.offer_id, purpose)
 }

@@ -264,8 +264,10 @@ fn Club.matches(self) -> List<(Int, Int)> {
 }
 
 fn Club.mail_new_matches(edit self, from: Int, matched_before: [(Int, Int)]) {
-  for (offer, notice) in @matches().filter(pair => not matched_before.has(pair)) {
-    to = @poster(notice)
+  started = @matches().filter(pair => not matched_before.has(pair))
+
+  // An offer that starts to match two of a poster's notices at once is one mail.
+  for (offer, to) in Set.of(started.map(((offer, notice)) => (offer, @poster(notice)))) {
     was_told = @mail.any(it => it.to == to and it.offer == offer and not it.is_refused)
     sent_today = @mail.count(it => (it.from, it.to, it.day) == (from, to, @day))
     if to != from and not was_told and sent_today < 5 and not @mail_is_off.has(to) {

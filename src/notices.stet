@@ -2,6 +2,7 @@
 // link, and never the text of a message.
 import error
 import json { Json }
+import logging
 import smtp
 import time
 import server/backend { User }
@@ -9,6 +10,7 @@ import server/jobs
 import server/mail
 import server/members { Members }
 import server/private_rows
+import server/rules
 import server/saved_state { Tx }
 import ../share/status { Status }
 import ./account
@@ -25,7 +27,13 @@ export mutation set_wanted(user: User, edit db: State, wanted: Bool) {
 fn wants_mail(db: State, user_id: Str) -> Bool { db.wants_mail.get(user_id) else true }
 
 // `moved_to` is none if the news is a message.
-data Notice { reader_id: Text, author_id: Text, request_id: Text, moved_to: Status? }
+data Notice {
+  reader_id: Text,
+  author_id: Text,
+  request_id: Text,
+  moved_to: Status?,
+  position: Int? = none,  // the message's, unless an earlier release queued this
+}
 
 Notice is Json { is_saved = true }
 
@@ -63,7 +71,7 @@ pub fn tell_of_message(
   position: Int,
 ) {
   for reader_id in request.people_but(tx.user_id) {
-    notice = Notice { reader_id, author_id: tx.user_id, request_id, moved_to: none }
+    notice = Notice { reader_id, author_id: tx.user_id, request_id, moved_to: none, position }
     if not db.mailed.has((reader_id, request_id)) and queue(edit db, edit tx, notice) {
       db.mailed.put((reader_id, request_id), position)
     }
@@ -90,12 +98,21 @@ pub fn address_of(db: State, accounts: Members, user_id: Str) -> Text? {
 }
 
 // Sends the queued mail until the server stops.
-pub fn send_queued() { Notices {}.run(database, :one_peer, send, forget_if_unsent) }
+pub fn send_queued() {
+  Notices {}.run(database, :one_peer, send, (edit db, edit _tx, notice, was_sent) => {
+    if not was_sent { forget(edit db, notice) }
+  })
+}
 
-// Its reader may have turned mail off while a mail was waiting, and then hasn't been told.
-fn forget_if_unsent(edit db: State, edit _tx: Tx, notice: Notice, was_sent: Bool) {
-  if not was_sent and notice.moved_to is none {
-    db.mailed.remove((notice.reader_id, notice.request_id))
+pub fn drop_given_up() { drop_stuck(Notices {}, forget) }
+
+// A dropped mail hasn't told its reader. But if they've opened the request meanwhile, they may have
+// been mailed about a later message.
+fn forget(edit db: State, notice: Notice) {
+  key = (notice.reader_id, notice.request_id)
+  if notice.moved_to is none
+      and (notice.position is none or notice.position == db.mailed.get(key)) {
+    db.mailed.remove(key)
   }
 }
 
@@ -110,24 +127,7 @@ fn send(job: jobs.Job<Notice>) -> Bool {
   notice = job.value
   email = address_of(database.state(), database.members(), notice.reader_id) else return false
   subject = subject_of(database.state(), notice) else return false
-  link: Href = "{mail_settings.site_url()}/threads/{notice.request_id}"
-  deliver(email, subject, link, "to see more, or to reply", job.idempotency_key)
-  true
-}
-
-// `purpose` says what the link is for. Call this in a job's handler.
-pub fn deliver(email: Str, subject: Str, link: Href, purpose: Str, idempotency_key: Str) {
-  address =
-    smtp.Address.parse_international(email) else fail jobs.give_up(error.other("bad address"))
-  mailer = mail_settings.mailer()
-  message = smtp.Mail {
-    sender: smtp.Mailbox { name: "Fill the Bare Months", address: mailer.sender },
-    to: [smtp.Mailbox { name: "", address }],
-    subject,
-    text: "{link}\n\nOpen that link {purpose}. You can stop these emails in your account.\n",
-  }
-
-  jobs.require_sent(mail.try_send_smtp(mailer.relay, idempotency_key, message))
+  deliver(job, email, subject, "threads", notice.request_id, "to see more, or to reply")
 }
 
 fn subject_of(db: State, notice: Notice) -> Text? {
@@ -141,4 +141,60 @@ fn subject_of(db: State, notice: Notice) -> Text? {
     some(:closed) => "{plant} is no longer on offer"
     some(other) => "{author} {other.name} the request for {plant}"
   }
+}
+
+// ## Sending, which matches.stet shares
+
+// Mails a link to /`screen`/`id`, and `purpose` says what that's for. This fails if the mail is to
+// be tried again, and returns false if it's given up on.
+pub fn deliver<J>(
+  job: jobs.Job<J>,
+  email: Str,
+  subject: Str,
+  screen: Str,
+  id: Str,
+  purpose: Str,
+) -> Bool {
+  claim if job.is_last_try { succeeds }
+
+  {
+    link: Href = "{mail_settings.site_url()}/{screen}/{id}"
+    text = "{link}\n\nOpen that link {purpose}. You can stop these emails in your account.\n"
+    verdict = try_send(email, subject, text, job.idempotency_key)
+    if verdict is :give_up(reason, _) { return give_up(reason) }
+    jobs.require_sent(verdict)
+    true
+  } catch reason {
+    if job.is_last_try { give_up(reason) } else { fail reason }
+  }
+}
+
+fn give_up(reason: error.Error) -> Bool {
+  logging.error("gave up on a mail: {reason}")
+  false
+}
+
+fn try_send(email: Str, subject: Str, text: Str, idempotency_key: Str) -> error.Verdict<Text> {
+  address =
+    smtp.Address.parse_international(email) else return :give_up(error.other("bad address"), none)
+  mailer = mail_settings.mailer()
+  message = smtp.Mail {
+    sender: smtp.Mailbox { name: "Fill the Bare Months", address: mailer.sender },
+    to: [smtp.Mailbox { name: "", address }],
+    subject,
+    text,
+  }
+
+  mail.try_send_smtp(mailer.relay, idempotency_key, message)
+}
+
+// When a queue itself gives up, it keeps the job and tells nobody. `deliver` gives up first, but an
+// earlier release didn't, so this drops those mails at each start.
+pub fn drop_stuck<Q: jobs.Queue>(mails: Q, forget_mail: pure fn(edit State, Q.Value)) {
+  queued = database.jobs()
+  database.change(rules.no_caller(), (db, tx) => {
+    for job in queued.stuck(mails, most: Int.max_value()) {
+      if job.is_given_up and mails.cancel(edit tx, job) { forget_mail(edit db, job.value) }
+    }
+  })
 }

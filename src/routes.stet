@@ -38,8 +38,10 @@ pub fn add(edit router: backend.Router) {
   router.background(() => account_mail.send_codes(database))
   router.background(() => account_mail.send_links(database))
   router.background(() => exchange.close_queued())
+  router.background(() => matches.drop_given_up())
   router.background(() => matches.match_queued())
   router.background(() => matches.send_queued())
+  router.background(() => notices.drop_given_up())
   router.background(() => notices.send_queued())
 }
 
