@@ -134,6 +134,38 @@ test "a giver sees the credit from the time of asking, in words that say so, eve
   })
 }
 
+test "Accept asks first, even for one plant, and backing out changes nothing" with test_tabs {
+  play(() => {
+    gil = joined("gil")
+    asters = offered(gil, aster)
+    for name in ["ann", "bo"] { _ = requested(joined(name), asters, aster) }
+    tab = gil.open_tab("/offers")
+    tab.click("Accept: Aster for ann")
+    expect statuses(gil) == [:waiting, :waiting]
+    expect tab.texts(css("dialog h2")) == ["Give Aster to ann"]
+    if each(false, true) { tab.press("escape") } else { tab.click("Cancel") }
+    expect tab.count(css("dialog")) == 0 and statuses(gil) == [:waiting, :waiting]
+  })
+}
+
+fn statuses(giver: TestClient) -> List<Status> {
+  giver.send(Server.request_lists.mine(:giver)).map(it => it.status)
+}
+
+test "a press that lands on the next person's Accept asks about them" with test_tabs {
+  play(() => {
+    (ann, gil) = (joined("ann"), joined("gil"))
+    asters = offered(gil, aster)
+    (id, _) = (requested(ann, asters, aster), requested(joined("bo"), asters, aster))
+    tab = gil.open_tab("/offers")
+    ann.send(moving(id, :waiting, :canceled))
+    expect becomes_true(15s, () => not tab.is_visible("Accept: Aster for ann"))
+    tab.click(css(".waiting li:first-child .primary"))
+    expect statuses(gil) == [:canceled, :waiting]
+    expect tab.texts(css("dialog h2")) == ["Give Aster to bo"]
+  })
+}
+
 test "Accept gives one plant, whatever the network does" with test_tabs {
   play(() => {
     gil = joined("gil")
