@@ -166,6 +166,40 @@ test "a press that lands on the next person's Accept asks about them" with test_
   })
 }
 
+// Ann, Bo and Cy are waiting. Gil presses a button in Bo's row, and then one of them cancels.
+test "no single press answers a request, and a question only answers the one that it names"
+    with test_tabs {
+  set_time_limit(5m)
+  (button, yes, answer) =
+    each(("Accept", "Accept request", Status.accepted), ("Decline", "Yes", Status.declined))
+  (wanted, leaver) = (each<Quantity>(1, 2), each(0..3))
+  play(() => {
+    (gil, askers) = (joined("gil"), ["ann", "bo", "cy"].map(name => joined(name)))
+    asters = offered(gil, aster, 2)
+    ids = askers.map(asker => requested(asker, asters, aster, wanted))
+    tab = gil.open_tab("/offers")
+    expect tab.texts(css(".waiting li:nth-child(2) button")) == ["Accept", "Decline"]
+    tab.click("{button}: Aster for bo")
+    var expected = List.filled(3, Status.waiting)
+    expect statuses(gil) == expected
+
+    question = tab.texts(css("dialog h2"))
+    expect question == ["Give Aster to bo"] or question == ["Decline: Aster for bo?"]
+    askers[leaver].send(moving(ids[leaver], :waiting, :canceled))
+    expected[leaver] = :canceled
+    expect becomes_true(15s, () => tab.count(css(".waiting li")) == 2)
+    if leaver == 1 {
+      expect tab.count(css("dialog")) == 0
+    } else {
+      expect tab.texts(css("dialog h2")) == question
+      tab.click(yes)
+      expected[1] = answer
+    }
+
+    expect statuses(gil) == expected
+  })
+}
+
 test "Accept gives one plant, whatever the network does" with test_tabs {
   play(() => {
     gil = joined("gil")
