@@ -70,6 +70,7 @@
 - A giver sees a request's credit from the time of asking, and never a live figure. The words say so, as in "3 bare months when they asked", also when it was none.
 - If a waiting request's plant would now fill more or fewer bare months than when it was asked for, its asker sees "Would now fill no bare months.", "Would now fill 1 bare month." and so on. That's on My requests, on the request's screen and under the bed's strip, whether or not the offer has plants left. If the number is the same there's no line, even if the months are different ones.
 - On My requests and under a strip, the waiting requests are in the order of asking, but those that say "Would now fill no bare months." go last. One that filled nothing from the start has no line, and keeps its place.
+- Accept always asks first, even for one plant, naming the plant and the asker. The answer is for that request alone, and the question goes if the request stops waiting.
 - A giver may accept for fewer plants than were asked for.
 - An accepted plant still counts after its bed stops suiting it. It stays on the strip with a warning, until its request is canceled or it's marked lost.
 - A bed has at most one waiting request for each offer.

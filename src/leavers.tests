@@ -37,7 +37,7 @@ test "a giver can't accept a disabled member's request until they're enabled" {
     admin.send(Server.people.set_disabled(bo_id, false))
     expect becomes_true(15s, () => not tab.is_visible(notice))
     expect tab.has_text(css(".nav-count"), "1")
-    tab.click("Accept: Aster for bo")
+    for label in ["Accept: Aster for bo", "Accept request"] { tab.click(label) }
     expect tab.is_visible("0 of 1 left")
   })
 }
@@ -48,7 +48,7 @@ test "an Accept that arrives after its asker is disabled is refused" {
     _ = requested(bo, offered(gil, aster), aster)
     tab = gil.open_tab("/offers")
     tab.set_network(:late_request(2s))
-    tab.click("Accept: Aster for bo")
+    for label in ["Accept: Aster for bo", "Accept request"] { tab.click(label) }
     admin.send(Server.people.set_disabled(bo_id, true))
     wait(10s)
     expect tab.is_visible(notice) and tab.is_visible("1 of 1 left")

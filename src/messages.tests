@@ -56,7 +56,7 @@ test "two members arrange a handover, and each is shown when there's news" with 
     giver = gil.open_tab("/offers")
     expect giver.has_text(css("nav [href='/offers'] .nav-count"), "1")
     giver.click("News: Aster for ann")
-    giver.click("Accept: Aster for ann")
+    for label in ["Accept: Aster for ann", "Accept request"] { giver.click(label) }
     giver.type("Write to ann", "Very. Come on Sunday.")
     giver.click("Send")
     expect giver.count(css(".nav-count")) == 0 and not giver.received_text().contains("Border")

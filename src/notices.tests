@@ -89,7 +89,7 @@ test "a giver who accepts from their list is mailed the next message, and anothe
     id = ann.send(Server.requests.ask(bed_id, asters, Seen.of(aster), 1, "Is it tall?"))
     expect subjects(since, "gil") == ["ann asked for your Aster"]
     tab = gil.open_tab("/offers")
-    tab.click("Accept: Aster for ann")
+    for label in ["Accept: Aster for ann", "Accept request"] { tab.click(label) }
     expect subjects(since, "ann") == ["gil accepted the request for Aster"]
 
     for text in ["I'll come on Saturday", "At ten"] {

@@ -205,8 +205,9 @@ test "Accept gives one plant, whatever the network does" with test_tabs {
     gil = joined("gil")
     _ = requested(joined("ann"), offered(gil, aster, 3), aster)
     tab = gil.open_tab("/offers")
-    tab.set_network(each(:lost_request(1), :lost_reply(1), :repeat(5s)))
     tab.click("Accept: Aster for ann")
+    tab.set_network(each(:lost_request(1), :lost_reply(1), :repeat(5s)))
+    tab.click("Accept request")
     wait(45s)
     expect tab.is_visible("2 of 3 left") and not tab.has_text(css("body"), "already")
   })
@@ -217,8 +218,9 @@ test "a giver is told if the asker's cancellation overtakes their Accept" with t
     (ann, gil) = (joined("ann"), joined("gil"))
     id = requested(ann, offered(gil, aster, 3), aster)
     tab = gil.open_tab("/offers")
-    tab.set_network(:late_request(2s))
     tab.click("Accept: Aster for ann")
+    tab.set_network(:late_request(2s))
+    tab.click("Accept request")
     ann.send(moving(id, :waiting, :canceled))
     expect becomes_true(10s, () => tab.is_visible("That request has already been canceled."))
     expect tab.is_visible("3 of 3 left")

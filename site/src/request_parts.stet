@@ -80,26 +80,20 @@ pub view RequestButtons(request: ShownRequest) {
   }
 }
 
-// If more than one plant is wanted, this asks how many to give.
+// This always asks first, since the list may have moved under the pointer.
 view AcceptButton(request: ShownRequest, subject: Str) {
-  var is_choosing = false
+  var is_asking = false
 
   <button
     class="small primary"
     aria-label="Accept: {subject}"
     disabled={request.offer.remaining == 0}
-    on.click={
-      if request.wanted > 1 {
-        @is_choosing = true
-      } else {
-        await Server.requests.accept(request.id, 1)
-      }
-    }
+    on.click={@is_asking = true}
   >
     if request.offer.remaining == 0 { "None left" } else { "Accept" }
   </button>
-  if @is_choosing {
-    <AcceptDialog key={request.id} request={request} on.close={@is_choosing = false}/>
+  if @is_asking {
+    <AcceptDialog key={request.id} request={request} on.close={@is_asking = false}/>
   }
 }
 
@@ -112,15 +106,17 @@ view AcceptDialog(request: ShownRequest, on.close) {
     <form on.submit={await Server.requests.accept(request.id, form)}>
       <h2>"Give {request.offer.plant.name} to {request.asker}"</h2>
       <p>"They asked for {request.wanted}, and you have {request.offer.remaining} left."</p>
-      <Field
-        label="How many will you give?"
-        class="count"
-        name="quantity"
-        type="number"
-        value={@suggested}
-        min="1"
-        required
-      />
+      if request.wanted > 1 {
+        <Field
+          label="How many will you give?"
+          class="count"
+          name="quantity"
+          type="number"
+          value={@suggested}
+          min="1"
+          required
+        />
+      }
       <footer>
         <button type="button" on.click={on.close()}>"Cancel"</button>
         <button class="primary">"Accept request"</button>
