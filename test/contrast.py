@@ -7,28 +7,43 @@ import os
 import shutil
 import subprocess
 import sys
-from collections import Counter
+from statistics import mode
 
 from club import BORDER, PORT, joined, serving, wait_for
 
 SITE = f"http://127.0.0.1:{PORT}"
 
-# Gives each tile's name, and its pixels in a picture of the window.
-READ_TILES = """async picture => {
+INPUTS = "[...document.querySelectorAll('form :is([type=radio], [type=checkbox])')]"
+
+# Gives each tile's name, and its pixels in a picture of the window. `only` picks one by position.
+READ_TILES = """async (picture, only) => {
   const bytes = Uint8Array.from(atob(picture), it => it.charCodeAt(0))
   const image = await createImageBitmap(new Blob([bytes]))
   const canvas = new OffscreenCanvas(image.width, image.height).getContext("2d")
   canvas.drawImage(image, 0, 0)
-  const pixels = element => {
+  const pixels = (element, margin = 0) => {
     const { x, y, width, height } = element.getBoundingClientRect()
-    return [...new Uint32Array(canvas.getImageData(x, y, width, height).data.buffer)]
+    const area = [x - margin, y - margin, width + 2 * margin, height + 2 * margin]
+    return [...new Uint32Array(canvas.getImageData(...area).data.buffer)]
   }
-  return [...document.querySelectorAll("form :is([type=radio], [type=checkbox])")].map(input => ({
+  return INPUTS.filter((_, at) => at == (only ?? at)).map(input => ({
     name: input.ariaLabel ?? input.labels[0].textContent,
     pixels: pixels(input.labels[0]),
-    page: pixels(input.closest("fieldset").querySelector("legend")),
+    with_margin: pixels(input.labels[0], 5),
+    background: pixels(input.closest("fieldset"), 2)[0],
+    swatch: [...input.labels[0].querySelectorAll(".swatch")].flatMap(it => pixels(it)),
   }))
-}"""
+}""".replace("INPUTS", INPUTS)
+
+FIRST_OF_EACH_QUESTION = """() => INPUTS.flatMap((input, at) => {
+  return input.closest("div").querySelector("input") == input ? [at] : []
+})""".replace("INPUTS", INPUTS)
+
+SET_TILE = """(at, isChosen, isFocused) => {
+  INPUTS[at].checked = isChosen
+  document.activeElement.blur()
+  if (isFocused) INPUTS[at].focus({ focusVisible: true })
+}""".replace("INPUTS", INPUTS)
 
 
 class Tab:
@@ -67,22 +82,20 @@ class Tab:
         features = [dict(name=name, value=value) for name, value in media.items()]
         self.send("Emulation.setEmulatedMedia", features=features)
 
-    # `button` opens the form, unless it's there already.
+    # `button` opens the form, unless it's there already. A page that has only just been drawn can
+    # miss a press, so this keeps pressing.
     def open_form(self, address, button):
         self.send("Page.navigate", url=SITE + address)
-        press = """label => {
+        press_until_open = """label => {
+          if (document.querySelector("form fieldset")) return true
           const buttons = [...document.querySelectorAll("button")]
-          const button = buttons.find(it => it.textContent.trim() == label)
-          button?.click()
-          return button != null
+          buttons.find(it => it.textContent.trim() == label)?.click()
         }"""
-        if button:
-            wait_for(lambda: self.run(press, button))
-        wait_for(lambda: self.run("() => document.querySelector('form fieldset') != null"))
+        wait_for(lambda: self.run(press_until_open, button))
 
-    def tiles(self):
+    def tiles(self, only=None):
         self.run("() => Promise.allSettled(document.getAnimations().map(it => it.finished))")
-        return self.run(READ_TILES, self.send("Page.captureScreenshot")["data"])
+        return self.run(READ_TILES, self.send("Page.captureScreenshot")["data"], only)
 
 
 # Chromium reads commands from its descriptor 3, and replies on 4.
@@ -103,17 +116,31 @@ def tab_of(member):
             chromium.terminate()
 
 
-def commonest(pixels):
-    return Counter(pixels).most_common(1)[0][0]
-
-
 def is_filled(tile):
-    return tile["pixels"].count(commonest(tile["page"])) < len(tile["pixels"]) / 4
+    return tile["pixels"].count(tile["background"]) < len(tile["pixels"]) / 4
 
 
 def check_filled(tab, chosen):
     filled = [tile["name"] for tile in tab.tiles() if is_filled(tile)]
     assert filled == chosen.split(", "), filled
+
+
+# Whatever the form asks, a tile is filled just when it's chosen, and the focus shows either way.
+def check_choice_and_focus(tab):
+    for at in tab.run(FIRST_OF_EACH_QUESTION):
+        for is_chosen in [False, True]:
+            looks = []
+            for is_focused in [False, True]:
+                tab.run(SET_TILE, at, is_chosen, is_focused)
+                [tile] = tab.tiles(only=at)
+                assert is_filled(tile) == is_chosen, (tile["name"], is_chosen, is_focused)
+                looks.append(tile["with_margin"])
+            assert sum(a != b for a, b in zip(*looks)) > 200, (tile["name"], is_chosen)
+
+
+def check_colors_differ(tab):
+    colors = [mode(tile["swatch"]) for tile in tab.tiles() if tile["swatch"]]
+    assert len(set(colors)) == 8, colors
 
 
 def main():
@@ -133,6 +160,9 @@ def main():
             for address, button, chosen in forms:
                 tab.open_form(address, button)
                 check_filled(tab, chosen)
+                check_choice_and_focus(tab)
+            tab.open_form("/offers/new", None)
+            check_colors_differ(tab)
 
 
 if not shutil.which("chromium"):
