@@ -89,6 +89,7 @@
 - Mail over the day's limit is dropped, and isn't sent later, even if it's about a message. The action still succeeds and shows in the app. A mail counts on the day of the action, even if the relay is down until the next.
 - Mail that an offer has gone counts against whoever withdrew it or disabled its giver. They aren't mailed about it themselves.
 - The counts in the top bar are of requests with something unread, and of waiting ones that the giver still has plants for, unless the asker is disabled.
+- In high contrast mode (forced colors), a chosen light, soil, month, color or shape is a filled tile, and the keyboard's focus is a ring around a tile. The colors keep their own colors, and they and the shapes show their names.
 - A notice has one or more months, and a note of up to 200 characters, which may be empty. Its form starts with the bare months that no offer in the bed's ranking fills.
 - A notice's form keeps what's ticked while it's open, even if a month stops being bare. Saving that month is refused, and the last save that isn't refused stands.
 - That refusal names the first such month in the order that the app writes the ticked months, as in "Apr, Nov–Feb", where a run over New Year stays in one piece. So of December to February it's December, and of February and December alone it's February.

@@ -85,6 +85,12 @@ dialog.roomy { width: 38rem }
 .choices label:has(:checked) small { color: inherit }
 .choices label:has(:focus-visible) { outline: 2px solid var(--ring); outline-offset: 2px }
 
+/* High contrast mode replaces the colors above, so a chosen tile is filled with the theme's own. */
+@media (forced-colors: active) {
+  .choices label:has(:checked) { forced-color-adjust: none; border-color: Highlight; background: Highlight; color: HighlightText }
+  .choices label:has(:focus-visible) { outline-color: CanvasText }
+}
+
 /* Signing in */
 .sign-in { width: 100%; max-width: 24rem; margin-inline: auto }
 .signed-out { visibility: hidden }
