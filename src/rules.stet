@@ -185,6 +185,19 @@ pub inline fn history_is_private(before: State, after: State, user_id: Str) -> B
   })
 }
 
+// A request is only marked unread for an entry that's someone else's doing. Closing it is the doing
+// of whoever withdrew its offer, whichever change closes it.
+pub fn news_is_of_others(before: State, after: State) -> Bool {
+  after.unread.all_changes(before.unread, ((reader_id, request_id), _, new_position) => {
+    position = new_position else return true
+    stored = after.history.get((request_id, position)) else return false
+    entry = stored.read(private_rows.read_as(request_id)) else return false
+    if entry.event != :moved(:closed) { return reader_id != entry.author_id }
+    request = after.requests.get(request_id) else return false
+    after.offers.get(request.offer_id)?.withdrawn_by != reader_id
+  })
+}
+
 // With the limit on an Offer's `promised`, this means that no plant is given twice.
 pub inline fn counts_add_up(before: State, after: State) -> Bool {
   after.requests.totals_match(

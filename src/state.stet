@@ -301,6 +301,8 @@ pub State is saved_state.Stored {
       rules.history_is_private(before, after, user_id),
     )
 
+    tx.guard_rule("nobody's own doing is news to them", rules.news_is_of_others(before, after))
+
     own_notices = tx.keeps_rule(
       "only its poster changes a notice, though staff may take it down",
       rules.only_own_notices(before, after, user_id, tx.role),

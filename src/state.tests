@@ -335,6 +335,23 @@ test "a history has no outsider's message, no move that wasn't made, and no lost
     == rule
 }
 
+test "nobody's own doing is news to them" {
+  rule = "nobody's own doing is news to them"
+  expect is_allowed("ann", db => db.unread.put(("gil", "first"), 0))
+  expect broken_rule(each("ann", ""), db => db.unread.put(("ann", "first"), 0)) == rule
+
+  // A job closes the request, after one of them has withdrawn the offer.
+  (withdrawn_by, reader) = (each("ann", "gil"), each("ann", "gil"))
+  var before = sample_state()
+  before.offers.put("asters", Offer { ..asters, is_withdrawn: true, withdrawn_by })
+  broken = broken_rule_from(before, "", db => {
+    force_status(edit db, :closed)
+    db.unread.put((reader, "first"), 1)
+  })
+
+  expect broken == if reader == withdrawn_by { some(rule) } else { none }
+}
+
 test "staff may withdraw an offer, and do nothing else to it" {
   (withdrawn, staff) = (Offer { ..asters, is_withdrawn: true }, Role.staff.rank())
   expect is_allowed("bo", staff, db => db.offers.put("asters", withdrawn))
