@@ -31,6 +31,7 @@
 - Plants only go back on offer when their request is canceled.
 - Nobody asks in my name, for someone else's bed, or for their own plant.
 - Once anyone has asked for a plant, its description can't change. So I get what I asked for, and no edit of a giver's redraws my strip.
+- Nothing that I do is marked as unread news for me.
 - A request never goes back a step, and none is erased. What was asked, when, and for what credit never changes.
 - The number in a request's "Would now fill" line is the credit that its plant would earn in that bed's ranking at that moment.
 - That line and its order are the asker's alone. A giver's list keeps the order of asking.
@@ -78,6 +79,7 @@
 - Either person can cancel an accepted request until the asker marks it collected. The plants go back on offer, and their months leave the strip.
 - If a collected plant dies, its owner can mark it lost. Its months are bare again. The giver isn't told, and their count stays as it was.
 - Withdrawing an offer is final. It closes the waiting requests, and the accepted ones stand. If over 500 are waiting, the rest close just afterwards, and can't be accepted meanwhile.
+- Closing a request is news to each of its people except whoever withdrew the offer or disabled its giver, however many wait. What was already unread for them stays unread.
 - Changing a bed's light or soil cancels its waiting requests for plants that no longer suit it.
 - A bed can't be deleted while one of its requests is waiting, or is accepted and not yet collected.
 - Disabling a member withdraws their offers. Their other requests stand, and the other person keeps every move but accepting.

@@ -1,17 +1,18 @@
 // Each request has a history of what its two people have said and done.
 import server/private_rows { Private }
 import server/saved_state { Tx }
+import ./exchange
 import ./notices
 import ./state { Entry, Event, Request, State }
 
-// Adds to a request's history, and marks it as unread for whoever didn't make the entry. Returns
+// Adds to a request's history, and marks it as unread for each of its people but `doer_id`. Returns
 // the entry's position.
-pub fn add(edit db: State, tx: Tx, id: Str, request: Request, event: Event) -> ignorable Int {
+pub fn add(edit db: State, tx: Tx, id: Str, request: Request, event: Event, doer_id: Str) -> ignorable Int {
   claim db.history.has_same_origin(old db.history) and only_adds_entries(old db, db, tx.user_id)
 
   position = db.history.count_under(id)
   db.history.insert((id, position), Private(id, Entry { author_id: tx.user_id, at: tx.now, event }))
-  for reader in request.people_but(tx.user_id) { db.unread.put((reader, id), position) }
+  for reader in request.people_but(doer_id) { db.unread.put((reader, id), position) }
   position
 }
 
@@ -27,8 +28,15 @@ pub fn record_moves(before: State, edit after: State, edit tx: Tx) {
     // Only its asker may know that a plant was lost.
     if request.status == :lost { continue }
 
-    notices.tell_of_move(edit after, edit tx, id, request)
-    if request.status != :waiting { add(edit after, tx, id, request, :moved(request.status)) }
+    // A request is closed by whoever withdrew its offer, even if a later change gets to it.
+    mover_id = if request.status == :closed {
+      exchange.offer_of(after, request).withdrawn_by
+    } else {
+      copy tx.user_id
+    }
+
+    notices.tell_of_move(edit after, edit tx, id, request, mover_id)
+    if request.status != :waiting { add(edit after, tx, id, request, :moved(request.status), mover_id) }
   }
 }
 

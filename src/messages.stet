@@ -49,7 +49,7 @@ export mutation send(user: User, edit db: State, edit tx: Tx, id: Text, text: Me
 
   request = access.request(db, user, id)
   allowances.use_one(edit db, tx, :messages)
-  position = history.add(edit db, tx, id, request, :said(text))
+  position = history.add(edit db, tx, id, request, :said(text), user.id)
   notices.tell_of_message(edit db, edit tx, id, request, position)
 }
 

@@ -14,7 +14,6 @@ import server/rules
 import server/saved_state { Tx }
 import ../share/status { Status }
 import ./account
-import ./exchange
 import ./mail_settings
 import ./state { database, Request, State }
 
@@ -47,15 +46,14 @@ Notices is jobs.Queue {
 // From any one member to any other.
 const max_mails_a_day = 20
 
-// Mails each of the request's people, other than whoever moved it. A request that a job closes was
-// moved by whoever withdrew its offer.
-pub fn tell_of_move(edit db: State, edit tx: Tx, request_id: Str, request: Request) {
-  author_id = if request.status == :closed {
-    exchange.offer_of(db, request).withdrawn_by
-  } else {
-    tx.user_id
-  }
-
+// Mails each of the request's people, other than `author_id`, who moved it.
+pub fn tell_of_move(
+  edit db: State,
+  edit tx: Tx,
+  request_id: Str,
+  request: Request,
+  author_id: Str,
+) {
   for reader_id in request.people_but(author_id) {
     notice = Notice { reader_id, author_id, request_id, moved_to: request.status }
     _ = queue(edit db, edit tx, notice)

@@ -62,7 +62,7 @@ export mutation ask(
 
   id = tx.new_id()
   db.requests.insert(id, request)
-  if message is some(text) { history.add(edit db, tx, id, request, :said(text)) }
+  if message is some(text) { history.add(edit db, tx, id, request, :said(text), user.id) }
   id
 }
 
