@@ -42,6 +42,22 @@ test "a giver can't accept a disabled member's request until they're enabled" {
   })
 }
 
+test "declining a disabled member's request says that they won't be told" {
+  play(() => {
+    (gil, (bo, bo_id), admin) = (joined("gil"), invited("bo"), signed_in("admin"))
+    _ = requested(bo, offered(gil, aster), aster)
+    for (is_disabled, warning) in [
+      (true, Text("bo is no longer a member, and won't be told.")),
+      (false, "They'll be told, and may ask again."),
+    ] {
+      admin.send(Server.people.set_disabled(bo_id, is_disabled))
+      tab = gil.open_tab("/offers")
+      tab.click("Decline: Aster for bo")
+      expect tab.texts(css("dialog p")) == [warning]
+    }
+  })
+}
+
 test "an Accept that arrives after its asker is disabled is refused" {
   play(() => {
     (gil, (bo, bo_id), admin) = (joined("gil"), invited("bo"), signed_in("admin"))
