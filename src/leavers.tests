@@ -1,11 +1,12 @@
 // What becomes of a member's requests while they're disabled.
 import tasks
 import test_tabs { css }
-import server/scenarios { becomes_true, kill, start, wait }
+import server/scenarios { becomes_true, checkpoint, kill, start, wait }
 import ./account { joined, signed_in }
 import ./beds { drawn_bare }
 import ./main { play }
 import ./messages
+import ./notices { subjects }
 import ./people { invited }
 import ./requests
 import ./samples { asking, aster, border, offered, requested }
@@ -55,6 +56,27 @@ test "declining a disabled member's request says that they won't be told" {
       tab.click("Decline: Aster for bo")
       expect tab.texts(css("dialog p")) == [warning]
     }
+  })
+}
+
+test "on any screen, what a question says of telling the other person is what then happens" {
+  (is_disabled, is_in_thread, is_accepted) =
+    (each(false, true), each(false, true), each(false, true))
+  if is_accepted and not is_in_thread { return }  // My offers has no buttons for those.
+  play(() => {
+    (gil, (bo, bo_id)) = (joined("gil"), invited("bo"))
+    id = requested(bo, offered(gil, aster), aster)
+    if is_accepted { gil.send(Server.requests.accept(id, 1)) }
+    wait(20s)
+    signed_in("admin").send(Server.people.set_disabled(bo_id, is_disabled))
+    (tab, since) =
+      (gil.open_tab(if is_in_thread { "/threads/{id}" } else { "/offers" }), checkpoint())
+    tab.click("{if is_accepted { "Cancel request" } else { "Decline" }}: Aster for bo")
+    question = tab.texts(css("dialog"))[0]
+    tab.click("Yes")
+    was_told = not subjects(since, "bo").is_empty()
+    expect was_told != is_disabled
+    expect not question.contains(if was_told { "won't be told" } else { "'ll be told" })
   })
 }
 
