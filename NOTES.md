@@ -84,6 +84,7 @@
 - A bed can't be deleted while one of its requests is waiting, or is accepted and not yet collected.
 - Disabling a member withdraws their offers. Their other requests stand, and the other person keeps every move but accepting.
 - Wherever the other person sees a disabled member's waiting or accepted request, including under a bed's strip, it says "Bo is no longer a member." A settled one doesn't. Enabling the member lifts that, and their waiting requests can be accepted again.
+- The question before declining a disabled member's request says "Bo is no longer a member, and won't be told."
 - A bed's screen names the fewest offers that would together fill all the months that any could, if that takes more than one.
 - Each person is mailed when the other makes or moves a request. The message that goes with asking has no mail of its own.
 - Every other message is mailed, unless its reader was already mailed about a message in that request and hasn't opened the request since. Mail about a move doesn't count as that, and nor does mail that was dropped, as when they had mail turned off.

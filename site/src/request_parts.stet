@@ -64,7 +64,13 @@ pub view RequestButtons(request: ShownRequest) {
 
   if request.may_accept { <AcceptButton request={request} subject={@subject}/> }
   for to in request.moves key to {
-    (label, warning) = wording(to)
+    (label, usual_warning) = wording(to)
+    warning: Text = if to == :declined and request.other_has_left {
+      "{request.asker} is no longer a member, and won't be told."
+    } else {
+      usual_warning
+    }
+
     <button
       class="small"
       class.ghost={to != :collected}
