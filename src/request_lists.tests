@@ -143,6 +143,7 @@ test "Accept asks first, even for one plant, and backing out changes nothing" wi
     tab.click("Accept: Aster for ann")
     expect statuses(gil) == [:waiting, :waiting]
     expect tab.texts(css("dialog h2")) == ["Give Aster to ann"]
+    expect not tab.is_visible("How many will you give?") and tab.is_focused("Cancel")
     if each(false, true) { tab.press("escape") } else { tab.click("Cancel") }
     expect tab.count(css("dialog")) == 0 and statuses(gil) == [:waiting, :waiting]
   })

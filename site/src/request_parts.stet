@@ -112,7 +112,7 @@ view AcceptDialog(request: ShownRequest, on.close) {
     <form on.submit={await Server.requests.accept(request.id, form)}>
       <h2>"Give {request.offer.plant.name} to {request.asker}"</h2>
       <p>"They asked for {request.wanted}, and you have {request.offer.remaining} left."</p>
-      if request.wanted > 1 {
+      <div hidden={request.wanted == 1}>
         <Field
           label="How many will you give?"
           class="count"
@@ -122,7 +122,7 @@ view AcceptDialog(request: ShownRequest, on.close) {
           min="1"
           required
         />
-      }
+      </div>
       <footer>
         <button type="button" on.click={on.close()}>"Cancel"</button>
         <button class="primary">"Accept request"</button>
