@@ -1,12 +1,12 @@
 // What a member may add in a day. Anyone can join, and nothing erases a message or a request.
 import calls
 import time
-import server/saved_state { Tx }
+import server/backend { User }
 import ./state { Addition, State }
 
 // Call this after a mutation's other checks, since their refusals come first.
-pub fn use_one(edit db: State, tx: Tx, kind: Addition) {
-  key = (Text(tx.user_id), time.date(tx.now), Text(kind.name))
+pub fn use_one(edit db: State, user: User, now: Moment, kind: Addition) {
+  key = (Text(user.id), time.date(now), Text(kind.name))
   count = db.added.get(key) else 0
   if count >= kind.daily_limit {
     limit = "{kind.daily_limit.with_commas()} {kind.name}"

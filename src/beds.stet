@@ -195,7 +195,7 @@ export query one(user: User, db: State, id: Text) -> BedWithOffers {
 export mutation add(user: User, edit db: State, edit tx: Tx, bed: Bed) -> Text {
   claim succeeds == (brief.added_today(old db, user, old tx.now, "beds") < 100)
 
-  allowances.use_one(edit db, tx, :beds)
+  allowances.use_one(edit db, user, tx.now, :beds)
   id = tx.new_id()
   db.beds.insert(id, Private(user.id, SavedBed { description: bed }))
   id

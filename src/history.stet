@@ -7,7 +7,14 @@ import ./state { Entry, Event, Request, State }
 
 // Adds to a request's history, and marks it as unread for each of its people but `doer_id`. Returns
 // the entry's position.
-pub fn add(edit db: State, tx: Tx, id: Str, request: Request, event: Event, doer_id: Str) -> ignorable Int {
+pub fn add(
+  edit db: State,
+  tx: Tx,
+  id: Str,
+  request: Request,
+  event: Event,
+  doer_id: Str,
+) -> ignorable Int {
   claim db.history.has_same_origin(old db.history) and only_adds_entries(old db, db, tx.user_id)
 
   position = db.history.count_under(id)
@@ -36,7 +43,9 @@ pub fn record_moves(before: State, edit after: State, edit tx: Tx) {
     }
 
     notices.tell_of_move(edit after, edit tx, id, request, mover_id)
-    if request.status != :waiting { add(edit after, tx, id, request, :moved(request.status), mover_id) }
+    if request.status != :waiting {
+      add(edit after, tx, id, request, :moved(request.status), mover_id)
+    }
   }
 }
 

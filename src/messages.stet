@@ -48,7 +48,7 @@ export mutation send(user: User, edit db: State, edit tx: Tx, id: Text, text: Me
       and brief.added_today(old db, user, old tx.now, "messages") < 200)
 
   request = access.request(db, user, id)
-  allowances.use_one(edit db, tx, :messages)
+  allowances.use_one(edit db, user, tx.now, :messages)
   position = history.add(edit db, tx, id, request, :said(text), user.id)
   notices.tell_of_message(edit db, edit tx, id, request, position)
 }

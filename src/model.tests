@@ -271,7 +271,14 @@ fn Club.mail_new_matches(edit self, from: Int, matched_before: [(Int, Int)]) {
     was_told = @mail.any(it => it.to == to and it.offer == offer and not it.is_refused)
     sent_today = @mail.count(it => (it.from, it.to, it.day) == (from, to, @day))
     if to != from and not was_told and sent_today < 5 and not @mail_is_off.has(to) {
-      @mail.push(ModelMail { from, to, offer, plant_name: @offers[offer].plant.name, day: @day, is_refused: @relay_refuses })
+      @mail.push(ModelMail {
+        from,
+        to,
+        offer,
+        plant_name: @offers[offer].plant.name,
+        day: @day,
+        is_refused: @relay_refuses,
+      })
     }
   }
 }

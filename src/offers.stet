@@ -90,7 +90,7 @@ export mutation add(user: User, edit db: State, edit tx: Tx, details: Details) -
     fail calls.invalid("You have {max_standing_offers} offers. Withdraw one to make room.")
   }
 
-  allowances.use_one(edit db, tx, :offers)
+  allowances.use_one(edit db, user, tx.now, :offers)
   Details { plant, quantity, note } = details
   id = tx.new_id()
   db.offers.insert(id, Offer { giver_id: user.id, plant, quantity, note })

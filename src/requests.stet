@@ -49,7 +49,7 @@ export mutation ask(
   }
 
   exchange.check_enough_left(offer, quantity)
-  allowances.use_one(edit db, tx, :requests)
+  allowances.use_one(edit db, user, tx.now, :requests)
   request = Request {
     offer_id,
     bed_id,
