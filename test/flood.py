@@ -3,6 +3,7 @@
 # A flood has to be too large to undo in one change of the store, which takes at most 64 MiB.
 import re
 import sys
+import time
 from concurrent.futures import ThreadPoolExecutor
 
 from club import ASTER, BORDER, Member, Refused, invited, joined, serving, wait_for
@@ -32,6 +33,28 @@ def a_flood_of_offers(admin):
     [person] = [it for it in admin.call("people/list") if it["name"] == "mal"]
     admin.call("people/set_disabled", id=person["id"], is_disabled=True)
     assert admin.call("offers/available") == []
+
+
+# One member tries for 70,000 of each, at their largest, and gets just the day's allowance.
+def a_flood_of_messages_and_requests():
+    # The allowances start afresh at midnight.
+    wait_for(lambda: time.time() % 86_400 < 86_400 - 60)
+    cy, max_ = joined("cy"), joined("max")
+    offer_id = cy.call("offers/add", details=dict(plant=ASTER, quantity=1, note=""))
+    text = "🌸" * 1000
+
+    def ask(member):
+        bed_id = member.call("beds/add", bed=BORDER | dict(name="🌸" * 60))
+        member.call("requests/ask", bed_id=bed_id, offer_id=offer_id, seen=ASTER, message=text)
+
+    flood(max_, 70_000, ask)
+    requests = cy.call("request_lists/mine", side="giver")
+    assert len(requests) == len(max_.call("beds/mine")) == 100
+
+    id = requests[0]["id"]
+    flood(max_, 70_000, lambda member: member.call("messages/send", id=id, text=text))
+    cy.call("messages/send", id=id, text="Enough")
+    assert len(cy.call("messages/thread", id=id)["entries"]) == 1 + 200 + 1
 
 
 # Every offer matches every notice, and there are too many notices to match in one change.
@@ -86,4 +109,5 @@ with serving() as admin:
         a_flood_of_requests(admin)
     else:
         a_flood_of_offers(admin)
+        a_flood_of_messages_and_requests()
         a_flood_of_notices()
