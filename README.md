@@ -17,6 +17,8 @@ It's written in Stet. Its tests and `stet run --watch` need Node 22.15 or later.
 
 Anyone can join, unless share/joining.stet says otherwise, but not under a name that's taken. Letters that merely look alike aren't caught, so "Аnn" with a Cyrillic А can join beside "Ann". Nor is a name that's typed backwards and turned round by a text direction mark. Capitals are paired by Unicode's default rules, which don't pair the Turkish ı with I.
 
+In a calendar day, by UTC, a member may send 200 messages, make 100 requests, add 100 beds and add 1,000 offers. That stops one account from filling the site in a day. Many accounts, or many days, can still add up, since nothing erases a message, a request or an offer.
+
 Staff invite and disable members, and can withdraw an offer or take down a notice. Admins also give roles, and can demote or disable each other.
 
 ## What's proved, and what's only tested
@@ -29,6 +31,7 @@ Staff invite and disable members, and can withdraw an offer or take down a notic
 - Only its owner changes a bed. Only its giver edits an offer, though staff may withdraw it, and a withdrawn offer never comes back.
 - A plant that's been asked for keeps its name, lights, soils, months and picture. The offer's note can still change.
 - Nobody adds an offer when they have 500 that aren't withdrawn, or posts a notice when they have 20 up.
+- A member's count for the day, of messages, requests, beds or offers, never goes over its limit and never goes down. Nobody else changes it. That it counts just what they add is checked on every change (see below).
 - Nobody forges, rewrites or erases a message.
 - Nobody is given a name that someone else has, apart from "Admin", which the admins from the settings share (see the checks below). Which names count as the same is only tested, and so is that a free name is allowed.
 - A wanted notice is for its poster's own bed, and has that bed's light and soil and only its bare months. That stays true when the bed is edited or deleted, or a plant is accepted for it.
@@ -41,7 +44,8 @@ A rule that allowed too much would be proved too, so src/state.tests breaks each
 **Proved of the server's replies,** from the saved rows (src/brief.stet):
 - A bed's screen opens for its owner, and nobody else. A month is bare just when neither the bed nor any plant that's been accepted or collected for that bed flowers in it. That holds of each bed in the list of beds too, though it's only tested that the list has them all.
 - Its ranking has every offer that suits both the light and the soil, is someone else's, isn't withdrawn and has plants left. It has each once, and no other. Each earns credit for just the bare months in which it flowers. Those with more come first. That the older offer wins a tie is only tested.
-- Asking succeeds exactly when the bed is the member's, the offer would be in its ranking, the plant is still as they saw it, enough remain, and that bed isn't already waiting for it. The credit that's saved with the request is only tested.
+- Asking succeeds exactly when the bed is the member's, the offer would be in its ranking, the plant is still as they saw it, enough remain, that bed isn't already waiting for it, and their count of requests for the day is under 100. The credit that's saved with the request is only tested.
+- Sending a message succeeds exactly when the member is one of the request's two people and their count for the day is under 200. Adding a bed succeeds exactly when that count is under 100, and adding an offer when it's under 1,000 and they have fewer than 500 standing. The refusals' words, and which comes first, are only tested.
 - Accepting succeeds exactly when the caller is the giver, the request is waiting, its asker isn't disabled, the offer stands, and the number is no more than was asked for and no more than remain. It grants that number.
 - Only its asker gets a request's "Would now fill" number. They get it just when the request is waiting, and the number of bare months that its plant would fill differs from the credit that was saved with it. The number is how many it would fill now, and agrees with the bed's ranking. That holds in a list of requests, on a request's screen and under a strip. The line's words, which requests go last, and that a list leaves none out, are only tested.
 - Posting a notice succeeds exactly when the bed is the member's, has no notice and is bare in each chosen month, and they have fewer than 20. Changing one succeeds exactly when it's theirs and each chosen month is bare. Both save just the months and the note that were chosen. Which month a refusal names is only tested.
@@ -58,13 +62,13 @@ A rule that allowed too much would be proved too, so src/state.tests breaks each
 - Just before a mail about a request or a wanted notice is sent, the server has found that its reader hasn't turned mail off. The compiler checks that the code which sends it can't open a saved message or a bed.
 - No mail about a wanted notice is queued for the member who acted, or for someone who is recorded as mailed about that offer. Nor is one queued once the day's recorded count from that member to that reader has reached 5.
 
-The rest is only tested: which mail is queued, what it says, that it's sent and goes to the right address, the keeping of those records, and the limit of 20 a day about requests.
+The rest is only tested: which mail is queued, what it says, that it's sent and goes to the right address, the keeping of those records, that a mail which was given up on holds back no later one, and the limit of 20 a day about requests.
 
 **Where the proofs stop.** They take Stet's word for the store, and for who is signed in or disabled. They say nothing of a call that panics, as one would if a request's offer were missing, and they end at the server's reply. A call that's proved to succeed can still be refused as it's saved, by a full store or by one of the checks below.
 
-**Checked on every change, but not proved:** no offer has more promised than its quantity, a plant still suits the bed when it's accepted, only staff set someone else's name, only an admin from the settings is given the name "Admin", a disabled member has no notice up, and no change closes more than 500 requests. A request's history has only its two people's messages, and never says that a plant was lost.
+**Checked on every change, but not proved:** no offer has more promised than its quantity, a plant still suits the bed when it's accepted, only staff set someone else's name, only an admin from the settings is given the name "Admin", a disabled member has no notice up, a member's counts for the day rise by just what they add, nobody's own doing is marked as unread for them, and no change closes more than 500 requests. A request's history has only its two people's messages, and never says that a plant was lost.
 
-**Only tested:** everything else, including all that the page shows, what a visitor may call, who sees email addresses, the shortlist of fewest plants, the order of the notices, what each suggests and which offers it shows as matching, and who is shown as no longer a member. So is the settling of requests when a bed is changed or deleted, or an offer is withdrawn. Three members play generated steps against a plain model of the club (src/model.tests), and every strip, ranking, list of requests with its lines, notice and mail about a notice is compared with it. Every member's mail about requests is compared with a second model (src/inboxes.tests). Other tests have several members act at once, with screens that are out of date, lost replies and crashes. Two scripts flood the built server with offers, notices and requests.
+**Only tested:** everything else, including all that the page shows, what a visitor may call, who sees email addresses, the shortlist of fewest plants, the order of the notices, what each suggests and which offers it shows as matching, and who is shown as no longer a member. So is the settling of requests when a bed is changed or deleted, or an offer is withdrawn. Three members play generated steps against a plain model of the club (src/model.tests), and every strip, ranking, list of requests with its lines, notice and mail about a notice is compared with it. Every member's mail about requests is compared with a second model (src/inboxes.tests). Other tests have several members act at once, with screens that are out of date, lost replies and crashes. Mail is given up on for each of eight reasons (src/dropped_mail.tests). Two scripts flood the built server with offers, notices, messages and requests, and a third reads the forms' pixels in Chromium with forced colors.
 
 `stet test` notes that no call to `requests.move` worked with `to` as accepted or closed. It's proved that none can. It may also note that some months never worked for `wanted.post`, though the set-up posts all twelve.
 
@@ -72,7 +76,7 @@ The guide that fills in common plants assumes a mild northern climate, and hasn'
 
 ## Finding your way
 - share/ has the garden's vocabulary, which both sides use.
-- src/ is the server. Start with state.stet for the data, rules.stet for its rules, and access.stet for who may see and do what. Wanted notices are in wanted.stet and their mail is in matches.stet, while notices.stet is the mail about requests. The .tests files beside them test the page too.
+- src/ is the server. Start with state.stet for the data, rules.stet for its rules, and access.stet for who may see and do what. Wanted notices are in wanted.stet and their mail is in matches.stet, while notices.stet is the mail about requests. The daily limits are used up in allowances.stet. The .tests files beside them test the page too.
 - test/ has scripts that run the built server. The one in slow/ takes minutes, so run it by hand.
 - site/ is the page, which starts in site/src/app.stet.
 - package.stet limits what the server and the page can reach.
@@ -87,4 +91,4 @@ For a hosting service, run `stet release --verify --target x86_64-linux-gnu` and
 - STET_BEHIND_PROXY=https says that a proxy in front of it handles TLS. With no proxy, as on a local network, set it to `none`. Passwords and cookies then travel unencrypted.
 - DATA is the folder that it saves in, which has to be on a disk that lasts. After the first start, set DATA_THERE=1, so that it won't start empty if that disk is missing. Back it up with `out/backup --from FOLDER --to NEW_FOLDER`, and never with cp.
 - ADMIN_EMAIL and ADMIN_PASSWORD add an admin. Use an address that's yours, since its mail can reset the password. If no admin can sign in, a new address adds another.
-- SMTP is the mail relay's HOST:PORT, and SMTP_LOGIN is user:password@HOST if it needs a login. MAIL_FROM is the sender's address, and SITE_URL is where a mail's links lead. The server starts without these, but nobody can join until they're set. To print the mail instead, set SMTP=log. A mail can arrive twice if the server is killed while sending it, and the repeat isn't counted toward the day's limit.
+- SMTP is the mail relay's HOST:PORT, and SMTP_LOGIN is user:password@HOST if it needs a login. MAIL_FROM is the sender's address, and SITE_URL is where a mail's links lead. The server starts without these, but nobody can join until they're set. To print the mail instead, set SMTP=log. A mail can arrive twice if the server is killed while sending it, and the repeat isn't counted toward the day's limit. The log says "gave up on a mail", and why, when one about a request or a notice is dropped for good.
