@@ -17,7 +17,7 @@ It's written in Stet. Its tests and `stet run --watch` need Node 22.15 or later.
 
 Anyone can join, unless share/joining.stet says otherwise, but not under a name that's taken. Letters that merely look alike aren't caught, so "Аnn" with a Cyrillic А can join beside "Ann". Nor is a name that's typed backwards and turned round by a text direction mark. Capitals are paired by Unicode's default rules, which don't pair the Turkish ı with I.
 
-In a calendar day, by UTC, a member may send 200 messages, make 100 requests, add 100 beds and add 1,000 offers. That stops one account from filling the site in a day. Many accounts, or many days, can still add up, since nothing erases a message, a request or an offer.
+In a calendar day, by UTC, a member may send 200 messages, make 100 requests, add 100 beds and add 1,000 offers. Many accounts, or many days, can still add up and fill the site, since nothing erases a message, a request or an offer.
 
 Staff invite and disable members, and can withdraw an offer or take down a notice. Admins also give roles, and can demote or disable each other.
 
@@ -68,7 +68,7 @@ The rest is only tested: which mail is queued, what it says, that it's sent and 
 
 **Checked on every change, but not proved:** no offer has more promised than its quantity, a plant still suits the bed when it's accepted, only staff set someone else's name, only an admin from the settings is given the name "Admin", a disabled member has no notice up, a member's counts for the day rise by just what they add, nobody's own doing is marked as unread for them, and no change closes more than 500 requests. A request's history has only its two people's messages, and never says that a plant was lost.
 
-**Only tested:** everything else, including all that the page shows, what a visitor may call, who sees email addresses, the shortlist of fewest plants, the order of the notices, what each suggests and which offers it shows as matching, and who is shown as no longer a member. So is the settling of requests when a bed is changed or deleted, or an offer is withdrawn. Three members play generated steps against a plain model of the club (src/model.tests), and every strip, ranking, list of requests with its lines, notice and mail about a notice is compared with it. Every member's mail about requests is compared with a second model (src/inboxes.tests). Other tests have several members act at once, with screens that are out of date, lost replies and crashes. Mail is given up on for each of eight reasons (src/dropped_mail.tests). Two scripts flood the built server with offers, notices, messages and requests, and a third reads the forms' pixels in Chromium with forced colors.
+**Only tested:** everything else, including all that the page shows, what a visitor may call, who sees email addresses, the shortlist of fewest plants, the order of the notices, what each suggests and which offers it shows as matching, and who is shown as no longer a member. So is the settling of requests when a bed is changed or deleted, or an offer is withdrawn. Three members play generated steps against a plain model of the club (src/model.tests), and every strip, ranking, list of requests with its lines, notice and mail about a notice is compared with it. Every member's mail about requests is compared with a second model (src/inboxes.tests). Other tests have several members act at once, with screens that are out of date, lost replies and crashes. src/dropped_mail.tests makes the server give up on mail in eight ways. Two scripts flood the built server with offers, notices, messages and requests, and a third reads the forms' pixels in Chromium with forced colors.
 
 `stet test` notes that no call to `requests.move` worked with `to` as accepted or closed. It's proved that none can. It may also note that some months never worked for `wanted.post`, though the set-up posts all twelve.
 
